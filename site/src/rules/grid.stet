@@ -1,0 +1,70 @@
+// The grid that every chart is drawn on. Its origin is in the northwest, and y grows to the south.
+
+pub const columns = 16
+pub const rows = 12
+
+pub type Column = Int where 0 <= it < columns
+pub type Row = Int where 0 <= it < rows
+
+// One square of ice, land or water.
+pub data Cell { x: Column, y: Row }
+
+// A tide is named for the way that it carries things.
+pub table Tide | dx: Int | dy: Int {
+  north        | 0       | -1
+  east         | 1       | 0
+  south        | 0       | 1
+  west         | -1      | 0
+}
+
+// The line between two cells, along which a crack can run. `first` is the one to the north or the
+// west, so each seam can be written in just one way.
+pub data Seam { first: Cell, second: Cell }
+
+pub fn cell_at(x: Int, y: Int) -> Cell? { Cell { x: try Column.of(x), y: try Row.of(y) } }
+
+pub fn all_cells() -> List<Cell> {
+  List.filled_by(columns * rows, i => Cell { x: i % columns, y: i / columns })
+}
+
+// Cells that only meet at a corner don't touch.
+pub fn Cell.touches(self, other: Cell) -> Bool { (@x - other.x).abs() + (@y - other.y).abs() == 1 }
+
+pub fn Cell.next(self, tide: Tide) -> Cell? { cell_at(@x + tide.dx, @y + tide.dy) }
+
+pub fn Cell.neighbors(self) -> List<Cell> { Tide.all.filter_map(tide => @next(tide)) }
+
+// Whether something that drifts from this cell to the chart's edge would run into `other`.
+pub fn Cell.drifts_into(self, other: Cell, tide: Tide) -> Bool {
+  claim result == any steps in 1..columns {
+    other.x == @x + steps * tide.dx and other.y == @y + steps * tide.dy
+  }
+
+  match tide {
+    :north => other.x == @x and other.y < @y
+    :east => other.y == @y and other.x > @x
+    :south => other.x == @x and other.y > @y
+    :west => other.y == @y and other.x < @x
+  }
+}
+
+pub fn seam_between(a: Cell, b: Cell) -> Seam {
+  claim result == Seam { first: a, second: b } or result == Seam { first: b, second: a }
+
+  if a.x + a.y < b.x + b.y { Seam { first: a, second: b } } else { Seam { first: b, second: a } }
+}
+
+// A point where cells meet. It's the northwest corner of the cell that has the same numbers.
+pub data Corner { x: Int, y: Int }
+
+// The seam that joins two corners, if they're next to each other and not along the chart's edge.
+pub fn seam_along(from: Corner, to: Corner) -> Seam? {
+  if (from.x - to.x).abs() + (from.y - to.y).abs() != 1 { return none }
+  (x, y) = (min(from.x, to.x), min(from.y, to.y))
+  first = if from.x == to.x { cell_at(x - 1, y) } else { cell_at(x, y - 1) }
+  Seam { first: try first, second: try cell_at(x, y) }
+}
+
+pub fn Seam.ends(self) -> (Corner, Corner) {
+  (Corner { x: @second.x, y: @second.y }, Corner { x: @first.x + 1, y: @first.y + 1 })
+}

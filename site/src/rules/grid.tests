@@ -1,0 +1,29 @@
+test "a cell has four neighbors, or fewer at the chart's edge" {
+  expect Cell { x: 3, y: 4 }.neighbors().size == 4
+  expect Cell { x: 0, y: 0 }.neighbors() == [Cell { x: 1, y: 0 }, Cell { x: 0, y: 1 }]
+  expect Cell { x: 15, y: 11 }.neighbors() == [Cell { x: 15, y: 10 }, Cell { x: 14, y: 11 }]
+}
+
+test "a cell's neighbors are the cells that it touches" (cell: Cell) {
+  expect all_cells().all(other => cell.neighbors().has(other) == cell.touches(other))
+}
+
+test "a line from north to south parts the cells to its west and east" {
+  seam = Seam { first: Cell { x: 2, y: 4 }, second: Cell { x: 3, y: 4 } }
+  expect seam_along(Corner { x: 3, y: 4 }, Corner { x: 3, y: 5 }) == seam
+}
+
+test "there's no seam along the chart's edge, or across a cell" {
+  expect seam_along(Corner { x: 0, y: 0 }, Corner { x: 1, y: 0 }) is none
+  expect seam_along(Corner { x: 16, y: 3 }, Corner { x: 16, y: 4 }) is none
+  expect seam_along(Corner { x: 3, y: 3 }, Corner { x: 4, y: 4 }) is none
+}
+
+test "a seam is the same from either side, and from either end" (cell: Cell) {
+  for other in cell.neighbors() {
+    seam = seam_between(cell, other)
+    (from, to) = seam.ends()
+    expect seam_between(other, cell) == seam
+    expect seam_along(from, to) == seam and seam_along(to, from) == seam
+  }
+}
