@@ -1,0 +1,65 @@
+// Which ice a tide carries off.
+import ./chart { Chart }
+import ./grid { Cell, Tide, seam_between }
+
+spec fn stays(chart: Chart, slabs: Set<Cell>, cell: Cell) -> Bool {
+  chart.land.has(cell) or (chart.ice.has(cell) and not slabs.has(cell))
+}
+
+// A fixed cell stops ice if it's anywhere in its path, or if they touch with no crack between them.
+spec fn stops(chart: Chart, fixed: Cell, cell: Cell, tide: Tide) -> Bool {
+  opaque
+
+  cell.drifts_into(fixed, tide)
+    or (cell.touches(fixed) and not chart.cracks.has(seam_between(cell, fixed)))
+}
+
+// Whether this ice could leave together, with nothing that stays behind to stop it.
+pub spec fn can_leave(chart: Chart, slabs: Set<Cell>, tide: Tide) -> Bool {
+  every cell in slabs {
+    chart.ice.has(cell) and every fixed: Cell {
+      if stops(chart, fixed, cell, tide) { not stays(chart, slabs, fixed) }
+    }
+  }
+}
+
+fn is_held(chart: Chart, holders: Set<Cell>, cell: Cell, tide: Tide) -> Bool {
+  claim result == any fixed in holders { stops(chart, fixed, cell, tide) }
+
+  holders.any(fixed => cell.drifts_into(fixed, tide) or chart.are_joined(cell, fixed))
+}
+
+// Slabs that leave on one tide move together, so they're never in each other's way. But a loose
+// slab that's stuck is as fixed as any other ice, and stops those behind it.
+pub fn leaving(chart: Chart, tide: Tide) -> Set<Cell> {
+  claim can_leave(chart, result, tide)
+  claim every slabs: Set<Cell> {
+    if can_leave(chart, slabs, tide) {
+      every cell in slabs { result.has(cell) }
+    }
+  }
+
+  // The land fixes the ice that it holds, that ice fixes more, and so on. What's left is free.
+  var free = chart.ice, just_fixed = chart.land
+  while not just_fixed.is_empty() {
+    invariant every cell in free { chart.ice.has(cell) }
+    invariant every fixed in just_fixed { stays(chart, free, fixed) }
+    invariant every cell in free {
+      every fixed: Cell {
+        if stops(chart, fixed, cell, tide) and stays(chart, free, fixed) { just_fixed.has(fixed) }
+      }
+    }
+
+    invariant every slabs: Set<Cell> {
+      if can_leave(chart, slabs, tide) {
+        every cell in slabs { free.has(cell) }
+      }
+    }
+
+    held = free.filter(cell => is_held(chart, just_fixed, cell, tide))
+    free = free.filter(cell => not held.has(cell))
+    just_fixed = held
+  }
+
+  free
+}

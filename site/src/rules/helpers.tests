@@ -1,0 +1,43 @@
+// Charts for the tests of the rules.
+import random
+import ./chart { Chart, marked }
+import ./grid { Cell, Seam, all_cells, cell_at, seam_between }
+
+pub fn at(x: Int, y: Int) -> Cell { cell_at(x, y) else panic("that's off the chart") }
+
+// Every seam around these cells.
+pub fn seams_around(cells: [Cell]) -> List<Seam> {
+  cells.flat_map(cell => {
+    cell.neighbors().filter(other => not cells.has(other)).map(other => seam_between(cell, other))
+  })
+}
+
+// The chart of a map, with a crack all around the ice that each digit marks.
+pub fn cracked(map: Str) -> Chart {
+  var chart = Chart.from_map(map)
+  for digit in ["1", "2", "3"] { chart.cracks.extend(seams_around(marked(map, digit))) }
+  chart
+}
+
+// A jumble of land, shoals, ice and cracks, whose mix changes with the seed.
+pub fn random_chart(seed: Int) -> Chart {
+  var rng = random.new(seed), chart = Chart {}
+  (icy, broken) = (0.3 + 0.65 * rng.float(), 0.4 + 0.6 * rng.float())
+  for cell in all_cells() {
+    if cell.x == 15 {
+      chart.sea.add(cell)
+    } else if rng.chance(0.06) {
+      chart.land.add(cell)
+    } else if rng.chance(0.06) {
+      chart.shoals.add(cell)
+    } else if rng.chance(icy) {
+      chart.ice.add(cell)
+    }
+
+    for seam in seams_around([cell]) {
+      if seam.first == cell and rng.chance(broken) { chart.cracks.add(seam) }
+    }
+  }
+
+  chart
+}
