@@ -68,3 +68,21 @@ pub fn seam_along(from: Corner, to: Corner) -> Seam? {
 pub fn Seam.ends(self) -> (Corner, Corner) {
   (Corner { x: @second.x, y: @second.y }, Corner { x: @first.x + 1, y: @first.y + 1 })
 }
+
+// The corners on the way to `target`, a seam at a time, keeping close to a straight line.
+pub fn Corner.steps_to(self, target: Corner) -> List<Corner> {
+  (across, down) = ((target.x - @x).abs(), (target.y - @y).abs())
+  var steps = List<Corner>(), corner = self
+  while corner != target {
+    (gone_across, gone_down) = ((corner.x - @x).abs(), (corner.y - @y).abs())
+    if (2 * gone_across + 1) * down < (2 * gone_down + 1) * across {
+      corner.x += (target.x - @x).clamp(-1, 1)
+    } else {
+      corner.y += (target.y - @y).clamp(-1, 1)
+    }
+
+    steps.push(corner)
+  }
+
+  steps
+}

@@ -27,3 +27,12 @@ test "a seam is the same from either side, and from either end" (cell: Cell) {
     expect seam_along(from, to) == seam and seam_along(to, from) == seam
   }
 }
+
+test "the steps between two corners are joined up, and as few as can be" (a: Cell, b: Cell) {
+  (from, to) = (Corner { x: a.x, y: a.y }, Corner { x: b.x, y: b.y })
+  path = [from] + from.steps_to(to)
+  expect path.last() == to and path.size == 1 + (a.x - b.x).abs() + (a.y - b.y).abs()
+  for i in 1..path.size {
+    expect (path[i].x - path[i - 1].x).abs() + (path[i].y - path[i - 1].y).abs() == 1
+  }
+}

@@ -1,7 +1,8 @@
 // Charts for the tests of the rules.
 import random
 import ./chart { Chart, marked }
-import ./grid { Cell, Seam, all_cells, cell_at, seam_between }
+import ./grid { Cell, Seam, Tide, all_cells, cell_at, seam_between }
+import ./level { Level }
 
 pub fn at(x: Int, y: Int) -> Cell { cell_at(x, y) else panic("that's off the chart") }
 
@@ -40,4 +41,18 @@ pub fn random_chart(seed: Int) -> Chart {
   }
 
   chart
+}
+
+// The pod needs the ice marked 1 to go north. Par is 3, and an old crack runs beside the ridge.
+pub fn cove(budget: Size = 7) -> Level {
+  map = """
+    # # : : : : : # ~
+    # B o o 1 o o ~ ~
+    # # o o o ^ ^ # ~
+    # # # # # # # # ~
+    """
+  tides = [Tide.north, Tide.east, Tide.north]
+  Level("Cove", "", breath: 2, budget: budget, tides: tides, map: map, old_cracks: [
+    [(5, 3), (5, 2), (7, 2)],
+  ])
 }
