@@ -53,6 +53,6 @@ pub fn cove(budget: Size = 7) -> Level {
     """
   tides = [Tide.north, Tide.east, Tide.north]
   Level("Cove", "", breath: 2, budget: budget, tides: tides, map: map, old_cracks: [
-    [(5, 3), (5, 2), (7, 2)],
+    [(5, 3), (5, 2), (6, 2)],
   ])
 }

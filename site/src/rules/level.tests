@@ -7,13 +7,15 @@ test "a level has its pod, its plan and its old cracks" {
   expect level.chart.cracks.keys() == [
     seam_between(at(4, 2), at(5, 2)),
     seam_between(at(5, 1), at(5, 2)),
-    seam_between(at(6, 1), at(6, 2)),
   ]
 }
 
 test "only the seams that hold a slab have to be cut" {
   expect cuts_to_free(cove().chart, [at(4, 1)]).size == 3
-  expect cuts_to_free(cove().chart, [at(5, 1), at(6, 1)]) == [seam_between(at(4, 1), at(5, 1))]
+  expect cuts_to_free(cove().chart, [at(5, 1), at(6, 1)]) == [
+    seam_between(at(4, 1), at(5, 1)),
+    seam_between(at(6, 1), at(6, 2)),
+  ]
 }
 
 test "less crack earns more stars" {

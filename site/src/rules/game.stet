@@ -1,0 +1,122 @@
+// One attempt at a level. Other files can only change a Game through the functions here, and each
+// of those has to keep the claims on its type.
+import ./chart { Chart }
+import ./drift { can_leave, leaving }
+import ./grid { Cell, Seam, Tide }
+import ./level { Level }
+import ./route { best_route, is_safe }
+
+pub type Game {
+  pub readonly level: Level,
+  pub readonly chart: Chart,  // The level's chart, as it is now.
+  pub readonly carried_off: Set<Cell>,
+  pub readonly drawn: Set<Seam>,  // The player's cracks, including those whose ice has gone.
+  pub readonly turn: Size,
+  pub readonly pod: Cell,
+}
+  // No ice is made or lost: each cell that the level began with is either here or carried off.
+  claim @chart.ice.size + @carried_off.size == @level.chart.ice.size
+  claim every cell: Cell {
+    @level.chart.ice.has(cell) == (@chart.ice.has(cell) or @carried_off.has(cell))
+      and not (@chart.ice.has(cell) and @carried_off.has(cell))
+  }
+  // Every new crack has been paid for, out of the level's budget.
+  claim every seam: Seam {
+    @chart.cracks.has(seam) == (@level.chart.cracks.has(seam) or @drawn.has(seam))
+  }
+  claim every seam in @drawn { not @level.chart.cracks.has(seam) }
+  claim @drawn.size <= @level.budget
+  // The coast never changes, and the pod always has air.
+  claim identical(@chart, Chart { ..@level.chart, ice: @chart.ice, cracks: @chart.cracks })
+  claim @chart.is_open(@pod)
+  claim @turn <= @level.tides.size
+
+pub type Outcome = playing | escaped | frozen_in
+
+// Why a seam can't be cracked.
+pub type Refusal = game_over | no_ice | already_cracked | ridge | out_of_crack
+
+// What happened on one turn.
+pub data Passage { tide: Tide, slabs: Set<Cell>, route: List<Cell> }
+
+pub fn Game.new(level: Level) -> Game {
+  Game { level, chart: level.chart, carried_off: Set(), drawn: Set(), turn: 0, pod: level.start }
+}
+
+pub fn Game.outcome(self) -> Outcome {
+  if @chart.sea.has(@pod) {
+    :escaped
+  } else if @turn < @level.tides.size {
+    :playing
+  } else {
+    :frozen_in
+  }
+}
+
+// The tide that runs next, unless the game is over.
+pub fn Game.tide(self) -> Tide? {
+  if @outcome() == :playing { @level.tides[@turn] } else { none }
+}
+
+pub fn Game.crack_left(self) -> Int { @level.budget - @drawn.size }
+
+pub fn Game.refusal(self, seam: Seam) -> Refusal? {
+  if @outcome() != :playing { return :game_over }
+  if not @chart.is_in_ice(seam) { return :no_ice }
+  if @chart.cracks.has(seam) { return :already_cracked }
+  if @chart.is_in_ridge(seam) { return :ridge }
+  if @drawn.size == @level.budget { return :out_of_crack }
+  none
+}
+
+pub fn Game.crack(edit self, seam: Seam) {
+  claim fails == (old @refusal(seam) is not none)
+  claim if fails { identical(self, old self) } else { @chart.cracks.has(seam) }
+
+  if @refusal(seam) is some(refusal) { fail refusal }
+  @drawn.add(seam)
+  @chart.cracks.add(seam)
+}
+
+// A crack that has let a slab go is spent. Any other can be taken back.
+pub fn Game.can_mend(self, seam: Seam) -> Bool {
+  @outcome() == :playing and @drawn.has(seam) and @chart.is_in_ice(seam)
+}
+
+pub fn Game.mend(edit self, seam: Seam) {
+  if not @can_mend(seam) { return }
+  @drawn.swap_remove(seam)
+  @chart.cracks.swap_remove(seam)
+}
+
+// The tide takes what it can, and then the pod swims as near to the sea as it can.
+pub fn Game.run_tide(edit self) -> Passage? {
+  claim (result is none) == (old @outcome() != :playing)
+  claim if result is some(passage) {
+    passage.tide == @level.tides[old @turn]
+      and @turn == old @turn + 1
+      and can_leave(old @chart, passage.slabs, passage.tide)
+      and every cell in old @chart.ice { @chart.ice.has(cell) != passage.slabs.has(cell) }
+      and is_safe(@chart, @level.breath, passage.route)
+      and passage.route.first() == old @pod
+      and passage.route.last() == @pod
+  } else {
+    identical(self, old self)
+  }
+
+  tide = try @tide()
+  slabs = leaving(@chart, tide)
+  for cell in slabs {
+    invariant every other in old @chart.ice {
+      @chart.ice.has(other) == (_rest.has(other) or not slabs.has(other))
+    }
+
+    @chart.ice.swap_remove(cell)
+    @carried_off.add(cell)
+  }
+
+  route = best_route(@chart, @level.breath, @pod)
+  @pod = route[route.size - 1]
+  @turn += 1
+  Passage { tide, slabs, route }
+}
