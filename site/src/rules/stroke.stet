@@ -1,0 +1,42 @@
+// A stroke is one drag across the chart. It cracks the seams that it passes along, and takes them
+// back if it retraces its steps.
+import ./game { Game, Refusal }
+import ./grid { Corner, Seam, seam_along }
+
+data Step { from: Corner, cracked: Seam? }
+
+pub type Stroke { pub readonly tip: Corner, pub readonly has_moved: Bool, steps: List<Step> }
+
+pub fn Stroke.new(start: Corner) -> Stroke { Stroke { tip: start, has_moved: false, steps: [] } }
+
+// The stroke passes over whatever it can't crack. Returns the reason for the last such seam.
+pub fn Stroke.move_to(edit self, target: Corner, edit game: Game) -> Refusal? {
+  var refusal: Refusal? = none
+  for next in @tip.steps_to(target) {
+    if @steps.last()?.from == next {
+      if @steps.pop()?.cracked is some(seam) { game.mend(seam) }
+      refusal = none
+    } else {
+      seam = seam_along(@tip, next)
+      refusal = if seam is some(it) { try_crack(edit game, it) } else { :no_ice }
+      @steps.push(Step { from: @tip, cracked: if refusal is none { seam } else { none } })
+    }
+
+    @tip = next
+    @has_moved = true
+  }
+
+  refusal
+}
+
+fn try_crack(edit game: Game, seam: Seam) -> Refusal? {
+  game.crack(seam) catch refusal { return refusal }
+  none
+}
+
+// A tap mends the player's own crack, and otherwise makes one.
+pub fn toggle(edit game: Game, seam: Seam) -> Refusal? {
+  if not game.can_mend(seam) { return try_crack(edit game, seam) }
+  game.mend(seam)
+  none
+}

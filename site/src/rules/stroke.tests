@@ -1,0 +1,35 @@
+import ./grid { seam_between }
+import ./helpers { at, cove }
+
+// Drags through these corners, and returns the last refusal.
+fn drag(edit game: Game, corners: [(Int, Int)]) -> Refusal? {
+  var stroke = Stroke(Corner { x: corners[0].0, y: corners[0].1 }), refusal: Refusal? = none
+  for (x, y) in corners { refusal = stroke.move_to(Corner { x, y }, edit game) }
+  refusal
+}
+
+test "a stroke cracks the ice that it passes, and crosses water for nothing" {
+  var game = Game(cove())
+  expect drag(edit game, [(4, 0), (4, 2), (5, 2), (5, 0)]) == :no_ice
+  expect game.drawn.keys() == [at(3, 1), at(4, 2), at(5, 1)].map(c => seam_between(at(4, 1), c))
+}
+
+test "going back over a stroke takes back its own cracks, and no others" {
+  var game = Game(cove())
+  _ = drag(edit game, [(3, 2), (4, 2)])
+  _ = drag(edit game, [(2, 2), (5, 2), (2, 2)])
+  expect game.drawn.keys() == [seam_between(at(3, 1), at(3, 2))]
+}
+
+test "a stroke stops cracking when the budget is spent" {
+  var game = Game(cove(budget: 2))
+  expect drag(edit game, [(2, 2), (5, 2)]) == :out_of_crack
+  expect game.drawn.size == 2
+}
+
+test "a second tap undoes the first" {
+  var game = Game(cove(budget: 1))
+  seam = seam_between(at(3, 1), at(3, 2))
+  expect toggle(edit game, seam) is none and game.crack_left() == 0
+  expect toggle(edit game, seam) is none and game.crack_left() == 1
+}
