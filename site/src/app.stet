@@ -1,20 +1,18 @@
-import browser
-import ./art/brush { fitted_pen }
-import ./art/ice { paint_cracks, paint_ice }
-import ./art/land { paint_land }
-import ./art/mesh { Mesh }
-import ./art/water { paint_water }
-import ./rules/levels { levels }
-
-fn paint(canvas: HTMLCanvasElement) {
-  chart = levels[10].chart
-  (pen, mesh) = (fitted_pen(canvas, 960), Mesh(chart))
-  paint_water(pen, mesh, chart)
-  paint_ice(pen, mesh, chart, chart.ice)
-  paint_land(pen, mesh, chart.land)
-  paint_cracks(pen, mesh, chart.cracks.keys(), 0.04)
-}
+import ./board { Board }
+import ./panel { Controls, Figures }
+import ./play
 
 view Page() {
-  <main><canvas role="img" aria-label="The chart" on.mount={paint(element)}></canvas></main>
+  <div class="page dark">
+    <header><h1>"Open Water " <span>"for Belugas"</span></h1></header>
+    <main>
+      <hgroup class="story">
+        <h2>{play.game.level.name}</h2>
+        <p>{play.game.level.story}</p>
+      </hgroup>
+      <div class="board"><Board/></div>
+      <Figures game={play.game}/>
+      <Controls/>
+    </main>
+  </div>
 }

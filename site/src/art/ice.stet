@@ -1,12 +1,10 @@
-// Sea ice, with its snow, its ridges and its cracks.
+// Sea ice, with its snow and its ridges.
 import browser
 import ../rules/chart { Chart }
 import ../rules/grid { Cell, Seam, columns, rows, seam_between }
 import ./brush { Pen, apart, fill, glow, line, stroke }
 import ./mesh { Mesh }
 import ./point { Point, center, jitter, noise, polar }
-
-pub const crack_color = "#0a2a44"
 
 // Paints these cells of the chart's ice, which may be the whole sheet or just a slab.
 pub fn paint_ice(pen: Pen, mesh: Mesh, chart: Chart, cells: Set<Cell>) {
@@ -80,10 +78,4 @@ fn paint_block(pen: Pen, top: Point, size: F64, twist: F64) {
   for i, color in ["#5f97c9", "#ffffff", "#c4e0f4"] {
     fill(pen, line([top, base[i], base[(i + 1) % 3]]), color)
   }
-}
-
-pub fn paint_cracks(pen: Pen, mesh: Mesh, seams: [Seam], width: F64) {
-  cracks = mesh.lines(seams)
-  stroke(pen, cracks, "rgb(110 200 230 / 0.55)", width + 0.07)
-  stroke(pen, cracks, crack_color, width)
 }

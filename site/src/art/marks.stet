@@ -1,0 +1,24 @@
+// What the player draws on the chart, and what the chart draws back.
+import browser
+import ../rules/game { Game }
+import ./brush { Pen, circle, fill, stroke }
+import ./mesh { Mesh }
+import ./point { Point }
+
+const ink = "#0a2a44"
+
+// Old cracks are thin and gray. The player's are wide, and bright enough to show along the shore.
+pub fn paint_game_cracks(pen: Pen, mesh: Mesh, game: Game) {
+  old_cracks = game.level.chart.cracks.filter(seam => game.chart.is_in_ice(seam))
+  stroke(pen, mesh.lines(old_cracks.keys()), "#48708f", 0.055)
+
+  fresh = mesh.lines(game.drawn.filter(seam => game.chart.is_in_ice(seam)).keys())
+  stroke(pen, fresh, "#6fd6f2", 0.17)
+  stroke(pen, fresh, ink, 0.085)
+}
+
+// The corner that the next crack would start from.
+pub fn paint_tip(pen: Pen, place: Point) {
+  fill(pen, circle(place, 0.12), "#ffffff")
+  stroke(pen, circle(place, 0.12), ink, 0.05)
+}

@@ -1,0 +1,65 @@
+// Paints each frame. The parts that are slow to paint are kept on canvases of their own, and are
+// only painted again when they change.
+import browser
+import ../rules/chart { Chart }
+import ../rules/game { Game }
+import ../rules/grid { Cell, Corner, columns, rows }
+import ./brush { Pen, fitted_pen }
+import ./ice { paint_ice }
+import ./land { paint_land }
+import ./marks { paint_game_cracks, paint_tip }
+import ./mesh { Mesh }
+import ./water { paint_water }
+
+// All that a frame shows.
+pub data Scene { game: Game, tip: Corner? }
+
+// A painter suits one level at one size.
+pub type Painter {
+  pub readonly level_name: Text,
+  pub readonly width: Int,
+  pen: Pen,
+  mesh: Mesh,
+  water: Pen,
+  land: Pen,
+  sheet: IceLayer,
+}
+
+data IceLayer { pen: Pen, cells: Set<Cell> = Set() }
+
+pub fn Painter.new(canvas: HTMLCanvasElement, width: Int, game: Game) -> Painter {
+  (chart, mesh) = (game.level.chart, Mesh(game.level.chart))
+  (water, land) = (new_layer(width), new_layer(width))
+  paint_water(water, mesh, chart)
+  paint_land(land, mesh, chart.land)
+  Painter {
+    level_name: game.level.name,
+    width,
+    pen: fitted_pen(canvas, width),
+    mesh,
+    water,
+    land,
+    sheet: IceLayer { pen: new_layer(width) },
+  }
+}
+
+fn new_layer(width: Int) -> Pen { fitted_pen(document.create_element("canvas"), width) }
+
+fn IceLayer.update(edit self, mesh: Mesh, chart: Chart, cells: Set<Cell>) {
+  if @cells.same_as(cells) { return }
+  @cells = cells
+  @pen.clear_rect(0, 0, columns, rows)
+  paint_ice(@pen, mesh, chart, cells)
+}
+
+fn Painter.show(self, layer: Pen) { @pen.draw_image(layer.canvas, 0, 0, columns, rows) }
+
+pub fn Painter.paint(edit self, scene: Scene) {
+  chart = scene.game.chart
+  @sheet.update(@mesh, chart, chart.ice)
+  @show(@water)
+  @show(@sheet.pen)
+  @show(@land)
+  paint_game_cracks(@pen, @mesh, scene.game)
+  if scene.tip is some(tip) { paint_tip(@pen, @mesh.at(tip)) }
+}

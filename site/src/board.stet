@@ -1,0 +1,43 @@
+// The canvas, with its pointer and its frames.
+import browser
+import ./art/point { Point }
+import ./art/scene { Painter, Scene }
+import ./play
+import ./rules/grid { columns, rows }
+
+const widest_canvas = 2048
+
+pub view Board() {
+  <canvas
+    id="chart"
+    role="img"
+    aria-label="The chart"
+    on.mount={await animate(element)}
+    on.pointerdown={if event.button == 0 { play.press(event.id, place_of(event)) }}
+    on.pointermove={play.move(event.id, place_of(event))}
+    on.pointerup={play.release(event.id, place_of(event))}
+    on.pointercancel={play.cancel(event.id)}
+    on.pointerleave={play.leave()}
+  ></canvas>
+}
+
+fn place_of(event: PointerEvent) -> Point {
+  Point { x: event.x / event.width * F64(columns), y: event.y / event.height * F64(rows) }
+}
+
+fn pixel_width(canvas: HTMLCanvasElement) -> Int {
+  (F64(canvas.client_width) * window.device_pixel_ratio).to_int_clamped(columns, widest_canvas)
+}
+
+fn animate(canvas: HTMLCanvasElement) {
+  var painter = Painter(canvas, pixel_width(canvas), play.game)
+  loop {
+    width = pixel_width(canvas)
+    if painter.width != width or painter.level_name != play.game.level.name {
+      painter = Painter(canvas, width, play.game)
+    }
+
+    painter.paint(Scene { game: play.game, tip: play.tip })
+    _ = await Window.next_frame()
+  }
+}

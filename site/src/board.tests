@@ -1,0 +1,68 @@
+import test_tabs { css }
+import ./player {
+  begin_stroke, chart, color, draw, first_notch, is_snow, is_water, open_game, pixels, point,
+  run_tide, tap, text_of,
+}
+
+with test_tabs
+
+test "a drag cracks the ice, and the tide takes the slab" {
+  tab = open_game()
+  expect text_of(tab, "#crack-left") == "8 of 8" and text_of(tab, "#breath") == "3 cells"
+  expect text_of(tab, "#ice") == "43 here, 0 carried off"
+  expect is_snow(color(tab, 7.5, 4.5))
+
+  draw(tab, first_notch)
+  expect text_of(tab, "#crack-left") == "5 of 8" and tab.count(css(".gauge .spent")) == 3
+  run_tide(tab)
+  expect text_of(tab, "#ice") == "42 here, 1 carried off"
+  expect is_water(color(tab, 7.5, 4.5)) and is_snow(color(tab, 8.5, 4.5))
+}
+
+test "a tap cracks a seam, and a second tap mends it" {
+  tab = open_game()
+  tap(tab, 9.5, 6.1)
+  expect text_of(tab, "#crack-left") == "7 of 8" and not is_snow(color(tab, 9.5, 6.0))
+  tap(tab, 9.5, 5.9)
+  expect text_of(tab, "#crack-left") == "8 of 8" and color(tab, 9.5, 6.0).r > 170
+}
+
+test "a stroke is one step of Undo, and a stroke that changes nothing is none" {
+  tab = open_game()
+  draw(tab, [(5, 6), (8, 6), (5, 6)])
+  draw(tab, [(13, 5), (15, 5)])
+  expect tab.is_disabled("Undo") and tab.is_disabled("Start over")
+  draw(tab, [(5, 6), (7, 6)])
+  draw(tab, [(5, 7), (8, 7)])
+  tab.click("Undo")
+  expect text_of(tab, "#crack-left") == "6 of 8"
+}
+
+test "a tide can be undone, and so can starting over" {
+  tab = open_game()
+  draw(tab, [(5, 4), (5, 5), (6, 5), (6, 4)])
+  run_tide(tab)
+  expect text_of(tab, ".tides .past") == "north" and text_of(tab, "[aria-current=step]") == "east"
+  tab.click("Start over")
+  expect text_of(tab, "#ice") == "43 here, 0 carried off"
+    and text_of(tab, "#crack-left") == "8 of 8"
+  tab.click("Undo")
+  expect text_of(tab, "#ice") == "42 here, 1 carried off"
+  tab.click("Undo")
+  expect text_of(tab, "#ice") == "43 here, 0 carried off"
+    and text_of(tab, "#crack-left") == "5 of 8"
+  expect tab.is_visible("Let the tide run north")
+}
+
+test "a second finger doesn't draw, and a touch that's canceled leaves nothing behind" {
+  tab = open_game()
+  cell = pixels(tab, 1.0)
+  tab.finger_down(css(chart), 5.0 * cell, 6.0 * cell)
+  tab.finger_down(css(chart), 5.0 * cell, 8.0 * cell, finger: 2)
+  tab.finger_move(css(chart), 9.0 * cell, 8.0 * cell, finger: 2)
+  tab.finger_up(finger: 2)
+  tab.finger_move(css(chart), 7.0 * cell, 6.0 * cell)
+  expect text_of(tab, "#crack-left") == "6 of 8"
+  tab.cancel_touch()
+  expect text_of(tab, "#crack-left") == "8 of 8" and tab.is_disabled("Undo")
+}

@@ -1,0 +1,56 @@
+// The figures and the buttons beside the chart.
+import icons { Icon }
+import ./play
+import ./rules/game { Game }
+
+pub view Figures(game: Game) {
+  <dl class="figures">
+    <div class="wide">
+      <dt>"Tides before the freeze"</dt>
+      <dd><Tides game={game}/></dd>
+    </div>
+    <div class="wide">
+      <dt>"Crack left"</dt>
+      <dd id="crack-left"><b>"{game.crack_left()}"</b>" of {game.level.budget}"</dd>
+      <dd class="gauge" aria-hidden="true">
+        for i in 0..game.level.budget { <i class.spent={i >= game.crack_left()}></i> }
+      </dd>
+    </div>
+    <div>
+      <dt>"Calf's breath"</dt>
+      <dd id="breath">{game.level.breath.with_noun("cell", "cells")}</dd>
+    </div>
+    <div>
+      <dt>"Ice"</dt>
+      <dd id="ice">"{game.chart.ice.size} here, {game.carried_off.size} carried off"</dd>
+    </div>
+  </dl>
+}
+
+view Tides(game: Game) {
+  <ol class="tides">
+    for turn, tide in game.level.tides key turn {
+      <li
+        class.past={turn < game.turn}
+        aria-current={if turn == game.turn { "step" } else { none }}
+      >
+        <Icon name={icons.arrow_up} class="to-{tide.name}"/>
+        {tide.name}
+      </li>
+    }
+  </ol>
+}
+
+pub view Controls() {
+  <div class="controls">
+    <button class="primary" disabled={play.game.tide() is none} on.click={play.run_tide()}>
+      if play.game.tide() is some(tide) { "Let the tide run {tide.name}" } else { "No more tides" }
+    </button>
+    <button disabled={not play.can_undo} on.click={play.undo_last()}>
+      <Icon name={icons.undo_2}/>"Undo"
+    </button>
+    <button disabled={play.is_untouched} on.click={play.start_over()}>
+      <Icon name={icons.rotate_ccw}/>"Start over"
+    </button>
+  </div>
+}

@@ -1,0 +1,41 @@
+// What a pointer at some place on the chart is pointing at.
+import ./art/point { Point }
+import ./rules/grid { Corner, Seam, columns, rows, seam_along }
+
+// A stroke only moves to a corner that's this near, so a shaky hand doesn't zigzag.
+const snap_distance = 0.42
+
+pub fn nearest_corner(place: Point) -> Corner {
+  Corner {
+    x: place.x.round().to_int_clamped(0, columns),
+    y: place.y.round().to_int_clamped(0, rows),
+  }
+}
+
+fn offset_from(corner: Corner, place: Point) -> Point {
+  place - Point { x: F64(corner.x), y: F64(corner.y) }
+}
+
+pub fn snapped_corner(place: Point) -> Corner? {
+  corner = nearest_corner(place)
+  if offset_from(corner, place).length() <= snap_distance { corner } else { none }
+}
+
+pub fn nearest_seam(place: Point) -> Seam? {
+  corner = nearest_corner(place)
+  offset = offset_from(corner, place)
+  if offset.x.abs() > offset.y.abs() {
+    seam_along(corner, Corner { ..corner, x: corner.x + if offset.x > 0.0 { 1 } else { -1 } })
+  } else {
+    seam_along(corner, Corner { ..corner, y: corner.y + if offset.y > 0.0 { 1 } else { -1 } })
+  }
+}
+
+expect snapped_corner(Point { x: 3.2, y: 4.9 }) == Corner { x: 3, y: 5 }
+expect snapped_corner(Point { x: 3.5, y: 4.9 }) is none
+
+expect nearest_seam(Point { x: 3.6, y: 4.9 })?.ends()
+  == (Corner { x: 3, y: 5 }, Corner { x: 4, y: 5 })
+
+expect nearest_seam(Point { x: 3.1, y: 4.3 })?.ends()
+  == (Corner { x: 3, y: 4 }, Corner { x: 3, y: 5 })
