@@ -6,6 +6,8 @@
   --background: #071522;
   --card: #0e2335;
   --popover: #0e2335;
+  --secondary: #17324a;
+  --muted-foreground: #93abc0;
   --gold: #ffd27a;
   --mint: #7fe8c8;
   --font-heading: "Iowan Old Style", "Palatino Linotype", Palatino, Georgia, serif;
@@ -71,6 +73,10 @@ main {
 .to-east { rotate: 90deg }
 .to-south { rotate: 180deg }
 .to-west { rotate: 270deg }
+
+.advice { grid-area: advice; display: flex; align-items: center; min-height: 4rem; margin: 0; padding: 0.5rem 0.8rem; border-radius: var(--radius); background: #ffffff0f; font-size: 0.9rem; line-height: 1.35 }
+.tone-good { background: #7fe8c81f; color: var(--mint) }
+.tone-warning { background: #ffd27a1c; color: var(--gold) }
 
 .controls { grid-area: controls; display: flex; flex-wrap: wrap; gap: 0.5rem }
 .controls button { flex: auto; min-height: 2.6rem }

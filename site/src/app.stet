@@ -1,5 +1,5 @@
 import ./board { Board }
-import ./panel { Controls, Figures }
+import ./panel { Controls, Figures, Status }
 import ./play
 
 view Page() {
@@ -12,6 +12,7 @@ view Page() {
       </hgroup>
       <div class="board"><Board/></div>
       <Figures game={play.game}/>
+      <Status/>
       <Controls/>
     </main>
   </div>

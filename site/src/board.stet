@@ -31,13 +31,20 @@ fn pixel_width(canvas: HTMLCanvasElement) -> Int {
 
 fn animate(canvas: HTMLCanvasElement) {
   var painter = Painter(canvas, pixel_width(canvas), play.game)
+  var last_frame = await Window.next_frame()
   loop {
+    now = await Window.next_frame()
+
+    // A hidden tab gets no frames, so the gap is limited.
+    seconds = min(now - last_frame, 250.0) / 1000.0
+    last_frame = now
     width = pixel_width(canvas)
     if painter.width != width or painter.level_name != play.game.level.name {
       painter = Painter(canvas, width, play.game)
     }
 
-    painter.paint(Scene { game: play.game, tip: play.tip })
-    _ = await Window.next_frame()
+    scene = Scene { game: play.game, forecast: play.forecast, tip: play.tip }
+    painter.advance(scene, seconds)
+    painter.paint(scene)
   }
 }

@@ -10,7 +10,7 @@ test "a drag cracks the ice, and the tide takes the slab" {
   tab = open_game()
   expect text_of(tab, "#crack-left") == "8 of 8" and text_of(tab, "#breath") == "3 cells"
   expect text_of(tab, "#ice") == "43 here, 0 carried off"
-  expect is_snow(color(tab, 7.5, 4.5))
+  expect is_snow(color(tab, 8.5, 4.5)) and not is_water(color(tab, 7.5, 4.5))
 
   draw(tab, first_notch)
   expect text_of(tab, "#crack-left") == "5 of 8" and tab.count(css(".gauge .spent")) == 3

@@ -1,5 +1,6 @@
 // The figures and the buttons beside the chart.
 import icons { Icon }
+import ./advice { advise }
 import ./play
 import ./rules/game { Game }
 
@@ -39,6 +40,12 @@ view Tides(game: Game) {
       </li>
     }
   </ol>
+}
+
+pub view Status() {
+  live advice = advise(play.game, play.forecast, play.refusal)
+
+  <p class="advice tone-{@advice.tone.name}" role="status">{@advice.text}</p>
 }
 
 pub view Controls() {

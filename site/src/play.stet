@@ -2,6 +2,7 @@
 import extra/undo
 import ./art/point { Point }
 import ./pointing { nearest_corner, nearest_seam, snapped_corner }
+import ./rules/forecast { Forecast }
 import ./rules/game { Game, Refusal }
 import ./rules/grid { Corner }
 import ./rules/levels { levels }
@@ -16,6 +17,7 @@ var history = undo.History<Game>.new()
 var drag: Drag? = none
 var hovered: Corner? = none
 
+pub live forecast = Forecast.of(@game)
 pub live can_undo = @history.can_undo()
 pub live is_untouched = @game.turn == 0 and @game.drawn.is_empty()
 pub live tip = if @drag is some(drag) { some(drag.stroke.tip) } else { @hovered }

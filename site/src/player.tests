@@ -42,7 +42,7 @@ pub fn run_tide(tab: BrowserTab) { tab.click(css(".controls .primary")) }
 pub fn text_of(tab: BrowserTab, selector: Str) -> Text { tab.texts(css(selector)).join("|") }
 
 pub fn color(tab: BrowserTab, x: F64, y: F64) -> TestColor {
-  wait(250ms)
+  wait(500ms)
   tab.color_at(css(chart), pixels(tab, x), pixels(tab, y))
 }
 

@@ -2,6 +2,7 @@
 // only painted again when they change.
 import browser
 import ../rules/chart { Chart }
+import ../rules/forecast { Forecast }
 import ../rules/game { Game }
 import ../rules/grid { Cell, Corner, columns, rows }
 import ./brush { Pen, fitted_pen }
@@ -9,10 +10,12 @@ import ./ice { paint_ice }
 import ./land { paint_land }
 import ./marks { paint_game_cracks, paint_tip }
 import ./mesh { Mesh }
-import ./water { paint_water }
+import ./omens { paint_forecast, paint_route, paint_snags }
+import ./point { Point, flow }
+import ./water { paint_current, paint_water }
 
 // All that a frame shows.
-pub data Scene { game: Game, tip: Corner? }
+pub data Scene { game: Game, forecast: Forecast, tip: Corner? }
 
 // A painter suits one level at one size.
 pub type Painter {
@@ -23,6 +26,9 @@ pub type Painter {
   water: Pen,
   land: Pen,
   sheet: IceLayer,
+  time: F64 = 0.0,
+  current: Point = Point {},  // In cells a second.
+  drift: Point = Point {},
 }
 
 data IceLayer { pen: Pen, cells: Set<Cell> = Set() }
@@ -54,12 +60,24 @@ fn IceLayer.update(edit self, mesh: Mesh, chart: Chart, cells: Set<Cell>) {
 
 fn Painter.show(self, layer: Pen) { @pen.draw_image(layer.canvas, 0, 0, columns, rows) }
 
+// Moves the water on. It takes a moment to swing round when the tide turns.
+pub fn Painter.advance(edit self, scene: Scene, seconds: F64) {
+  @time += seconds
+  setting = scene.game.tide().map(tide => flow(tide) * 0.5) else Point {}
+  @current = @current.toward(setting, 1.0 - (-3.0 * seconds).exp())
+  @drift += @current * seconds
+}
+
 pub fn Painter.paint(edit self, scene: Scene) {
   chart = scene.game.chart
   @sheet.update(@mesh, chart, chart.ice)
   @show(@water)
+  paint_current(@pen, @drift, @current, @time)
   @show(@sheet.pen)
+  if scene.game.tide() is some(tide) { paint_forecast(@pen, @mesh, scene.forecast, tide, @time) }
   @show(@land)
   paint_game_cracks(@pen, @mesh, scene.game)
+  if scene.forecast.is_advance { paint_route(@pen, scene.forecast.route, @time) }
+  paint_snags(@pen, scene.forecast.snags)
   if scene.tip is some(tip) { paint_tip(@pen, @mesh.at(tip)) }
 }

@@ -14,6 +14,8 @@ pub fn paint_water(pen: Pen, mesh: Mesh, chart: Chart) {
   pen.fill_rect(0, 0, columns, rows)
   paint_sea(pen, mesh, chart.sea)
   paint_shoals(pen, mesh, chart.shoals)
+  paint_name(pen, chart.sea, "Open", "sea", "#dff1ff")
+  paint_name(pen, chart.shoals, "Sandy", "shoals", "#0f5566")
 }
 
 fn paint_sea(pen: Pen, mesh: Mesh, sea: Set<Cell>) {
@@ -35,11 +37,11 @@ fn paint_sea(pen: Pen, mesh: Mesh, sea: Set<Cell>) {
 fn paint_shoals(pen: Pen, mesh: Mesh, shoals: Set<Cell>) {
   area = mesh.area(shoals)
   apart(pen, () => {
-    glow(pen, "#3fb0b0", 0.4)
-    fill(pen, area, "#7fbfae")
+    glow(pen, "#35a9c0", 0.4)
+    fill(pen, area, "#6cc6cb")
     pen.clip(area)
-    glow(pen, "#1f8c9c", 0.6)
-    for _ in 0..3 { stroke(pen, mesh.outline(shoals), "#3a9ea3", 0.14) }
+    glow(pen, "#1a86a8", 0.6)
+    for _ in 0..3 { stroke(pen, mesh.outline(shoals), "#2f9db4", 0.14) }
   })
 
   apart(pen, () => {
@@ -64,6 +66,41 @@ fn paint_sand_ripples(pen: Pen) {
       }
     })
 
-    stroke(pen, line(ripple), "rgb(245 235 190 / 0.26)", 0.05)
+    stroke(pen, line(ripple), "rgb(240 245 215 / 0.22)", 0.05)
+  }
+}
+
+// Streaks of foam show which way the tide is setting. `drift` is how far the water has moved so
+// far.
+pub fn paint_current(pen: Pen, drift: Point, velocity: Point, time: F64) {
+  for i in 0..150 {
+    start = Point { x: noise(i, 0, 1) * F64(columns), y: noise(i, 0, 2) * F64(rows) }
+    moved = start + drift * (0.6 + 0.8 * noise(i, 0, 3))
+    head = Point { x: moved.x.floor_mod(F64(columns)), y: moved.y.floor_mod(F64(rows)) }
+    shine = 0.2 + 0.17 * (time * 0.9 + F64(i)).sin()
+    stroke(pen, line([head, head - velocity * 0.55]), "rgb(205 240 255 / {shine})", 0.028)
+  }
+}
+
+// Writes two words in the middle of the widest stretch of these cells, if there's room.
+fn paint_name(pen: Pen, cells: Set<Cell>, first: Str, second: Str, color: Str) {
+  stretches = cells.map(cell => {
+    cells.map(other => center(other)).filter(place => (place - center(cell)).length() < 1.5)
+  })
+
+  if stretches.max_by(stretch => stretch.size) is some(widest) and widest.size >= 5 {
+    var middle = Point {}
+    for place in widest { middle += place / F64(widest.size) }
+
+    // Browsers round very small fonts, so this one is set large and then scaled down.
+    apart(pen, () => {
+      pen.translate(middle.x, middle.y)
+      pen.scale(0.01, 0.01)
+      pen.font = "italic 38px 'Iowan Old Style', Palatino, Georgia, serif"
+      pen.text_align = :center
+      pen.fill_style = color
+      pen.fill_text(first, 0, -8)
+      pen.fill_text(second, 0, 32)
+    })
   }
 }

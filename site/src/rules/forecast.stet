@@ -11,6 +11,7 @@ pub data Forecast {
   snags: List<Cell> = [],         // The first things that those would run into.
   in_reach: Set<Cell> = Set(),    // The ice where one more hole would then be within a breath.
   route: List<Cell> = [],
+  is_advance: Bool = false,  // Whether that route takes the pod beyond its own pool.
   is_escape: Bool = false,
 }
 
@@ -27,6 +28,7 @@ pub fn Forecast.of(game: Game) -> Forecast {
     snags: jammed.flat_map(slab => snags(after, slab, tide)),
     in_reach: Set.of(visited.flat_map(cell => cell.neighbors())).intersection(after.ice),
     route,
+    is_advance: route.any(cell => game.chart.ice.has(cell)),
     is_escape: after.sea.has(route[route.size - 1]),
   }
 }

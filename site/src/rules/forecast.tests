@@ -12,7 +12,7 @@ fn cove_with_loose(slabs: [List<Cell>]) -> Game {
 test "a hole is in reach if the calf has the breath for the ice before it" {
   forecast = Forecast.of(Game(cove()))
   expect forecast.in_reach.same_as(Set.of([at(2, 1), at(3, 1), at(4, 1), at(2, 2), at(3, 2)]))
-  expect forecast.route == [at(1, 1)] and not forecast.is_escape
+  expect forecast.route == [at(1, 1)] and not forecast.is_advance and not forecast.is_escape
   expect forecast.leaving.is_empty() and forecast.jammed.is_empty()
 }
 
@@ -28,7 +28,7 @@ test "the forecast is what then happens" {
   forecast = Forecast.of(game)
   passage = game.run_tide() else panic("the game isn't over")
   expect forecast.leaving == [passage.slabs] and forecast.route == passage.route
-  expect forecast.is_escape and game.outcome() == :escaped
+  expect forecast.is_advance and forecast.is_escape and game.outcome() == :escaped
 }
 
 test "the ice that leaves is made of whole slabs" (seed: Int, tide: Tide) {

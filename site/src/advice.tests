@@ -1,0 +1,54 @@
+import test_tabs
+import ./player { color, draw, first_notch, is_snow, open_game, run_tide, tap, text_of }
+
+with test_tabs
+
+test "the tint covers the ice where a hole would be in reach, and no more" {
+  tab = open_game()
+  expect text_of(tab, ".advice")
+    == "No ice is cut loose. A hole anywhere in the tinted ice is within the calf's breath."
+  (near, far) = (color(tab, 7.5, 6.5), color(tab, 8.5, 6.5))
+  expect is_snow(far) and near.g < far.g - 10
+}
+
+test "a slab that will leave turns green, and the advice says what the pod will do" {
+  tab = open_game()
+  draw(tab, [(5, 4), (5, 5), (6, 5), (6, 4)])
+  expect text_of(tab, ".advice") == "1 slab will drift north. The pod will move up."
+  slab = color(tab, 5.2, 4.8)
+  expect slab.g > slab.r + 40
+
+  tab.click("Undo")
+  draw(tab, [(9, 4), (9, 5), (10, 5), (10, 4)])
+  expect text_of(tab, ".advice")
+    == "1 slab will drift north. That won't bring the pod nearer to the sea yet."
+  draw(tab, first_notch)
+  expect text_of(tab, ".advice") == "This tide will open the way to the sea."
+}
+
+test "a slab that's blocked turns amber, with a cross on what's in its way" {
+  tab = open_game()
+  draw(tab, [(8, 6), (9, 6), (9, 7), (8, 7), (8, 6)])
+  expect text_of(tab, ".advice") == "1 loose slab is blocked to the north."
+  (slab, cross) = (color(tab, 8.5, 6.6), color(tab, 8.5, 5.5))
+  expect slab.r > slab.b + 20 and cross.r > 2 * cross.g
+
+  draw(tab, [(5, 4), (5, 5), (6, 5), (6, 4)])
+  expect text_of(tab, ".advice") == "1 slab will drift north, but 1 loose slab is blocked."
+}
+
+test "the player is told when the crack runs out, until they mend some" {
+  tab = open_game()
+  draw(tab, [(4, 6), (11, 6), (11, 7), (9, 7), (9, 8), (6, 8)])
+  expect text_of(tab, "#crack-left") == "0 of 8"
+  expect text_of(tab, ".advice") == "You've no crack left. Tap one of yours to mend it, or undo."
+  tap(tab, 5.5, 6.0)
+  expect text_of(tab, ".advice").starts_with("No ice is cut loose.")
+}
+
+test "the player is warned before a last tide that won't do" {
+  tab = open_game()
+  run_tide(tab)
+  expect text_of(tab, ".advice")
+    == "No ice is cut loose. It's the last tide, and the pod can't reach the sea yet."
+}
