@@ -11,7 +11,7 @@ view Page() {
         <p>{play.game.level.story}</p>
       </hgroup>
       <div class="board"><Board/></div>
-      <Figures game={play.game}/>
+      <Figures game={play.shown}/>
       <Status/>
       <Controls/>
     </main>

@@ -29,6 +29,16 @@ fn pixel_width(canvas: HTMLCanvasElement) -> Int {
   (F64(canvas.client_width) * window.device_pixel_ratio).to_int_clamped(columns, widest_canvas)
 }
 
+fn current_scene() -> Scene {
+  Scene {
+    game: play.game,
+    forecast: play.forecast,
+    playback: play.playback,
+    elapsed: play.elapsed,
+    tip: play.tip,
+  }
+}
+
 fn animate(canvas: HTMLCanvasElement) {
   var painter = Painter(canvas, pixel_width(canvas), play.game)
   var last_frame = await Window.next_frame()
@@ -43,8 +53,9 @@ fn animate(canvas: HTMLCanvasElement) {
       painter = Painter(canvas, width, play.game)
     }
 
-    scene = Scene { game: play.game, forecast: play.forecast, tip: play.tip }
-    painter.advance(scene, seconds)
+    play.pass_time(seconds)
+    scene = current_scene()
+    painter.advance(scene, if Window.matches_media(play.reduced_motion) { 0.0 } else { seconds })
     painter.paint(scene)
   }
 }

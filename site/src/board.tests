@@ -1,7 +1,7 @@
-import test_tabs { css }
+import test_tabs { becomes_true, css, wait }
 import ./player {
   begin_stroke, chart, color, draw, first_notch, is_snow, is_water, open_game, pixels, point,
-  run_tide, tap, text_of,
+  run_tide, start_tide, tap, text_of,
 }
 
 with test_tabs
@@ -65,4 +65,37 @@ test "a second finger doesn't draw, and a touch that's canceled leaves nothing b
   expect text_of(tab, "#crack-left") == "6 of 8"
   tab.cancel_touch()
   expect text_of(tab, "#crack-left") == "8 of 8" and tab.is_disabled("Undo")
+}
+
+test "a slab is seen to slide off, and nothing can be drawn until it has" {
+  tab = open_game()
+  draw(tab, [(5, 4), (5, 6), (6, 6), (6, 4)])
+  start_tide(tab)
+  expect text_of(tab, ".advice") == "The tide is running north…"
+  expect tab.is_disabled("Let the tide run north")
+  draw(tab, [(8, 6), (10, 6)])
+
+  // A second after it set off, the slab is halfway over the shoals.
+  wait(500ms)
+  expect is_snow(color(tab, 5.5, 2.2))
+  expect becomes_true(5s, () => tab.is_visible("Let the tide run east"))
+  expect text_of(tab, "#crack-left") == "3 of 8" and not is_snow(color(tab, 5.5, 2.2))
+}
+
+test "Undo stops a tide that's still running" {
+  tab = open_game()
+  draw(tab, first_notch)
+  start_tide(tab)
+  tab.click("Undo")
+  wait(5s)
+  expect text_of(tab, "#ice") == "43 here, 0 carried off"
+  expect text_of(tab, ".advice") == "This tide will open the way to the sea."
+}
+
+test "someone who asks for less motion sees a turn's end at once" {
+  tab = open_game()
+  tab.set_reduced_motion(true)
+  draw(tab, first_notch)
+  start_tide(tab)
+  expect text_of(tab, "#ice") == "42 here, 1 carried off"
 }

@@ -1,6 +1,6 @@
 // The figures and the buttons beside the chart.
 import icons { Icon }
-import ./advice { advise }
+import ./advice { Advice, advise }
 import ./play
 import ./rules/game { Game }
 
@@ -43,15 +43,19 @@ view Tides(game: Game) {
 }
 
 pub view Status() {
-  live advice = advise(play.game, play.forecast, play.refusal)
+  live advice = if play.playback is some(playback) {
+    Advice { text: "The tide is running {playback.passage.tide.name}…" }
+  } else {
+    advise(play.game, play.forecast, play.refusal)
+  }
 
   <p class="advice tone-{@advice.tone.name}" role="status">{@advice.text}</p>
 }
 
 pub view Controls() {
   <div class="controls">
-    <button class="primary" disabled={play.game.tide() is none} on.click={play.run_tide()}>
-      if play.game.tide() is some(tide) { "Let the tide run {tide.name}" } else { "No more tides" }
+    <button class="primary" disabled={not play.can_act} on.click={play.run_tide()}>
+      if play.shown.tide() is some(tide) { "Let the tide run {tide.name}" } else { "No more tides" }
     </button>
     <button disabled={not play.can_undo} on.click={play.undo_last()}>
       <Icon name={icons.undo_2}/>"Undo"

@@ -1,6 +1,7 @@
 // The game that's being played, and everything that the player can do to it.
 import extra/undo
 import ./art/point { Point }
+import ./playback { Playback }
 import ./pointing { nearest_corner, nearest_seam, snapped_corner }
 import ./rules/forecast { Forecast }
 import ./rules/game { Game, Refusal }
@@ -8,22 +9,37 @@ import ./rules/grid { Corner }
 import ./rules/levels { levels }
 import ./rules/stroke { Stroke, toggle }
 
+pub const reduced_motion = "(prefers-reduced-motion: reduce)"
+
 // `before` is kept so that the whole drag is one step of Undo.
 data Drag { pointer: Int, stroke: Stroke, before: Game }
 
 pub var game = Game(levels[0])
-pub var refusal: Refusal? = none  // Why the last seam that was tried didn't crack.
+pub var refusal: Refusal? = none    // Why the last seam that was tried didn't crack.
+pub var playback: Playback? = none  // The turn that's being shown. `game` is already past it.
+pub var elapsed = 0.0               // Seconds of that playback.
 var history = undo.History<Game>.new()
 var drag: Drag? = none
 var hovered: Corner? = none
 
-pub live forecast = Forecast.of(@game)
+// The figures wait for the picture, so that they don't give away how a turn ends.
+pub live shown = if @playback is some(playback) { playback.before } else { @game }
+pub live forecast = if @playback is none { Forecast.of(@game) } else { Forecast {} }
+pub live can_act = @playback is none and @game.outcome() == :playing
 pub live can_undo = @history.can_undo()
 pub live is_untouched = @game.turn == 0 and @game.drawn.is_empty()
-pub live tip = if @drag is some(drag) { some(drag.stroke.tip) } else { @hovered }
+
+pub live tip = if not @can_act {
+  none
+} else if @drag is some(drag) {
+  some(drag.stroke.tip)
+} else {
+  @hovered
+}
 
 // Only one pointer draws at a time, so a stray finger does nothing.
 pub fn press(pointer: Int, place: Point) {
+  if not @can_act { return }
   if @drag is some(drag) and drag.pointer != pointer { return }
   settle()
   @drag = Drag { pointer, stroke: Stroke(nearest_corner(place)), before: @game }
@@ -67,12 +83,25 @@ fn end_drag() {
 fn settle() {
   end_drag()
   @refusal = none
+  @playback = none
 }
 
 pub fn run_tide() {
+  if not @can_act { return }
   settle()
   before = copy @game
-  if @game.run_tide() is not none { @history.record(before) }
+  passage = @game.run_tide() else return
+  @history.record(before)
+  if Window.matches_media(reduced_motion) { return }
+  @playback = Playback { before, passage }
+  @elapsed = 0.0
+}
+
+pub fn pass_time(seconds: F64) {
+  if @playback is some(playback) {
+    @elapsed += seconds
+    if @elapsed >= playback.seconds() { @playback = none }
+  }
 }
 
 pub fn undo_last() {

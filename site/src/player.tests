@@ -1,5 +1,5 @@
 // What a player does at the page, for its tests. Places on the chart are given in cells.
-import test_tabs { BrowserTab, TestColor, css, open_blank_tab, wait }
+import test_tabs { BrowserTab, TestColor, becomes_true, css, open_blank_tab, wait }
 
 pub const chart = "#chart"
 
@@ -37,7 +37,12 @@ pub fn tap(tab: BrowserTab, x: F64, y: F64) {
   tab.pointer_up()
 }
 
-pub fn run_tide(tab: BrowserTab) { tab.click(css(".controls .primary")) }
+pub fn start_tide(tab: BrowserTab) { tab.click(css(".controls .primary")) }
+
+pub fn run_tide(tab: BrowserTab) {
+  start_tide(tab)
+  expect becomes_true(30s, () => not tab.has_text(css(".advice"), "The tide is running"))
+}
 
 pub fn text_of(tab: BrowserTab, selector: Str) -> Text { tab.texts(css(selector)).join("|") }
 

@@ -1,6 +1,7 @@
 // What the player draws on the chart, and what the chart draws back.
 import browser
 import ../rules/game { Game }
+import ../rules/grid { Seam }
 import ./brush { Pen, circle, fill, stroke }
 import ./mesh { Mesh }
 import ./point { Point }
@@ -9,12 +10,15 @@ const ink = "#0a2a44"
 
 // Old cracks are thin and gray. The player's are wide, and bright enough to show along the shore.
 pub fn paint_game_cracks(pen: Pen, mesh: Mesh, game: Game) {
-  old_cracks = game.level.chart.cracks.filter(seam => game.chart.is_in_ice(seam))
-  stroke(pen, mesh.lines(old_cracks.keys()), "#48708f", 0.055)
+  paint_hairlines(pen, mesh, game.level.chart.cracks.filter(seam => game.chart.is_in_ice(seam)))
 
   fresh = mesh.lines(game.drawn.filter(seam => game.chart.is_in_ice(seam)).keys())
   stroke(pen, fresh, "#6fd6f2", 0.17)
   stroke(pen, fresh, ink, 0.085)
+}
+
+pub fn paint_hairlines(pen: Pen, mesh: Mesh, cracks: Set<Seam>) {
+  stroke(pen, mesh.lines(cracks.keys()), "#48708f", 0.055)
 }
 
 // The corner that the next crack would start from.

@@ -1,21 +1,22 @@
 // Paints each frame. The parts that are slow to paint are kept on canvases of their own, and are
 // only painted again when they change.
 import browser
+import ../playback { Playback }
 import ../rules/chart { Chart }
 import ../rules/forecast { Forecast }
 import ../rules/game { Game }
 import ../rules/grid { Cell, Corner, columns, rows }
-import ./brush { Pen, fitted_pen }
+import ./brush { Pen, apart, fitted_pen }
 import ./ice { paint_ice }
 import ./land { paint_land }
-import ./marks { paint_game_cracks, paint_tip }
+import ./marks { paint_game_cracks, paint_hairlines, paint_tip }
 import ./mesh { Mesh }
 import ./omens { paint_forecast, paint_route, paint_snags }
 import ./point { Point, flow }
 import ./water { paint_current, paint_water }
 
 // All that a frame shows.
-pub data Scene { game: Game, forecast: Forecast, tip: Corner? }
+pub data Scene { game: Game, forecast: Forecast, playback: Playback?, elapsed: F64, tip: Corner? }
 
 // A painter suits one level at one size.
 pub type Painter {
@@ -26,6 +27,7 @@ pub type Painter {
   water: Pen,
   land: Pen,
   sheet: IceLayer,
+  slabs: IceLayer,
   time: F64 = 0.0,
   current: Point = Point {},  // In cells a second.
   drift: Point = Point {},
@@ -46,6 +48,7 @@ pub fn Painter.new(canvas: HTMLCanvasElement, width: Int, game: Game) -> Painter
     water,
     land,
     sheet: IceLayer { pen: new_layer(width) },
+    slabs: IceLayer { pen: new_layer(width) },
   }
 }
 
@@ -60,11 +63,18 @@ fn IceLayer.update(edit self, mesh: Mesh, chart: Chart, cells: Set<Cell>) {
 
 fn Painter.show(self, layer: Pen) { @pen.draw_image(layer.canvas, 0, 0, columns, rows) }
 
+fn current_in(scene: Scene) -> Point {
+  if scene.playback is some(playback) and playback.swum(scene.elapsed) < 0.0 {
+    return flow(playback.passage.tide) * 2.2
+  }
+
+  scene.game.tide().map(tide => flow(tide) * 0.5) else Point {}
+}
+
 // Moves the water on. It takes a moment to swing round when the tide turns.
 pub fn Painter.advance(edit self, scene: Scene, seconds: F64) {
   @time += seconds
-  setting = scene.game.tide().map(tide => flow(tide) * 0.5) else Point {}
-  @current = @current.toward(setting, 1.0 - (-3.0 * seconds).exp())
+  @current = @current.toward(current_in(scene), 1.0 - (-3.0 * seconds).exp())
   @drift += @current * seconds
 }
 
@@ -74,10 +84,23 @@ pub fn Painter.paint(edit self, scene: Scene) {
   @show(@water)
   paint_current(@pen, @drift, @current, @time)
   @show(@sheet.pen)
+  if scene.playback is some(playback) { @paint_drift(playback, scene.elapsed) }
   if scene.game.tide() is some(tide) { paint_forecast(@pen, @mesh, scene.forecast, tide, @time) }
   @show(@land)
   paint_game_cracks(@pen, @mesh, scene.game)
   if scene.forecast.is_advance { paint_route(@pen, scene.forecast.route, @time) }
   paint_snags(@pen, scene.forecast.snags)
   if scene.tip is some(tip) { paint_tip(@pen, @mesh.at(tip)) }
+}
+
+fn Painter.paint_drift(edit self, playback: Playback, elapsed: F64) {
+  (chart, cells) = (playback.before.chart, playback.passage.slabs)
+  @slabs.update(@mesh, chart, cells)
+  slide = playback.slide(elapsed)
+  apart(@pen, () => {
+    @pen.translate(slide.x, slide.y)
+    @show(@slabs.pen)
+    inner = chart.cracks.filter(seam => cells.has(seam.first) and cells.has(seam.second))
+    paint_hairlines(@pen, @mesh, inner)
+  })
 }

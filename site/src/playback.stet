@@ -1,0 +1,50 @@
+// The timing of a turn as it's shown: first the slabs drift off, and then the pod swims.
+import ./art/point { Point, center, flow }
+import ./rules/game { Game, Passage }
+import ./rules/grid { Cell, columns, rows }
+
+const cells_a_second = 3.4
+
+// The last whale is this many cells behind the first.
+pub const pod_length = 1.7
+
+pub data Playback { before: Game, passage: Passage }
+
+// How far the slabs have to go before the last of them is off the chart.
+fn Playback.drift_length(self) -> F64 {
+  lengths = @passage.slabs.map(cell => match @passage.tide {
+    :north => cell.y + 1
+    :east => columns - cell.x
+    :south => rows - cell.y
+    :west => cell.x + 1
+  })
+
+  F64(lengths.max() else 0) + 0.5
+}
+
+fn Playback.drift_seconds(self) -> F64 { 0.6 * @drift_length().sqrt() }
+
+pub fn Playback.seconds(self) -> F64 {
+  if @passage.route.size == 1 { return @drift_seconds() }
+  @drift_seconds() + (F64(@passage.route.size - 1) + pod_length) / cells_a_second
+}
+
+// Slabs are heavy, so they start slowly and gather speed.
+pub fn Playback.slide(self, elapsed: F64) -> Point {
+  flow(@passage.tide) * (@drift_length() * min(elapsed / @drift_seconds(), 1.0).powi(2))
+}
+
+// How many cells along the route the first whale is. It's negative until the slabs have gone.
+pub fn Playback.swum(self, elapsed: F64) -> F64 { (elapsed - @drift_seconds()) * cells_a_second }
+
+pub fn place_along(route: [Cell], distance: F64) -> Point {
+  passed = distance.floor().to_int_clamped(0, route.size - 1)
+  next = min(passed + 1, route.size - 1)
+  center(route[passed]).toward(center(route[next]), (distance - F64(passed)).clamp(0.0, 1.0))
+}
+
+// How many cells of ice a whale that's this far along has been under since it last had air.
+pub fn dive_along(route: [Cell], ice: Set<Cell>, distance: F64) -> Int {
+  at = distance.round().to_int_clamped(0, route.size - 1)
+  at - (route[..at + 1].find_last_where(cell => not ice.has(cell)) else 0)
+}
