@@ -1,4 +1,4 @@
-import test_tabs { becomes_true, css, wait }
+import test_tabs { BrowserTab, becomes_true, css, wait }
 import ./player {
   begin_stroke, chart, color, draw, first_notch, is_snow, is_water, open_game, pixels, point,
   run_tide, start_tide, tap, text_of,
@@ -98,4 +98,23 @@ test "someone who asks for less motion sees a turn's end at once" {
   draw(tab, first_notch)
   start_tide(tab)
   expect text_of(tab, "#ice") == "42 here, 1 carried off"
+}
+
+// Whether anything white shows in the water within a cell of this place.
+fn sees_whales(tab: BrowserTab, x: F64, y: F64) -> Bool {
+  wait(1s)
+  for i in 0..81 {
+    (across, down) = (x + F64(i % 9 - 4) / 4.0, y + F64(i / 9 - 4) / 4.0)
+    if tab.color_at(css(chart), pixels(tab, across), pixels(tab, down)).r > 230 { return true }
+  }
+
+  false
+}
+
+test "the whales leave their pool for the sea" {
+  tab = open_game()
+  expect sees_whales(tab, 2.5, 6.2) and not sees_whales(tab, 12.2, 5.3)
+  draw(tab, first_notch)
+  run_tide(tab)
+  expect sees_whales(tab, 12.2, 5.3) and not sees_whales(tab, 2.5, 6.2)
 }

@@ -1,7 +1,7 @@
 // Paints each frame. The parts that are slow to paint are kept on canvases of their own, and are
 // only painted again when they change.
 import browser
-import ../playback { Playback }
+import ../playback { Playback, dive_along }
 import ../rules/chart { Chart }
 import ../rules/forecast { Forecast }
 import ../rules/game { Game }
@@ -12,8 +12,10 @@ import ./land { paint_land }
 import ./marks { paint_game_cracks, paint_hairlines, paint_tip }
 import ./mesh { Mesh }
 import ./omens { paint_forecast, paint_route, paint_snags }
+import ./pod { Course, Pod, calf_lag }
 import ./point { Point, flow }
 import ./water { paint_current, paint_water }
+import ./whales { paint_blow, paint_breath, paint_shadows, paint_whales }
 
 // All that a frame shows.
 pub data Scene { game: Game, forecast: Forecast, playback: Playback?, elapsed: F64, tip: Corner? }
@@ -28,12 +30,13 @@ pub type Painter {
   land: Pen,
   sheet: IceLayer,
   slabs: IceLayer,
+  pod: Pod = Pod(),
   time: F64 = 0.0,
   current: Point = Point {},  // In cells a second.
   drift: Point = Point {},
 }
 
-data IceLayer { pen: Pen, cells: Set<Cell> = Set() }
+data IceLayer { pen: Pen, area: Path2D, cells: Set<Cell> = Set() }
 
 pub fn Painter.new(canvas: HTMLCanvasElement, width: Int, game: Game) -> Painter {
   (chart, mesh) = (game.level.chart, Mesh(game.level.chart))
@@ -47,8 +50,8 @@ pub fn Painter.new(canvas: HTMLCanvasElement, width: Int, game: Game) -> Painter
     mesh,
     water,
     land,
-    sheet: IceLayer { pen: new_layer(width) },
-    slabs: IceLayer { pen: new_layer(width) },
+    sheet: IceLayer { pen: new_layer(width), area: Path2D() },
+    slabs: IceLayer { pen: new_layer(width), area: Path2D() },
   }
 }
 
@@ -57,6 +60,7 @@ fn new_layer(width: Int) -> Pen { fitted_pen(document.create_element("canvas"), 
 fn IceLayer.update(edit self, mesh: Mesh, chart: Chart, cells: Set<Cell>) {
   if @cells.same_as(cells) { return }
   @cells = cells
+  @area = mesh.area(cells)
   @pen.clear_rect(0, 0, columns, rows)
   paint_ice(@pen, mesh, chart, cells)
 }
@@ -71,11 +75,17 @@ fn current_in(scene: Scene) -> Point {
   scene.game.tide().map(tide => flow(tide) * 0.5) else Point {}
 }
 
-// Moves the water on. It takes a moment to swing round when the tide turns.
+fn course_in(scene: Scene) -> Course {
+  playback = scene.playback else return Course { route: [scene.game.pod], swum: 0.0 }
+  Course { route: playback.passage.route, swum: playback.swum(scene.elapsed) }
+}
+
+// Moves the whales and the water on. The water takes a moment to swing round when the tide turns.
 pub fn Painter.advance(edit self, scene: Scene, seconds: F64) {
   @time += seconds
   @current = @current.toward(current_in(scene), 1.0 - (-3.0 * seconds).exp())
   @drift += @current * seconds
+  @pod.advance(scene.game.chart, course_in(scene), seconds)
 }
 
 pub fn Painter.paint(edit self, scene: Scene) {
@@ -83,13 +93,16 @@ pub fn Painter.paint(edit self, scene: Scene) {
   @sheet.update(@mesh, chart, chart.ice)
   @show(@water)
   paint_current(@pen, @drift, @current, @time)
+  paint_whales(@pen, @pod)
   @show(@sheet.pen)
+  paint_shadows(@pen, @pod, @sheet.area)
   if scene.playback is some(playback) { @paint_drift(playback, scene.elapsed) }
   if scene.game.tide() is some(tide) { paint_forecast(@pen, @mesh, scene.forecast, tide, @time) }
   @show(@land)
   paint_game_cracks(@pen, @mesh, scene.game)
   if scene.forecast.is_advance { paint_route(@pen, scene.forecast.route, @time) }
   paint_snags(@pen, scene.forecast.snags)
+  @paint_breathing(scene)
   if scene.tip is some(tip) { paint_tip(@pen, @mesh.at(tip)) }
 }
 
@@ -103,4 +116,13 @@ fn Painter.paint_drift(edit self, playback: Playback, elapsed: F64) {
     inner = chart.cracks.filter(seam => cells.has(seam.first) and cells.has(seam.second))
     paint_hairlines(@pen, @mesh, inner)
   })
+}
+
+fn Painter.paint_breathing(self, scene: Scene) {
+  for blow in @pod.blows { paint_blow(@pen, blow) }
+  course = course_in(scene)
+  if course.swum > 0.0 and @pod.whales.first_where(whale => whale.is_calf) is some(calf) {
+    used = dive_along(course.route, scene.game.chart.ice, course.swum - calf_lag)
+    paint_breath(@pen, calf.place, scene.game.level.breath, used)
+  }
 }
