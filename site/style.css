@@ -59,7 +59,9 @@ main {
 .figures > div { display: grid; gap: 0.3rem }
 .figures .wide { grid-column: 1 / -1 }
 .figures dd { margin: 0; font-variant-numeric: tabular-nums }
-.figures dt { color: var(--muted-foreground); font-size: 0.72rem; font-weight: 600; letter-spacing: 0.07em; text-transform: uppercase }
+.figures .spread { display: flex; align-items: baseline; justify-content: space-between }
+.figures small { color: var(--muted-foreground) }
+.figures dt, .story .eyebrow { color: var(--muted-foreground); font-size: 0.72rem; font-weight: 600; letter-spacing: 0.07em; text-transform: uppercase }
 .figures b { font-size: 1.5rem; line-height: 1 }
 
 .gauge { display: flex; gap: 2px; height: 0.55rem }
@@ -81,6 +83,45 @@ main {
 .controls { grid-area: controls; display: flex; flex-wrap: wrap; gap: 0.5rem }
 .controls button { flex: auto; min-height: 2.6rem }
 .controls .primary { width: 100%; min-height: 3.1rem; font-size: 1.05rem; font-weight: 600 }
+
+.stars { display: inline-flex; gap: 0.12em; color: #ffffff38 }
+.stars svg { width: 1em; height: 1em }
+.stars .earned { color: var(--gold); fill: currentColor }
+
+.ending {
+  position: absolute;
+  inset: 50% auto auto 50%;
+  translate: -50% -50%;
+  display: grid;
+  justify-items: center;
+  gap: 0.6rem;
+  width: min(22rem, 88%);
+  padding: 1.4rem;
+  border: 1px solid #ffffff26;
+  border-radius: 16px;
+  background: #081b2ce8;
+  box-shadow: 0 16px 48px #0009;
+  text-align: center;
+  animation: surface 0.5s ease-out;
+}
+
+.ending .stars { font-size: 2.1rem }
+.ending h2 { font-size: 1.7rem }
+.ending p { color: #b9cddd }
+.ending footer { display: flex; gap: 0.5rem; margin-top: 0.4rem }
+@keyframes surface { from { opacity: 0; scale: 0.94 } }
+@media (prefers-reduced-motion: reduce) { .ending { animation: none } }
+
+dialog > header { display: flex; align-items: center; gap: 1rem }
+dialog > header h2 { margin-inline-end: auto; font-size: 1.5rem }
+#total-stars { color: var(--gold) }
+
+.atlas { width: min(52rem, 100% - 1.5rem); max-width: none }
+.atlas ol { display: grid; grid-template-columns: repeat(auto-fill, minmax(min(10.5rem, 45%), 1fr)); gap: 0.5rem; margin: 0; padding: 0; list-style: none }
+.atlas li { margin: 0 }
+.atlas li button { display: grid; gap: 0.25rem; width: 100%; padding: 0.4rem; border-radius: 12px; font-size: 0.875rem; text-align: start }
+.atlas li button:hover, .atlas [aria-current=true] { background: #ffffff17 }
+.atlas canvas { width: 100%; border-radius: 8px }
 
 /* On a phone or an upright tablet, the panel goes above and below the chart. */
 @media (max-width: 40rem), (max-aspect-ratio: 1) {

@@ -12,7 +12,12 @@ pub view Figures(game: Game) {
     </div>
     <div class="wide">
       <dt>"Crack left"</dt>
-      <dd id="crack-left"><b>"{game.crack_left()}"</b>" of {game.level.budget}"</dd>
+      <dd class="spread">
+        <span id="crack-left"><b>"{game.crack_left()}"</b>" of {game.level.budget}"</span>
+        <small id="par">
+          "Use {game.level.par()} for three stars, {game.level.two_star_length()} for two"
+        </small>
+      </dd>
       <dd class="gauge" aria-hidden="true">
         for i in 0..game.level.budget { <i class.spent={i >= game.crack_left()}></i> }
       </dd>
@@ -54,7 +59,7 @@ pub view Status() {
 
 pub view Controls() {
   <div class="controls">
-    <button class="primary" disabled={not play.can_act} on.click={play.run_tide()}>
+    <button class="primary" aria-disabled={not play.can_act} on.click={play.run_tide()}>
       if play.shown.tide() is some(tide) { "Let the tide run {tide.name}" } else { "No more tides" }
     </button>
     <button disabled={not play.can_undo} on.click={play.undo_last()}>

@@ -8,13 +8,15 @@ import ./rules/game { Game, Refusal }
 import ./rules/grid { Corner }
 import ./rules/levels { levels }
 import ./rules/stroke { Stroke, toggle }
+import ./saved
 
 pub const reduced_motion = "(prefers-reduced-motion: reduce)"
 
 // `before` is kept so that the whole drag is one step of Undo.
 data Drag { pointer: Int, stroke: Stroke, before: Game }
 
-pub var game = Game(levels[0])
+pub var index = saved.progress.last_index()  // Which of the levels is open.
+pub var game = Game(levels[@index])
 pub var refusal: Refusal? = none    // Why the last seam that was tried didn't crack.
 pub var playback: Playback? = none  // The turn that's being shown. `game` is already past it.
 pub var elapsed = 0.0               // Seconds of that playback.
@@ -92,6 +94,7 @@ pub fn run_tide() {
   before = copy @game
   passage = @game.run_tide() else return
   @history.record(before)
+  if @game.outcome() == :escaped { saved.record_win(@game.level.name, @game.drawn.size) }
   if Window.matches_media(reduced_motion) { return }
   @playback = Playback { before, passage }
   @elapsed = 0.0
@@ -115,4 +118,12 @@ pub fn start_over() {
   if @is_untouched { return }
   @history.record(@game)
   @game = Game(@game.level)
+}
+
+pub fn open(level_index: Int) {
+  settle()
+  @index = level_index
+  @game = Game(levels[level_index])
+  @history.clear()
+  saved.record_visit(@game.level.name)
 }

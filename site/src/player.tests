@@ -56,3 +56,10 @@ pub fn is_water(color: TestColor) -> Bool { color.r < 60 and color.b > color.r +
 
 // The cut that wins the first level, for a length of 3.
 pub const first_notch: List<(Int, Int)> = [(7, 4), (7, 5), (8, 5), (8, 4)]
+
+pub fn choose_level(tab: BrowserTab, number: Int) {
+  tab.click("Levels")
+  tab.click(css(".atlas li:nth-child({number}) button"))
+}
+
+pub fn stars_in(tab: BrowserTab, selector: Str) -> Int { tab.count(css("{selector} .earned")) }

@@ -6,6 +6,7 @@ import ../rules/chart { Chart }
 import ../rules/forecast { Forecast }
 import ../rules/game { Game }
 import ../rules/grid { Cell, Corner, columns, rows }
+import ../rules/level { Level }
 import ./brush { Pen, apart, fitted_pen }
 import ./ice { paint_ice }
 import ./land { paint_land }
@@ -125,4 +126,13 @@ fn Painter.paint_breathing(self, scene: Scene) {
     used = dive_along(course.route, scene.game.chart.ice, course.swum - calf_lag)
     paint_breath(@pen, calf.place, scene.game.level.breath, used)
   }
+}
+
+// A small picture of a level as it begins.
+pub fn paint_thumbnail(canvas: HTMLCanvasElement, level: Level) {
+  (pen, mesh, chart) = (fitted_pen(canvas, 320), Mesh(level.chart), level.chart)
+  paint_water(pen, mesh, chart)
+  paint_ice(pen, mesh, chart, chart.ice)
+  paint_land(pen, mesh, chart.land)
+  paint_hairlines(pen, mesh, chart.cracks.filter(seam => chart.is_in_ice(seam)))
 }
