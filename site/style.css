@@ -51,6 +51,8 @@ main {
   -webkit-tap-highlight-color: transparent;
 }
 
+.hint { position: absolute; inset: auto 0 0.6rem; width: fit-content; max-width: 96%; margin: 0 auto; padding: 0.3rem 0.9rem; border-radius: 99px; background: #081b2ce0; color: var(--gold); font-size: 0.9rem; pointer-events: none }
+
 .story { grid-area: story; display: grid; gap: 0.3rem }
 .story h2 { font-size: 1.8rem; line-height: 1.15 }
 .story p { color: #b9cddd; font-size: 0.95rem; line-height: 1.5 }
@@ -82,6 +84,7 @@ main {
 
 .controls { grid-area: controls; display: flex; flex-wrap: wrap; gap: 0.5rem }
 .controls button { flex: auto; min-height: 2.6rem }
+.controls [aria-pressed=true] { color: var(--gold) }
 .controls .primary { width: 100%; min-height: 3.1rem; font-size: 1.05rem; font-weight: 600 }
 
 .stars { display: inline-flex; gap: 0.12em; color: #ffffff38 }
@@ -133,4 +136,5 @@ dialog > header h2 { margin-inline-end: auto; font-size: 1.5rem }
   .story p { font-size: 0.875rem; line-height: 1.4 }
   .board { margin-inline: -0.75rem }
   #chart { border-radius: 0 }
+  .hint { bottom: 0.15rem; padding-block: 0.1rem; font-size: 0.75rem }
 }

@@ -1,5 +1,7 @@
 import test_tabs
-import ./player { color, draw, first_notch, is_snow, open_game, run_tide, tap, text_of }
+import ./player {
+  choose_level, color, draw, first_notch, is_snow, open_game, run_tide, tap, text_of,
+}
 
 with test_tabs
 
@@ -51,4 +53,29 @@ test "the player is warned before a last tide that won't do" {
   run_tide(tab)
   expect text_of(tab, ".advice")
     == "No ice is cut loose. It's the last tide, and the pod can't reach the sea yet."
+}
+
+test "the first level shows its hint, and the others wait to be asked" {
+  tab = open_game()
+  expect text_of(tab, ".hint") == "Cut along the dashed line."
+  (dashed, plain) = (color(tab, 7.5, 5.0), color(tab, 9.5, 5.0))
+  expect dashed.r > dashed.b + 40 and plain.r < plain.b
+  draw(tab, first_notch)
+  expect text_of(tab, ".hint") == "Now let the tide run."
+
+  choose_level(tab, 2)
+  expect text_of(tab, ".hint") == ""
+  tab.click("Hint")
+  run_tide(tab)
+  expect text_of(tab, ".hint") == "The way we know won't work from here. Undo to see it."
+  tab.click("Undo")
+  expect text_of(tab, ".hint") == "Cut along the dashed line."
+}
+
+test "the player is told why a ridge won't crack" {
+  tab = open_game()
+  choose_level(tab, 5)
+  tap(tab, 4.0, 2.5)
+  expect text_of(tab, ".advice") == "That ridge is too thick to cut through. Go along its edge."
+  expect text_of(tab, "#crack-left") == "22 of 22"
 }

@@ -4,6 +4,7 @@ import ./art/point { Point }
 import ./art/scene { Painter, Scene }
 import ./play
 import ./rules/grid { columns, rows }
+import ./rules/hint { Hint }
 
 const widest_canvas = 2048
 
@@ -19,6 +20,15 @@ pub view Board() {
     on.pointercancel={play.cancel(event.id)}
     on.pointerleave={play.leave()}
   ></canvas>
+  if play.hint is some(hint) { <p class="hint">{describe(hint)}</p> }
+}
+
+fn describe(hint: Hint) -> Text {
+  match hint {
+    :cut(_) => "Cut along the dashed line."
+    :run_tide => "Now let the tide run."
+    :off_course => "The way we know won't work from here. Undo to see it."
+  }
 }
 
 fn place_of(event: PointerEvent) -> Point {
@@ -35,6 +45,7 @@ fn current_scene() -> Scene {
     forecast: play.forecast,
     playback: play.playback,
     elapsed: play.elapsed,
+    hint: if play.hint is some(:cut(seams)) { seams } else { [] },
     tip: play.tip,
   }
 }

@@ -68,5 +68,8 @@ pub view Controls() {
     <button disabled={play.is_untouched} on.click={play.start_over()}>
       <Icon name={icons.rotate_ccw}/>"Start over"
     </button>
+    <button aria-pressed={play.shows_hint} on.click={play.toggle_hint()}>
+      <Icon name={icons.lightbulb}/>"Hint"
+    </button>
   </div>
 }

@@ -6,6 +6,7 @@ import ./pointing { nearest_corner, nearest_seam, snapped_corner }
 import ./rules/forecast { Forecast }
 import ./rules/game { Game, Refusal }
 import ./rules/grid { Corner }
+import ./rules/hint { hint_for }
 import ./rules/levels { levels }
 import ./rules/stroke { Stroke, toggle }
 import ./saved
@@ -20,6 +21,7 @@ pub var game = Game(levels[@index])
 pub var refusal: Refusal? = none    // Why the last seam that was tried didn't crack.
 pub var playback: Playback? = none  // The turn that's being shown. `game` is already past it.
 pub var elapsed = 0.0               // Seconds of that playback.
+pub var shows_hint = @index == 0    // The first level is the tutorial.
 var history = undo.History<Game>.new()
 var drag: Drag? = none
 var hovered: Corner? = none
@@ -28,6 +30,7 @@ var hovered: Corner? = none
 pub live shown = if @playback is some(playback) { playback.before } else { @game }
 pub live forecast = if @playback is none { Forecast.of(@game) } else { Forecast {} }
 pub live can_act = @playback is none and @game.outcome() == :playing
+pub live hint = if @shows_hint and @can_act { hint_for(@game) } else { none }
 pub live can_undo = @history.can_undo()
 pub live is_untouched = @game.turn == 0 and @game.drawn.is_empty()
 
@@ -120,10 +123,13 @@ pub fn start_over() {
   @game = Game(@game.level)
 }
 
+pub fn toggle_hint() { @shows_hint = not @shows_hint }
+
 pub fn open(level_index: Int) {
   settle()
   @index = level_index
   @game = Game(levels[level_index])
   @history.clear()
+  @shows_hint = level_index == 0
   saved.record_visit(@game.level.name)
 }

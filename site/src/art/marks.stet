@@ -2,7 +2,7 @@
 import browser
 import ../rules/game { Game }
 import ../rules/grid { Seam }
-import ./brush { Pen, circle, fill, stroke }
+import ./brush { Pen, apart, circle, fill, stroke }
 import ./mesh { Mesh }
 import ./point { Point }
 
@@ -19,6 +19,15 @@ pub fn paint_game_cracks(pen: Pen, mesh: Mesh, game: Game) {
 
 pub fn paint_hairlines(pen: Pen, mesh: Mesh, cracks: Set<Seam>) {
   stroke(pen, mesh.lines(cracks.keys()), "#48708f", 0.055)
+}
+
+pub fn paint_hint(pen: Pen, mesh: Mesh, seams: [Seam], time: F64) {
+  apart(pen, () => {
+    lines = mesh.lines(seams)
+    stroke(pen, lines, "rgb(255 214 120 / {0.6 + 0.25 * (time * 3.0).cos()})", 0.22)
+    pen.set_line_dash([0.12, 0.14])
+    stroke(pen, lines, "#a8480a", 0.065)
+  })
 }
 
 // The corner that the next crack would start from.

@@ -5,12 +5,12 @@ import ../playback { Playback, dive_along }
 import ../rules/chart { Chart }
 import ../rules/forecast { Forecast }
 import ../rules/game { Game }
-import ../rules/grid { Cell, Corner, columns, rows }
+import ../rules/grid { Cell, Corner, Seam, columns, rows }
 import ../rules/level { Level }
 import ./brush { Pen, apart, fitted_pen }
 import ./ice { paint_ice }
 import ./land { paint_land }
-import ./marks { paint_game_cracks, paint_hairlines, paint_tip }
+import ./marks { paint_game_cracks, paint_hairlines, paint_hint, paint_tip }
 import ./mesh { Mesh }
 import ./omens { paint_forecast, paint_route, paint_snags }
 import ./pod { Course, Pod, calf_lag }
@@ -19,7 +19,14 @@ import ./water { paint_current, paint_water }
 import ./whales { paint_blow, paint_breath, paint_shadows, paint_whales }
 
 // All that a frame shows.
-pub data Scene { game: Game, forecast: Forecast, playback: Playback?, elapsed: F64, tip: Corner? }
+pub data Scene {
+  game: Game,
+  forecast: Forecast,
+  playback: Playback?,
+  elapsed: F64,
+  hint: List<Seam>,
+  tip: Corner?,
+}
 
 // A painter suits one level at one size.
 pub type Painter {
@@ -101,6 +108,7 @@ pub fn Painter.paint(edit self, scene: Scene) {
   if scene.game.tide() is some(tide) { paint_forecast(@pen, @mesh, scene.forecast, tide, @time) }
   @show(@land)
   paint_game_cracks(@pen, @mesh, scene.game)
+  paint_hint(@pen, @mesh, scene.hint, @time)
   if scene.forecast.is_advance { paint_route(@pen, scene.forecast.route, @time) }
   paint_snags(@pen, scene.forecast.snags)
   @paint_breathing(scene)

@@ -19,7 +19,7 @@ pub const levels: List<Level> = [
 const first_breath = Level(
   name: "First Breath",
   story: "Seven cells of ice lie between the pod and the sea, and the calf can only swim under "
-    + "three. Drag along the dotted line to cut a slab loose, and then let the tide run.",
+    + "three. Drag along the dashed line to cut a slab loose, and then let the tide run.",
   breath: 3,
   budget: 8,
   tides: [:north, :east],

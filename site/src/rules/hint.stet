@@ -1,0 +1,27 @@
+// Hints come from a level's plan, and are only given if following it would still win.
+import ./game { Game }
+import ./grid { Seam }
+import ./level { cuts_to_free }
+
+pub type Hint = cut(List<Seam>) | run_tide | off_course
+
+pub fn hint_for(game: Game) -> Hint? {
+  if game.outcome() != :playing { return none }
+  if not plan_wins(game) { return :off_course }
+  cuts = planned_cuts(game)
+  if cuts.is_empty() { :run_tide } else { :cut(cuts) }
+}
+
+fn planned_cuts(game: Game) -> List<Seam> { cuts_to_free(game.chart, game.level.plan[game.turn]) }
+
+fn plan_wins(take game: Game) -> Bool {
+  while game.outcome() == :playing {
+    for seam in planned_cuts(game) {
+      game.crack(seam) catch _ { return false }
+    }
+
+    _ = game.run_tide()
+  }
+
+  game.outcome() == :escaped
+}
