@@ -126,6 +126,21 @@ dialog > header h2 { margin-inline-end: auto; font-size: 1.5rem }
 .atlas li button:hover, .atlas [aria-current=true] { background: #ffffff17 }
 .atlas canvas { width: 100%; border-radius: 8px }
 
+.help { width: min(38rem, 100% - 1.5rem); max-width: none }
+.help ol { display: grid; gap: 0.4rem; margin: 0; padding-inline-start: 1.25rem }
+.help li { margin: 0 }
+.help section { display: grid; gap: 0.4rem; font-size: 0.875rem }
+.help .shortcuts { grid-template-columns: 1fr auto 1fr auto; gap: 0.4rem 1.25rem }
+.legend { display: grid; grid-template-columns: repeat(auto-fill, minmax(15rem, 1fr)); gap: 0.5rem; padding: 0; font-size: 0.875rem }
+.legend li { display: flex; align-items: center; gap: 0.6rem }
+.legend i { flex: none; width: 1.4rem; height: 1.4rem; border-radius: 5px }
+.in-reach { background: #d5d8f6 }
+.leaving { background: #a3ebd8 }
+.jammed { background: repeating-linear-gradient(135deg, #f2dfb8 0 4px, #e6b974 4px 6px) }
+.ridge { background: #9cc6e6 }
+.shoal { background: #6cc6cb }
+.sea { background: #1461ab }
+
 /* On a phone or an upright tablet, the panel goes above and below the chart. */
 @media (max-width: 40rem), (max-aspect-ratio: 1) {
   .page { width: 100%; min-width: 0; padding-inline: 0.75rem }

@@ -1,18 +1,46 @@
 import icons { Icon }
+import widgets/shortcuts
 import ./atlas { Atlas }
 import ./board { Board }
+import ./commands { Action, commands }
 import ./ending { Ending }
+import ./help { Help }
 import ./panel { Controls, Figures, Status }
 import ./play
 import ./rules/levels { levels }
 
-var shows_atlas = false
+type Popup = atlas | help
+
+var popup: Popup? = none
+var listener = shortcuts.Listener()
+
+fn run(action: Action) {
+  match action {
+    :run_tide => play.run_tide()
+    :undo => play.undo_last()
+    :start_over => play.start_over()
+    :hint => play.toggle_hint()
+    :levels => @popup = :atlas
+    :help => @popup = :help
+  }
+}
 
 view Page() {
-  <div class="page dark">
+  <div
+    class="page dark"
+    on.keydown={if @listener.press(event, commands) is some(chosen) { run(chosen) }}
+  >
     <header>
       <h1>"Open Water " <span>"for Belugas"</span></h1>
-      <button class="ghost" on.click={@shows_atlas = true}><Icon name={icons.map}/>"Levels"</button>
+      <button class="ghost" on.click={@popup = :atlas}><Icon name={icons.map}/>"Levels"</button>
+      <button
+        class="ghost icon"
+        aria-label="How to play"
+        title="How to play"
+        on.click={@popup = :help}
+      >
+        <Icon name={icons.circle_question_mark}/>
+      </button>
     </header>
     <main>
       <hgroup class="story">
@@ -22,12 +50,13 @@ view Page() {
       </hgroup>
       <div class="board">
         <Board/>
-        <Ending game={play.shown} on.browse={@shows_atlas = true}/>
+        <Ending game={play.shown} on.browse={@popup = :atlas}/>
       </div>
       <Figures game={play.shown}/>
       <Status/>
       <Controls/>
     </main>
-    if @shows_atlas { <Atlas on.close={@shows_atlas = false}/> }
+    if @popup == :atlas { <Atlas on.close={@popup = none}/> }
+    if @popup == :help { <Help on.close={@popup = none}/> }
   </div>
 }

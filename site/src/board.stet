@@ -3,7 +3,7 @@ import browser
 import ./art/point { Point }
 import ./art/scene { Painter, Scene }
 import ./play
-import ./rules/grid { columns, rows }
+import ./rules/grid { Tide, columns, rows }
 import ./rules/hint { Hint }
 
 const widest_canvas = 2048
@@ -11,8 +11,11 @@ const widest_canvas = 2048
 pub view Board() {
   <canvas
     id="chart"
-    role="img"
-    aria-label="The chart"
+    role="application"
+    tabindex="0"
+    aria-label="Chart of the ice. The arrows move a cursor, and crack or mend while Shift is held."
+    on.keydown={press_key(event)}
+    on.blur={play.leave()}
     on.mount={await animate(element)}
     on.pointerdown={if event.button == 0 { play.press(event.id, place_of(event)) }}
     on.pointermove={play.move(event.id, place_of(event))}
@@ -21,6 +24,21 @@ pub view Board() {
     on.pointerleave={play.leave()}
   ></canvas>
   if play.hint is some(hint) { <p class="hint">{describe(hint)}</p> }
+}
+
+table arrow(key: Str) -> Tide? {
+  "ArrowUp"    => :north
+  "ArrowRight" => :east
+  "ArrowDown"  => :south
+  "ArrowLeft"  => :west
+  else         => none
+}
+
+fn press_key(event: KeyEvent) {
+  if event.alt or event.ctrl or event.meta { return }
+  way = arrow(event.key) else return
+  event.prevent_default()
+  play.step_cursor(way, is_cutting: event.shift)
 }
 
 fn describe(hint: Hint) -> Text {

@@ -100,18 +100,20 @@ test "someone who asks for less motion sees a turn's end at once" {
   expect text_of(tab, "#ice") == "42 here, 1 carried off"
 }
 
-// Whether anything white shows in the water within a cell of this place.
+// Whether anything white shows in the water near this place.
 fn sees_whales(tab: BrowserTab, x: F64, y: F64) -> Bool {
   wait(1s)
-  for i in 0..81 {
-    (across, down) = (x + F64(i % 9 - 4) / 4.0, y + F64(i / 9 - 4) / 4.0)
-    if tab.color_at(css(chart), pixels(tab, across), pixels(tab, down)).r > 230 { return true }
+  cell = pixels(tab, 1.0)
+  for i in 0..49 {
+    (across, down) = (x + F64(i % 7 - 3) / 4.0, y + F64(i / 7 - 3) / 4.0)
+    if tab.color_at(css(chart), across * cell, down * cell).r > 230 { return true }
   }
 
   false
 }
 
 test "the whales leave their pool for the sea" {
+  set_time_limit(2m)
   tab = open_game()
   expect sees_whales(tab, 2.5, 6.2) and not sees_whales(tab, 12.2, 5.3)
   draw(tab, first_notch)

@@ -5,7 +5,7 @@ import ./playback { Playback }
 import ./pointing { nearest_corner, nearest_seam, snapped_corner }
 import ./rules/forecast { Forecast }
 import ./rules/game { Game, Refusal }
-import ./rules/grid { Corner }
+import ./rules/grid { Corner, Tide, columns, rows, seam_along }
 import ./rules/hint { hint_for }
 import ./rules/levels { levels }
 import ./rules/stroke { Stroke, toggle }
@@ -73,6 +73,20 @@ pub fn cancel(pointer: Int) {
   if @drag is some(drag) and drag.pointer == pointer {
     @game = drag.before
     @drag = none
+  }
+}
+
+// The keyboard's cursor starts beside the pod.
+pub fn step_cursor(way: Tide, is_cutting: Bool = false) {
+  if not @can_act { return }
+  settle()
+  from = @hovered else Corner { x: @game.pod.x, y: @game.pod.y }
+  to = Corner { x: (from.x + way.dx).clamp(0, columns), y: (from.y + way.dy).clamp(0, rows) }
+  @hovered = to
+  if is_cutting and seam_along(from, to) is some(seam) {
+    before = copy @game
+    @refusal = toggle(edit @game, seam)
+    if @refusal is none { @history.record(before) }
   }
 }
 
