@@ -27,7 +27,7 @@ h1, h2 { font-family: var(--font-heading); font-weight: 500; letter-spacing: 0 }
 }
 
 .page > header { display: flex; align-items: center; gap: 0.25rem; height: 4.5rem }
-h1 { margin-inline-end: auto; font-size: 1.7rem; white-space: nowrap }
+h1 { margin: 0 auto 0 0; font-size: 1.7rem; white-space: nowrap }
 h1 span { color: var(--muted-foreground); font-style: italic }
 
 main {
@@ -57,9 +57,10 @@ main {
 .story h2 { font-size: 1.8rem; line-height: 1.15 }
 .story p { color: #b9cddd; font-size: 0.95rem; line-height: 1.5 }
 
-.figures { grid-area: figures; display: grid; grid-template-columns: auto 1fr; align-content: start; gap: 1rem 1.5rem; margin: 0 }
+.figures { grid-area: figures; display: grid; grid-template: "tides tides" "crack crack" ". ." / auto 1fr; align-content: start; gap: 1rem 1.5rem; margin: 0 }
 .figures > div { display: grid; gap: 0.3rem }
-.figures .wide { grid-column: 1 / -1 }
+.tides-figure { grid-area: tides }
+.crack-figure { grid-area: crack }
 .figures dd { margin: 0; font-variant-numeric: tabular-nums }
 .figures .spread { display: flex; align-items: baseline; justify-content: space-between }
 .figures small { color: var(--muted-foreground) }
@@ -84,7 +85,7 @@ main {
 
 .controls { grid-area: controls; display: flex; flex-wrap: wrap; gap: 0.5rem }
 .controls button { flex: auto; min-height: 2.6rem }
-.controls [aria-pressed=true] { color: var(--gold) }
+.controls [aria-pressed=true] { background: #ffd27a24; color: var(--gold) }
 .controls .primary { width: 100%; min-height: 3.1rem; font-size: 1.05rem; font-weight: 600 }
 
 .stars { display: inline-flex; gap: 0.12em; color: #ffffff38 }
@@ -102,12 +103,13 @@ main {
   padding: 1.4rem;
   border: 1px solid #ffffff26;
   border-radius: 16px;
-  background: #081b2ce8;
+  background: #081b2cf5;
   box-shadow: 0 16px 48px #0009;
   text-align: center;
   animation: surface 0.5s ease-out;
 }
 
+.ending > * { margin: 0 }
 .ending .stars { font-size: 2.1rem }
 .ending h2 { font-size: 1.7rem }
 .ending p { color: #b9cddd }
@@ -117,7 +119,7 @@ main {
 
 dialog > header { display: flex; align-items: center; gap: 1rem }
 dialog > header h2 { margin-inline-end: auto; font-size: 1.5rem }
-#total-stars { color: var(--gold) }
+#total-stars { margin: 0; color: var(--gold) }
 
 .atlas { width: min(52rem, 100% - 1.5rem); max-width: none }
 .atlas ol { display: grid; grid-template-columns: repeat(auto-fill, minmax(min(10.5rem, 45%), 1fr)); gap: 0.5rem; margin: 0; padding: 0; list-style: none }
@@ -127,10 +129,11 @@ dialog > header h2 { margin-inline-end: auto; font-size: 1.5rem }
 .atlas canvas { width: 100%; border-radius: 8px }
 
 .help { width: min(38rem, 100% - 1.5rem); max-width: none }
-.help ol { display: grid; gap: 0.4rem; margin: 0; padding-inline-start: 1.25rem }
+.help ol { display: grid; gap: 0.4rem; margin: 0 0 1.25rem; padding-inline-start: 1.25rem }
 .help li { margin: 0 }
-.help section { display: grid; gap: 0.4rem; font-size: 0.875rem }
-.help .shortcuts { grid-template-columns: 1fr auto 1fr auto; gap: 0.4rem 1.25rem }
+.help section > * { margin: 0 }
+.help section { display: grid; gap: 0.4rem; margin-top: 1.25rem; font-size: 0.875rem }
+.help .shortcuts { display: grid; grid-template-columns: 1fr 1fr; gap: 0 1.5rem }
 .legend { display: grid; grid-template-columns: repeat(auto-fill, minmax(15rem, 1fr)); gap: 0.5rem; padding: 0; font-size: 0.875rem }
 .legend li { display: flex; align-items: center; gap: 0.6rem }
 .legend i { flex: none; width: 1.4rem; height: 1.4rem; border-radius: 5px }
@@ -146,10 +149,15 @@ dialog > header h2 { margin-inline-end: auto; font-size: 1.5rem }
   .page { width: 100%; min-width: 0; padding-inline: 0.75rem }
   .page > header { height: 3.25rem }
   h1 { font-size: 1.15rem }
-  main { grid-template: "story" "board" "advice" "controls" "figures" / minmax(0, 1fr); gap: 0.7rem }
+  main {
+    grid-template: "story story" "board board" "crack crack" "advice advice" "controls controls" "tides tides" ". ." / auto minmax(0, 1fr);
+    gap: 0.7rem 1.5rem;
+  }
+
+  .figures { display: contents }
   .story h2 { font-size: 1.4rem }
   .story p { font-size: 0.875rem; line-height: 1.4 }
   .board { margin-inline: -0.75rem }
-  #chart { border-radius: 0 }
+  #chart { border-radius: 0; box-shadow: none }
   .hint { bottom: 0.15rem; padding-block: 0.1rem; font-size: 0.75rem }
 }

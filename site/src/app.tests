@@ -1,5 +1,5 @@
 import test_tabs { becomes_true, css }
-import ./player { begin_stroke, chart, open_game, point, text_of }
+import ./player { begin_stroke, chart, draw, first_notch, open_game, point, text_of }
 
 with test_tabs
 
@@ -42,4 +42,17 @@ test "the game's keys do nothing while the help is open" {
   expect text_of(tab, ".hint") == ""
   tab.press("l")
   expect text_of(tab, "dialog h2") == "Levels"
+}
+
+test "on a phone, the chart, the crack that's left and the main button all fit the first screen" {
+  tab = open_game()
+  tab.resize(360, 740)
+  expect not tab.overflows_horizontally(css("html"))
+  for part in [chart, "#crack-left", ".controls .primary"] {
+    box = tab.bounding_box(css(part))
+    expect box.y + box.height <= 740.0
+  }
+
+  draw(tab, first_notch)
+  expect text_of(tab, "#crack-left") == "5 of 8"
 }

@@ -13,6 +13,7 @@ test "a win at par gets three stars, once the pod has been seen to arrive" {
   expect not tab.is_visible("Open water!")
   expect becomes_true(10s, () => tab.is_visible("Open water!"))
   expect stars_in(tab, ".ending") == 3
+  expect tab.is_disabled("The pod is free") and text_of(tab, "[aria-current=step]") == ""
   expect text_of(tab, ".ending p")
     == "You used 3 of your 8 lengths of crack. We know of no better way."
 

@@ -6,11 +6,11 @@ import ./rules/game { Game }
 
 pub view Figures(game: Game) {
   <dl class="figures">
-    <div class="wide">
+    <div class="tides-figure">
       <dt>"Tides before the freeze"</dt>
       <dd><Tides game={game}/></dd>
     </div>
-    <div class="wide">
+    <div class="crack-figure">
       <dt>"Crack left"</dt>
       <dd class="spread">
         <span id="crack-left"><b>"{game.crack_left()}"</b>" of {game.level.budget}"</span>
@@ -38,7 +38,7 @@ view Tides(game: Game) {
     for turn, tide in game.level.tides key turn {
       <li
         class.past={turn < game.turn}
-        aria-current={if turn == game.turn { "step" } else { none }}
+        aria-current={if turn == game.turn and game.outcome() == :playing { "step" } else { none }}
       >
         <Icon name={icons.arrow_up} class="to-{tide.name}"/>
         {tide.name}
@@ -60,7 +60,13 @@ pub view Status() {
 pub view Controls() {
   <div class="controls">
     <button class="primary" aria-disabled={not play.can_act} on.click={play.run_tide()}>
-      if play.shown.tide() is some(tide) { "Let the tide run {tide.name}" } else { "No more tides" }
+      if play.shown.tide() is some(tide) {
+        "Let the tide run {tide.name}"
+      } else if play.shown.outcome() == :escaped {
+        "The pod is free"
+      } else {
+        "No more tides"
+      }
     </button>
     <button disabled={not play.can_undo} on.click={play.undo_last()}>
       <Icon name={icons.undo_2}/>"Undo"

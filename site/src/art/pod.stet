@@ -31,10 +31,10 @@ pub data Course { route: List<Cell>, swum: F64 }
 pub fn Pod.new() -> Pod {
   Pod {
     whales: [
-      Whale { length: 1.25, lag: pod_length, since_breath: 1.0 },
-      Whale { length: 1.02, lag: 1.15, since_breath: 2.6 },
-      Whale { length: 1.18, lag: 0.0, since_breath: 4.4 },
-      Whale { length: 0.68, lag: calf_lag, since_breath: 3.9, is_calf: true },
+      Whale { length: 1.25, lag: pod_length, heading: -2.1, since_breath: 1.0 },
+      Whale { length: 1.02, lag: 1.15, heading: -0.9, since_breath: 2.6 },
+      Whale { length: 1.18, lag: 0.0, heading: 1.6, since_breath: 4.4 },
+      Whale { length: 0.68, lag: calf_lag, heading: 1.4, since_breath: 3.9, is_calf: true },
     ],
   }
 }
