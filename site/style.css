@@ -27,6 +27,7 @@ h1, h2 { font-family: var(--font-heading); font-weight: 500; letter-spacing: 0 }
 }
 
 .page > header { display: flex; align-items: center; gap: 0.25rem; height: 4.5rem }
+.page > header [aria-pressed]:not(:hover) { background: none }
 h1 { margin: 0 auto 0 0; font-size: 1.7rem; white-space: nowrap }
 h1 span { color: var(--muted-foreground); font-style: italic }
 
@@ -148,7 +149,8 @@ dialog > header h2 { margin-inline-end: auto; font-size: 1.5rem }
 @media (max-width: 40rem), (max-aspect-ratio: 1) {
   .page { width: 100%; min-width: 0; padding-inline: 0.75rem }
   .page > header { height: 3.25rem }
-  h1 { font-size: 1.15rem }
+  .page > header { gap: 0 }
+  h1 { font-size: min(1.15rem, 4.4vw) }
   main {
     grid-template: "story story" "board board" "crack crack" "advice advice" "controls controls" "tides tides" ". ." / auto minmax(0, 1fr);
     gap: 0.7rem 1.5rem;

@@ -8,6 +8,7 @@ import ./help { Help }
 import ./panel { Controls, Figures, Status }
 import ./play
 import ./rules/levels { levels }
+import ./saved
 
 type Popup = atlas | help
 
@@ -40,6 +41,15 @@ view Page() {
         on.click={@popup = :help}
       >
         <Icon name={icons.circle_question_mark}/>
+      </button>
+      <button
+        class="ghost icon"
+        aria-label="Sound"
+        title="Sound"
+        aria-pressed={not saved.is_muted}
+        on.click={saved.toggle_sound()}
+      >
+        <Icon name={if saved.is_muted { icons.volume_x } else { icons.volume_2 }}/>
       </button>
     </header>
     <main>

@@ -56,3 +56,11 @@ test "on a phone, the chart, the crack that's left and the main button all fit t
   draw(tab, first_notch)
   expect text_of(tab, "#crack-left") == "5 of 8"
 }
+
+test "the sound stays off once it's been turned off" {
+  tab = open_game()
+  expect tab.attribute("Sound", "aria-pressed") == "true"
+  tab.click("Sound")
+  tab.reload()
+  expect tab.attribute("Sound", "aria-pressed") == "false"
+}

@@ -5,11 +5,12 @@ import ./playback { Playback }
 import ./pointing { nearest_corner, nearest_seam, snapped_corner }
 import ./rules/forecast { Forecast }
 import ./rules/game { Game, Refusal }
-import ./rules/grid { Corner, Tide, columns, rows, seam_along }
+import ./rules/grid { Corner, Seam, Tide, columns, rows, seam_along }
 import ./rules/hint { hint_for }
 import ./rules/levels { levels }
 import ./rules/stroke { Stroke, toggle }
 import ./saved
+import ./sound
 
 pub const reduced_motion = "(prefers-reduced-motion: reduce)"
 
@@ -54,18 +55,24 @@ pub fn move(pointer: Int, place: Point) {
   @hovered = nearest_corner(place)
   if edit @drag is some(drag) and drag.pointer == pointer {
     corner = snapped_corner(place) else return
-    if corner != drag.stroke.tip { @refusal = drag.stroke.move_to(corner, edit @game) }
+    if corner == drag.stroke.tip { return }
+    length = @game.drawn.size
+    @refusal = drag.stroke.move_to(corner, edit @game)
+    if @game.drawn.size > length { sound.crack() }
   }
 }
 
 // A press that never reached a second corner is a tap on the nearest seam.
 pub fn release(pointer: Int, place: Point) {
   if @drag?.pointer != pointer { return }
-  if @drag?.stroke.has_moved == false and nearest_seam(place) is some(seam) {
-    @refusal = toggle(edit @game, seam)
-  }
+  if @drag?.stroke.has_moved == false and nearest_seam(place) is some(seam) { tap(seam) }
 
   end_drag()
+}
+
+fn tap(seam: Seam) {
+  @refusal = toggle(edit @game, seam)
+  if @refusal is none and @game.drawn.has(seam) { sound.crack() }
 }
 
 // The browser has taken the pointer for something else, so its stroke wasn't meant.
@@ -85,7 +92,7 @@ pub fn step_cursor(way: Tide, is_cutting: Bool = false) {
   @hovered = to
   if is_cutting and seam_along(from, to) is some(seam) {
     before = copy @game
-    @refusal = toggle(edit @game, seam)
+    tap(seam)
     if @refusal is none { @history.record(before) }
   }
 }
@@ -112,15 +119,23 @@ pub fn run_tide() {
   passage = @game.run_tide() else return
   @history.record(before)
   if @game.outcome() == :escaped { saved.record_win(@game.level.name, @game.drawn.size) }
-  if Window.matches_media(reduced_motion) { return }
+  sound.tide()
   @playback = Playback { before, passage }
   @elapsed = 0.0
+  if Window.matches_media(reduced_motion) { end_playback() }
 }
 
 pub fn pass_time(seconds: F64) {
   if @playback is some(playback) {
     @elapsed += seconds
-    if @elapsed >= playback.seconds() { @playback = none }
+    if @elapsed >= playback.seconds() { end_playback() }
+  }
+}
+
+fn end_playback() {
+  ended = @playback.take() else return
+  if ended.before.pod != @game.pod {
+    sound.whistle(if @game.outcome() == :escaped { 7 } else { 2 })
   }
 }
 
