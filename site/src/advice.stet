@@ -15,7 +15,7 @@ pub fn advise(game: Game, forecast: Forecast, refusal: Refusal?) -> Advice {
     return Advice { text: "This tide will open the way to the sea.", tone: :good }
   }
 
-  if refusal == :out_of_crack {
+  if refusal == :out_of_crack and game.crack_left() == 0 {
     return warning("You've no crack left. Tap one of yours to mend it, or undo.")
   }
 

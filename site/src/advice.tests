@@ -79,3 +79,18 @@ test "the player is told why a ridge won't crack" {
   expect text_of(tab, ".advice") == "That ridge is too thick to cut through. Go along its edge."
   expect text_of(tab, "#crack-left") == "22 of 22"
 }
+
+test "the reason still shows after a drag has gone on past the ridge" {
+  tab = open_game()
+  choose_level(tab, 5)
+  draw(tab, [(4, 1), (4, 2), (4, 3), (4, 4), (4, 5)])
+  expect text_of(tab, ".advice") == "That ridge is too thick to cut through. Go along its edge."
+  expect text_of(tab, "#crack-left") == "20 of 22"
+}
+
+test "a drag that runs out of crack and then backs up isn't told that there's none" {
+  tab = open_game()
+  draw(tab, [(4, 6), (11, 6), (11, 7), (10, 7), (11, 7), (11, 6)])
+  expect text_of(tab, "#crack-left") == "1 of 8"
+  expect text_of(tab, ".advice").starts_with("No ice is cut loose.")
+}

@@ -19,7 +19,7 @@ data Drag { pointer: Int, stroke: Stroke, before: Game }
 
 pub var index = saved.progress.last_index()  // Which of the levels is open.
 pub var game = Game(levels[@index])
-pub var refusal: Refusal? = none    // Why the last seam that was tried didn't crack.
+pub var refusal: Refusal? = none    // Why the last gesture left some ice whole.
 pub var playback: Playback? = none  // The turn that's being shown. `game` is already past it.
 pub var elapsed = 0.0               // Seconds of that playback.
 pub var shows_hint = @index == 0    // The first level is the tutorial.
@@ -57,7 +57,7 @@ pub fn move(pointer: Int, place: Point) {
     corner = snapped_corner(place) else return
     if corner == drag.stroke.tip { return }
     length = @game.drawn.size
-    @refusal = drag.stroke.move_to(corner, edit @game)
+    @refusal = drag.stroke.move_to(corner, edit @game) else @refusal
     if @game.drawn.size > length { sound.crack() }
   }
 }

@@ -9,17 +9,17 @@ pub type Stroke { pub readonly tip: Corner, pub readonly has_moved: Bool, steps:
 
 pub fn Stroke.new(start: Corner) -> Stroke { Stroke { tip: start, has_moved: false, steps: [] } }
 
-// The stroke passes over whatever it can't crack. Returns the reason for the last such seam.
+// The stroke passes over whatever it can't crack. If that left ice whole, it returns the reason.
 pub fn Stroke.move_to(edit self, target: Corner, edit game: Game) -> Refusal? {
   var refusal: Refusal? = none
   for next in @tip.steps_to(target) {
     if @steps.last()?.from == next {
       if @steps.pop()?.cracked is some(seam) { game.mend(seam) }
-      refusal = none
     } else {
       seam = seam_along(@tip, next)
-      refusal = if seam is some(it) { try_crack(edit game, it) } else { :no_ice }
-      @steps.push(Step { from: @tip, cracked: if refusal is none { seam } else { none } })
+      reason = if seam is some(it) { try_crack(edit game, it) } else { :no_ice }
+      @steps.push(Step { from: @tip, cracked: if reason is none { seam } else { none } })
+      if reason is some(:ridge | :out_of_crack) { refusal = reason }
     }
 
     @tip = next

@@ -10,7 +10,7 @@ fn drag(edit game: Game, corners: [(Int, Int)]) -> Refusal? {
 
 test "a stroke cracks the ice that it passes, and crosses water for nothing" {
   var game = Game(cove())
-  expect drag(edit game, [(4, 0), (4, 2), (5, 2), (5, 0)]) == :no_ice
+  expect drag(edit game, [(4, 0), (4, 2), (5, 2), (5, 0)]) is none
   expect game.drawn.keys() == [at(3, 1), at(4, 2), at(5, 1)].map(c => seam_between(at(4, 1), c))
 }
 
