@@ -26,6 +26,7 @@ pub type Game {
   }
   claim every seam in @drawn { not @level.chart.cracks.has(seam) }
   claim @drawn.size <= @level.budget
+  claim every seam in @drawn { not @level.chart.is_in_ridge(seam) }
   // The coast never changes, and the pod always has air.
   claim identical(@chart, Chart { ..@level.chart, ice: @chart.ice, cracks: @chart.cracks })
   claim @chart.is_open(@pod)
@@ -102,6 +103,26 @@ pub fn Game.run_tide(edit self) -> Passage? {
       and passage.route.last() == @pod
   } else {
     identical(self, old self)
+  }
+
+  // The tide leaves nothing behind that it could have taken.
+  claim if result is some(passage) {
+    every slabs: Set<Cell> {
+      if can_leave(old @chart, slabs, passage.tide) {
+        every cell in slabs { passage.slabs.has(cell) }
+      }
+    }
+  }
+
+  // No ice goes through anything that's still there afterward.
+  claim if result is some(passage) {
+    every gone in old @chart.ice {
+      every solid: Cell {
+        if not @chart.ice.has(gone) and @chart.is_solid(solid) {
+          not gone.drifts_into(solid, passage.tide)
+        }
+      }
+    }
   }
 
   tide = try @tide()

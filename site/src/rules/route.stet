@@ -19,6 +19,13 @@ spec fn is_swimmable(chart: Chart, breath: Size, route: [Cell]) -> Bool {
     }
 }
 
+// The calf never drowns: no stretch of a safe route that's all under ice is longer than its breath.
+pub proof fn no_gap_is_too_long(chart: Chart, breath: Size, route: [Cell], from: Size, to: Size) {
+  require is_safe(chart, breath, route) and from <= to <= route.size
+  require every i in from..to { chart.ice.has(route[i]) }
+  claim to - from <= breath
+}
+
 // The start of a route. `dive` counts the cells of ice that it has passed under since its last air.
 pub data Trail { cells: List<Cell>, dive: Size } where dive < cells.size
 
