@@ -2,7 +2,8 @@
 
 @palette { color: #5fd0e8; gray: cool }
 
-:root {
+/* The page is always dark, so that the ice is the brightest thing on it. */
+:root.dark {
   --background: #071522;
   --card: #0e2335;
   --popover: #0e2335;

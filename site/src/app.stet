@@ -28,7 +28,7 @@ fn run(action: Action) {
 
 view Page() {
   <div
-    class="page dark"
+    class="page"
     on.keydown={if @listener.press(event, commands) is some(chosen) { run(chosen) }}
   >
     <header>
