@@ -64,3 +64,8 @@ test "the sound stays off once it's been turned off" {
   tab.reload()
   expect tab.attribute("Sound", "aria-pressed") == "false"
 }
+
+test "clicking about at random breaks nothing" {
+  set_time_limit(2m)
+  open_game().run_random_steps(60)
+}

@@ -1,4 +1,4 @@
-import test_tabs { css }
+import test_tabs { css, wait }
 import ./player { choose_level, draw, first_notch, open_game, stars_in, start_tide, text_of }
 
 with test_tabs
@@ -32,4 +32,18 @@ test "saved progress that can't be read starts the game afresh" {
   tab.store(:local, "progress", "not json")
   tab.reload()
   expect text_of(tab, ".story h2") == "First Breath"
+}
+
+test "two tabs that are both being played keep each other's stars" {
+  (first, second) = (open_game(), open_game())
+  choose_level(second, 3)
+  start_tide(second)
+  draw(first, first_notch)
+  start_tide(first)
+  wait(2s)
+  draw(second, [(6, 2), (6, 6), (7, 6), (7, 2)])
+  start_tide(second)
+  first.click("Levels")
+  expect text_of(first, "#total-stars") == "6 of 36 stars"
+  expect text_of(first, ".story h2") == "First Breath"
 }

@@ -1,7 +1,7 @@
 import test_tabs { BrowserTab, becomes_true, css, wait }
 import ./player {
-  begin_stroke, chart, color, draw, first_notch, is_snow, is_water, open_game, pixels, point,
-  run_tide, start_tide, tap, text_of,
+  begin_stroke, chart, choose_level, color, draw, first_notch, is_snow, is_water, open_game, pixels,
+  point, run_tide, start_tide, tap, text_of,
 }
 
 with test_tabs
@@ -119,4 +119,20 @@ test "the whales leave their pool for the sea" {
   draw(tab, first_notch)
   run_tide(tab)
   expect sees_whales(tab, 12.2, 5.3) and not sees_whales(tab, 2.5, 6.2)
+}
+
+// Seams are ragged, so this looks a little to each side of one that runs from north to south.
+fn has_dark_line(tab: BrowserTab, x: F64, y: F64) -> Bool {
+  [-0.09, -0.06, -0.03, 0.0, 0.03, 0.06, 0.09].any(aside => color(tab, x + aside, y).r < 130)
+}
+
+test "another level's own land, shoals, sea, holes and old cracks are painted" {
+  tab = open_game()
+  choose_level(tab, 11)
+  (rock, shoal, sea) = (color(tab, 7.5, 5.5), color(tab, 15.5, 6.5), color(tab, 0.5, 2.3))
+  expect rock.r > rock.g and rock.g < 160
+  expect shoal.g > shoal.r + 50 and shoal.g > 150
+  expect is_water(sea) and sea.b > 150
+  expect is_water(color(tab, 11.5, 6.5)) and is_snow(color(tab, 8.5, 5.5))
+  expect has_dark_line(tab, 3.0, 8.5) and not has_dark_line(tab, 12.0, 8.5)
 }

@@ -1,6 +1,10 @@
-import test_tabs { becomes_true }
+import json
+import test_tabs { BrowserTab, becomes_true, css }
+import ./rules/progress { Progress }
+import ./rules/level { cuts_to_free }
 import ./player {
-  choose_level, draw, first_notch, open_game, run_tide, stars_in, start_tide, text_of,
+  chart, choose_level, pixels, draw, first_notch, open_game, run_tide, stars_in, start_tide,
+  text_of,
 }
 
 with test_tabs
@@ -57,3 +61,36 @@ test "a level of two tides is played through by hand" {
   run_tide(tab)
   expect stars_in(tab, ".ending") == 3 and text_of(tab, "#ice") == "45 here, 4 carried off"
 }
+
+// Taps each seam that a level's plan cuts, tide by tide.
+fn follow_plan(tab: BrowserTab, level: Level) {
+  var game = Game(level)
+  cell = pixels(tab, 1.0)
+  while game.outcome() == :playing {
+    for seam in cuts_to_free(game.chart, level.plan[game.turn]) {
+      game.crack(seam)
+      (from, to) = seam.ends()
+      tab.point_at(css(chart), F64(from.x + to.x) / 2.0 * cell, F64(from.y + to.y) / 2.0 * cell)
+      tab.pointer_down()
+      tab.pointer_up()
+    }
+
+    _ = game.run_tide()
+    run_tide(tab)
+  }
+}
+
+test "winning the last of the levels frees every pod" {
+  set_time_limit(3m)
+  tab = open_game()
+  tab.set_reduced_motion(true)
+  one_star_each = Map.of(levels[..11], level => (level.name, Int(level.budget)))
+  tab.store(:local, "progress", json.encode(Progress { shortest: one_star_each }))
+  choose_level(tab, 12)
+  follow_plan(tab, levels[11])
+  expect text_of(tab, ".ending h2") == "Every pod is free"
+  tab.click("See all levels")
+  expect text_of(tab, "#total-stars") == "14 of 36 stars"
+}
+
+expect verdict(levels[0], 2) == "That beats the best way that we knew!"
