@@ -38,7 +38,8 @@ main {
   gap: 1rem 1.75rem;
 }
 
-.board { grid-area: board; align-self: start; position: relative }
+/* In a short window, the chart stays in sight while the panel scrolls. */
+.board { grid-area: board; align-self: start; position: sticky; top: 0.5rem }
 
 #chart {
   display: block;
@@ -160,7 +161,7 @@ dialog > header h2 { margin-inline-end: auto; font-size: 1.5rem }
   .figures { display: contents }
   .story h2 { font-size: 1.4rem }
   .story p { font-size: 0.875rem; line-height: 1.4 }
-  .board { margin-inline: -0.75rem }
+  .board { position: relative; top: 0; margin-inline: -0.75rem }
   #chart { border-radius: 0; box-shadow: none }
   .hint { bottom: 0.15rem; padding-block: 0.1rem; font-size: 0.75rem }
 }
