@@ -1,4 +1,4 @@
-import test_tabs
+import test_tabs { BrowserTab }
 import ./player {
   choose_level, color, draw, first_notch, is_snow, open_game, run_tide, tap, text_of,
 }
@@ -93,4 +93,17 @@ test "a drag that runs out of crack and then backs up isn't told that there's no
   draw(tab, [(4, 6), (11, 6), (11, 7), (10, 7), (11, 7), (11, 6)])
   expect text_of(tab, "#crack-left") == "1 of 8"
   expect text_of(tab, ".advice").starts_with("No ice is cut loose.")
+}
+
+// Whether the route's dots show on the ice, in the middle of this row and east of the first notch.
+fn has_dots(tab: BrowserTab, y: F64) -> Bool {
+  List.filled_by(10, i => 9.3 + 0.03 * F64(i)).any(x => color(tab, x, y).r < 160)
+}
+
+test "dots show the way that the pod will swim, once there is one" {
+  tab = open_game()
+  tab.set_reduced_motion(true)
+  expect not has_dots(tab, 4.5)
+  draw(tab, first_notch)
+  expect has_dots(tab, 4.5) and not has_dots(tab, 5.5)
 }
