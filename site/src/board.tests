@@ -73,6 +73,7 @@ test "a slab is seen to slide off, and nothing can be drawn until it has" {
   start_tide(tab)
   expect text_of(tab, ".advice") == "The tide is running north…"
   expect tab.is_disabled("Let the tide run north")
+  expect text_of(tab, "#ice") == "43 here, 0 carried off"
   draw(tab, [(8, 6), (10, 6)])
 
   // A second after it set off, the slab is halfway over the shoals.

@@ -37,3 +37,9 @@ test "the ice that leaves is made of whole slabs" (seed: Int, tide: Tide) {
   expect loose_ice(chart).has_all(gone)
   expect slabs_in(chart, gone).sum(slab => slab.size) == gone.size
 }
+
+test "the reach is counted from the holes that this tide will open" {
+  forecast = Forecast.of(cove_with_loose([[at(2, 1)]]))
+  expect forecast.in_reach.has(at(5, 1)) and not forecast.in_reach.has(at(6, 1))
+  expect not forecast.in_reach.has(at(2, 1))
+}
