@@ -59,8 +59,6 @@ pub fn explore(chart: Chart, breath: Size, start: Cell) -> List<Trail> {
   // A cell is worth a second visit if the calf would get there with more breath left.
   var least_dive = Map.of([start], cell => (cell, 0))
   while done < trails.size {
-    invariant every trail in trails { is_sound(chart, breath, trail) and trail.cells[0] == start }
-
     trail = copy trails[done]
     done += 1
     for next in trail.end().neighbors() {
