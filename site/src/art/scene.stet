@@ -12,7 +12,7 @@ import ./ice { paint_ice }
 import ./land { paint_land }
 import ./marks { paint_game_cracks, paint_hairlines, paint_hint, paint_tip }
 import ./mesh { Mesh }
-import ./omens { paint_forecast, paint_route, paint_snags }
+import ./overlay { paint_forecast, paint_route, paint_snags }
 import ./pod { Course, Pod, calf_lag }
 import ./point { Point, flow }
 import ./water { paint_current, paint_water }
