@@ -1,5 +1,6 @@
 import icons { Icon }
 import widgets/shortcuts
+import widgets/tooltips { Tooltips }
 import ./atlas { Atlas }
 import ./board { Board }
 import ./commands { Action, commands }
@@ -37,7 +38,7 @@ view Page() {
       <button
         class="ghost icon"
         aria-label="How to play"
-        title="How to play"
+        data-tip="How to play"
         on.click={@popup = :help}
       >
         <Icon name={icons.circle_question_mark}/>
@@ -45,7 +46,7 @@ view Page() {
       <button
         class="ghost icon"
         aria-label="Sound"
-        title="Sound"
+        data-tip={if saved.is_muted { "Turn the sound on" } else { "Turn the sound off" }}
         aria-pressed={not saved.is_muted}
         on.click={saved.toggle_sound()}
       >
@@ -66,6 +67,7 @@ view Page() {
       <Status/>
       <Controls/>
     </main>
+    <Tooltips/>
     if @popup == :atlas { <Atlas on.close={@popup = none}/> }
     if @popup == :help { <Help on.close={@popup = none}/> }
   </div>

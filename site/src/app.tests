@@ -69,3 +69,9 @@ test "clicking about at random breaks nothing" {
   set_time_limit(2m)
   open_game().run_random_steps(60)
 }
+
+test "the sound button says what it will do" {
+  tab = open_game()
+  tab.hover("Sound")
+  expect becomes_true(2s, () => tab.is_visible("Turn the sound off"))
+}

@@ -18,11 +18,13 @@ pub view Help(on.close) {
       </li>
       <li>
         <b>"Let the tide run. "</b>
-        "A slab leaves if it's cut loose from the ice and the shore, and has a clear path all the way off the chart."
+        "A slab leaves if it's cut loose from the ice and the shore, and has a clear path "
+        "all the way off the chart."
       </li>
       <li>
         <b>"Leave them air. "</b>
-        "The pod swims toward the sea from hole to hole, but never under more cells in a row than the calf has breath for. It doesn't swim diagonally."
+        "The pod swims toward the sea from hole to hole, but never under more cells in a row "
+        "than the calf has breath for. It doesn't swim diagonally."
       </li>
     </ol>
     <ul class="legend">
