@@ -34,12 +34,20 @@ pub fn Chart.are_joined(self, a: Cell, b: Cell) -> Bool {
   a.touches(b) and not @cracks.has(seam_between(a, b))
 }
 
+spec fn symbol_at(map: Str, cell: Cell) -> u8? {
+  (try map.lines().get(cell.y)).bytes.get(2 * cell.x)
+}
+
 // Returns the cells of a map that hold any of these symbols. A map has a line for each row, with a
 // space between its symbols so that it looks square.
 pub fn marked(map: Str, symbols: Str) -> List<Cell> {
+  claim every cell in result { symbol_at(map, cell) is some(symbol) and symbols.has(symbol) }
+
   var cells = List<Cell>()
   for y, line in map.lines() {
     for at in 0..line.size by 2 {
+      invariant every cell in cells { symbol_at(map, cell) is some(symbol) and symbols.has(symbol) }
+
       if symbols.has(line[at]) {
         cells.push(cell_at(at / 2, y) else panic("the map is too large"))
       }
@@ -52,6 +60,8 @@ pub fn marked(map: Str, symbols: Str) -> List<Cell> {
 // In a map, # is land, : is a shoal, ~ is the sea, o is ice and ^ is a ridge. Ice may also be
 // marked by a digit, and a ridge by a letter from a to f. Anything else is open water.
 pub fn Chart.from_map(map: Str) -> Chart {
+  claim every cell in result.ice { not result.land.has(cell) }
+
   Chart {
     land: Set.of(marked(map, "#")),
     shoals: Set.of(marked(map, ":")),

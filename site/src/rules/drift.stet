@@ -23,6 +23,19 @@ pub spec fn can_leave(chart: Chart, slabs: Set<Cell>, tide: Tide) -> Bool {
   }
 }
 
+// Ice that can leave is cut from everything that stays, and has none of it in its path.
+pub proof fn is_loose_and_clear(chart: Chart, slabs: Set<Cell>, tide: Tide) {
+  require can_leave(chart, slabs, tide)
+  claim every cell in slabs {
+    every fixed: Cell {
+      if chart.land.has(fixed) or (chart.ice.has(fixed) and not slabs.has(fixed)) {
+        not cell.drifts_into(fixed, tide)
+          and if cell.touches(fixed) { chart.cracks.has(seam_between(cell, fixed)) }
+      }
+    }
+  }
+}
+
 fn is_held(chart: Chart, holders: Set<Cell>, cell: Cell, tide: Tide) -> Bool {
   claim result == any fixed in holders { stops(chart, fixed, cell, tide) }
 

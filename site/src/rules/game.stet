@@ -1,8 +1,8 @@
 // One attempt at a level. Other files can only change a Game through the functions here, and each
 // of those has to keep the claims on its type.
 import ./chart { Chart }
-import ./drift { can_leave, leaving }
-import ./grid { Cell, Seam, Tide }
+import ./drift { can_leave, is_loose_and_clear, leaving }
+import ./grid { Cell, Seam, Tide, seam_between }
 import ./level { Level }
 import ./route { best_route, is_safe }
 
@@ -14,11 +14,24 @@ pub type Game {
   pub readonly turn: Size,
   pub readonly pod: Cell,
 }
+  claim @turn <= @level.tides.size
   // No ice is made or lost: each cell that the level began with is either here or carried off.
   claim @chart.ice.size + @carried_off.size == @level.chart.ice.size
   claim every cell: Cell {
     @level.chart.ice.has(cell) == (@chart.ice.has(cell) or @carried_off.has(cell))
       and not (@chart.ice.has(cell) and @carried_off.has(cell))
+  }
+  // All the ice that has gone was cut from all that's left, and one of the tides so far had a clear
+  // path for it.
+  claim every gone in @carried_off {
+    every solid: Cell {
+      if @chart.is_solid(solid) and gone.touches(solid) {
+        @chart.cracks.has(seam_between(gone, solid))
+      }
+    }
+  }
+  claim every gone in @carried_off {
+    any turn in 0..@turn { has_clear_path(@chart, gone, @level.tides[turn]) }
   }
   // Every new crack has been paid for, out of the level's budget.
   claim every seam: Seam {
@@ -30,7 +43,20 @@ pub type Game {
   // The coast never changes, and the pod always has air.
   claim identical(@chart, Chart { ..@level.chart, ice: @chart.ice, cracks: @chart.cracks })
   claim @chart.is_open(@pod)
-  claim @turn <= @level.tides.size
+  // Nothing swaps the level, or brings back ice that has gone.
+  claim every method {
+    identical(@level, old @level) and @carried_off.has_all(old @carried_off)
+  }
+  // Only the tide moves the ice, the pod or the turn, so its claims cover all that they ever do.
+  claim every method except [run_tide] {
+    identical(@chart.ice, old @chart.ice) and @pod == old @pod and @turn == old @turn
+  }
+
+spec fn has_clear_path(chart: Chart, cell: Cell, tide: Tide) -> Bool {
+  every solid: Cell {
+    if chart.is_solid(solid) { not cell.drifts_into(solid, tide) }
+  }
+}
 
 pub type Outcome = playing | escaped | frozen_in
 
@@ -41,6 +67,9 @@ pub type Refusal = game_over | no_ice | already_cracked | ridge | out_of_crack
 pub data Passage { tide: Tide, slabs: Set<Cell>, route: List<Cell> }
 
 pub fn Game.new(level: Level) -> Game {
+  claim identical(result.level, level) and identical(result.chart, level.chart)
+  claim result.turn == 0 and result.pod == level.start
+
   Game { level, chart: level.chart, carried_off: Set(), drawn: Set(), turn: 0, pod: level.start }
 }
 
@@ -73,6 +102,10 @@ pub fn Game.refusal(self, seam: Seam) -> Refusal? {
 pub fn Game.crack(edit self, seam: Seam) {
   claim fails == (old @refusal(seam) is not none)
   claim if fails { identical(self, old self) } else { @chart.cracks.has(seam) }
+  claim if succeeds { @crack_left() == old @crack_left() - 1 }
+  claim every other: Seam {
+    other == seam or @drawn.has(other) == (old @drawn).has(other)
+  }
 
   if @refusal(seam) is some(refusal) { fail refusal }
   @drawn.add(seam)
@@ -85,6 +118,21 @@ pub fn Game.can_mend(self, seam: Seam) -> Bool {
 }
 
 pub fn Game.mend(edit self, seam: Seam) {
+  claim if old @can_mend(seam) {
+    not @chart.cracks.has(seam) and @crack_left() == old @crack_left() + 1
+  } else {
+    identical(self, old self)
+  }
+
+  claim every other: Seam {
+    other == seam or @drawn.has(other) == (old @drawn).has(other)
+  }
+
+  // A crack that has let ice go is never paid back.
+  claim if @carried_off.has(seam.first) or @carried_off.has(seam.second) {
+    identical(self, old self)
+  }
+
   if not @can_mend(seam) { return }
   @drawn.swap_remove(seam)
   @chart.cracks.swap_remove(seam)
@@ -104,6 +152,9 @@ pub fn Game.run_tide(edit self) -> Passage? {
   } else {
     identical(self, old self)
   }
+
+  // The tide neither makes a crack nor pays one back.
+  claim identical(@drawn, old @drawn) and identical(@chart.cracks, old @chart.cracks)
 
   // The tide leaves nothing behind that it could have taken.
   claim if result is some(passage) {
@@ -127,17 +178,36 @@ pub fn Game.run_tide(edit self) -> Passage? {
 
   tide = try @tide()
   slabs = leaving(@chart, tide)
-  for cell in slabs {
-    invariant every other in old @chart.ice {
-      @chart.ice.has(other) == (_rest.has(other) or not slabs.has(other))
-    }
-
-    @chart.ice.swap_remove(cell)
-    @carried_off.add(cell)
+  proof is_loose_and_clear(@chart, slabs, tide)
+  move_cells(slabs, edit @chart.ice, edit @carried_off)
+  prove every gone in slabs { has_clear_path(@chart, gone, tide) }
+  prove every gone in old @carried_off {
+    any turn in 0..@turn { has_clear_path(@chart, gone, @level.tides[turn]) }
   }
 
   route = best_route(@chart, @level.breath, @pod)
   @pod = route[route.size - 1]
   @turn += 1
   Passage { tide, slabs, route }
+}
+
+fn move_cells(cells: Set<Cell>, edit from: Set<Cell>, edit to: Set<Cell>) {
+  proved require every cell in cells { from.has(cell) and not to.has(cell) }
+  claim from.size + to.size == old from.size + old to.size
+  claim every cell: Cell {
+    from.has(cell) == ((old from).has(cell) and not cells.has(cell))
+  }
+
+  claim every cell: Cell { to.has(cell) == ((old to).has(cell) or cells.has(cell)) }
+
+  for cell in cells {
+    invariant every other in cells {
+      if _rest.has(other) { from.has(other) and not to.has(other) }
+    }
+
+    invariant from.size + to.size == old from.size + old to.size
+
+    from.swap_remove(cell)
+    to.add(cell)
+  }
 }

@@ -58,3 +58,15 @@ test "mending gives a crack back, unless it's an old one or has let a slab go" {
   expect game.crack_left() == 5
   expect game.chart.cracks.has(old_crack) and not game.chart.cracks.has(idle)
 }
+
+test "cracking and mending on a later turn leave the ice, the pod and the turn alone" {
+  var game = Game(cove())
+  for other in [at(2, 1), at(3, 2), at(4, 1)] { game.crack(seam_between(at(3, 1), other)) }
+  _ = game.run_tide()
+  expect game.turn == 1 and game.pod == at(3, 1) and game.carried_off.keys() == [at(3, 1)]
+
+  (before, seam) = (copy game, seam_between(at(4, 1), at(4, 2)))
+  game.crack(seam)
+  game.mend(seam)
+  expect game == before
+}

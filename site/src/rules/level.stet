@@ -13,6 +13,7 @@ pub type Level {
   pub readonly plan: List<List<Cell>>,  // In the best way that's known, what leaves on each tide.
 }
   claim @chart.is_open(@start)
+  claim every cell in @chart.ice { not @chart.land.has(cell) }
   claim every turn in 1..@tides.size { @tides[turn] != @tides[turn - 1] }
 
 // The map marks the pod with B, and the plan with the number of the tide that takes each cell,
