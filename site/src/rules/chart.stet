@@ -16,7 +16,11 @@ pub fn Chart.is_solid(self, cell: Cell) -> Bool { @ice.has(cell) or @land.has(ce
 pub fn Chart.is_deep(self, cell: Cell) -> Bool { not @land.has(cell) and not @shoals.has(cell) }
 
 // Whether a whale can come up to breathe here.
-pub fn Chart.is_open(self, cell: Cell) -> Bool { @is_deep(cell) and not @ice.has(cell) }
+pub fn Chart.is_open(self, cell: Cell) -> Bool {
+  claim result == not (@ice.has(cell) or @land.has(cell) or @shoals.has(cell))
+
+  @is_deep(cell) and not @ice.has(cell)
+}
 
 // Whether a seam runs through the ice, or between the ice and the shore.
 pub fn Chart.is_in_ice(self, seam: Seam) -> Bool {

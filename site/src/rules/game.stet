@@ -39,7 +39,9 @@ pub type Game {
   }
   claim every seam in @drawn { not @level.chart.cracks.has(seam) }
   claim @drawn.size <= @level.budget
-  claim every seam in @drawn { not @level.chart.is_in_ridge(seam) }
+  claim every seam in @drawn {
+    not (@chart.ridges.has(seam.first) and @chart.ridges.has(seam.second))
+  }
   // The coast never changes, and the pod always has air.
   claim identical(@chart, Chart { ..@level.chart, ice: @chart.ice, cracks: @chart.cracks })
   claim @chart.is_open(@pod)
@@ -90,7 +92,21 @@ pub fn Game.tide(self) -> Tide? {
 
 pub fn Game.crack_left(self) -> Int { @level.budget - @drawn.size }
 
+// A player who still has a tide and some crack may cut any whole seam of the ice, outside a ridge.
+spec fn is_fair_crack(game: Game, seam: Seam) -> Bool {
+  (chart, sides) = (game.chart, [seam.first, seam.second])
+  not chart.sea.has(game.pod)
+    and game.turn < game.level.tides.size
+    and game.drawn.size < game.level.budget
+    and not chart.cracks.has(seam)
+    and every side in sides { chart.ice.has(side) or chart.land.has(side) }
+    and any side in sides { chart.ice.has(side) }
+    and any side in sides { not chart.ridges.has(side) }
+}
+
 pub fn Game.refusal(self, seam: Seam) -> Refusal? {
+  claim (result is none) == is_fair_crack(self, seam)
+
   if @outcome() != :playing { return :game_over }
   if not @chart.is_in_ice(seam) { return :no_ice }
   if @chart.cracks.has(seam) { return :already_cracked }

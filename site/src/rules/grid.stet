@@ -28,11 +28,21 @@ pub fn all_cells() -> List<Cell> {
 }
 
 // Cells that only meet at a corner don't touch.
-pub fn Cell.touches(self, other: Cell) -> Bool { (@x - other.x).abs() + (@y - other.y).abs() == 1 }
+pub fn Cell.touches(self, other: Cell) -> Bool {
+  claim result
+    == ((@x == other.x and (@y == other.y + 1 or other.y == @y + 1))
+      or (@y == other.y and (@x == other.x + 1 or other.x == @x + 1)))
+
+  (@x - other.x).abs() + (@y - other.y).abs() == 1
+}
 
 pub fn Cell.next(self, tide: Tide) -> Cell? { cell_at(@x + tide.dx, @y + tide.dy) }
 
-pub fn Cell.neighbors(self) -> List<Cell> { Tide.all.filter_map(tide => @next(tide)) }
+pub fn Cell.neighbors(self) -> List<Cell> {
+  claim every other: Cell { result.has(other) == @touches(other) }
+
+  Tide.all.filter_map(tide => @next(tide))
+}
 
 // Whether something that drifts from this cell to the chart's edge would run into `other`.
 pub fn Cell.drifts_into(self, other: Cell, tide: Tide) -> Bool {
@@ -50,6 +60,9 @@ pub fn Cell.drifts_into(self, other: Cell, tide: Tide) -> Bool {
 
 pub fn seam_between(a: Cell, b: Cell) -> Seam {
   claim result == Seam { first: a, second: b } or result == Seam { first: b, second: a }
+  claim if a.touches(b) {
+    result.first.x <= result.second.x and result.first.y <= result.second.y
+  }
 
   if a.x + a.y < b.x + b.y { Seam { first: a, second: b } } else { Seam { first: b, second: a } }
 }
@@ -59,6 +72,12 @@ pub data Corner { x: Int, y: Int }
 
 // The seam that joins two corners, if they're next to each other and not along the chart's edge.
 pub fn seam_along(from: Corner, to: Corner) -> Seam? {
+  claim if result is some(seam) {
+    seam.first.touches(seam.second)
+      and seam == seam_between(seam.first, seam.second)
+      and (seam.ends() == (from, to) or seam.ends() == (to, from))
+  }
+
   if (from.x - to.x).abs() + (from.y - to.y).abs() != 1 { return none }
   (x, y) = (min(from.x, to.x), min(from.y, to.y))
   first = if from.x == to.x { cell_at(x - 1, y) } else { cell_at(x, y - 1) }

@@ -14,6 +14,12 @@ pub fn Progress.record_win(edit self, name: Str, used: Int) {
   claim @shortest.get(name) is some(best) and best <= used
   claim every other, before in old @shortest { @shortest.get(other) is some(now) and now <= before }
 
+  // It doesn't give stars that weren't earned, either.
+  claim @shortest.get(name) == used or @shortest.get(name) == (old @shortest).get(name)
+  claim every other: Text {
+    other == name or @shortest.get(other) == (old @shortest).get(other)
+  }
+
   @shortest[name] = min(used, @shortest.get(name) else used)
 }
 
