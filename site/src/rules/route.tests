@@ -1,6 +1,7 @@
 import ./chart { marked }
-import ./grid { all_cells }
+import ./grid { all_cells, cell_at }
 import ./helpers { at, random_chart }
+import ./levels { levels }
 
 fn route_on(map: Str, breath: Size) -> List<Cell> {
   (chart, start) = (Chart.from_map(map), marked(map, "B")[0])
@@ -68,4 +69,69 @@ test "the pod finds every opening that a plain model does" (seed: Int) {
 
   route = best_route(chart, breath, start)
   expect chart.sea.has(route[route.size - 1]) == expected.has_any(chart.sea)
+}
+
+// The cells one move away. The models below work this out for themselves.
+fn beside(cell: Cell) -> List<Cell> {
+  [(0, 1), (1, 0), (0, -1), (-1, 0)].filter_map(((dx, dy)) => cell_at(cell.x + dx, cell.y + dy))
+}
+
+// A plain model, which tries every move at once. It gives the fewest moves to each cell.
+fn fewest_moves(chart: Chart, breath: Int, starts: [Cell]) -> Map<Cell, Int> {
+  var fewest = Map<Cell, Int>(), seen = Set<(Cell, Int)>(), moves = 0
+  var swimmers = starts.map(cell => (cell, 0))
+  while not swimmers.is_empty() {
+    var later = List<(Cell, Int)>()
+    for (cell, dive) in swimmers {
+      if chart.land.has(cell) or chart.shoals.has(cell) or dive > breath { continue }
+      if not seen.add((cell, dive)) { continue }
+      if not fewest.has(cell) { fewest[cell] = moves }
+      later.extend(beside(cell).map(next => (next, if chart.ice.has(next) { dive + 1 } else { 0 })))
+    }
+
+    swimmers = later
+    moves += 1
+  }
+
+  fewest
+}
+
+fn expect_best_route(chart: Chart, breath: Size, start: Cell) {
+  if not chart.is_open(start) { panic("the pod starts in open water") }
+  from_sea = fewest_moves(Chart { ..chart, ice: Set() }, 0, chart.sea.keys())
+  from_pod = fewest_moves(chart, breath, [start])
+  openings = from_pod.keys().filter(cell => not chart.ice.has(cell))
+  best = openings.map(cell => (from_sea.get(cell) else 1000, from_pod[cell])).sorted()[0]
+  route = best_route(chart, breath, start)
+  expect (from_sea.get(route[route.size - 1]) else 1000, route.size - 1) == best
+}
+
+test "the pod takes the shortest way to the opening nearest the sea" (seed: Int, start: Cell) {
+  var chart = random_chart(seed)
+  chart.ice.swap_remove(start)
+  if chart.is_open(start) { expect_best_route(chart, seed.floor_mod(5), start) }
+}
+
+test "it does so on every level, from each hole that its plan makes" {
+  for level in levels {
+    var chart = copy level.chart
+    for cells in level.plan {
+      chart.ice.remove_all(Set.of(cells))
+      for start in [level.start] + cells { expect_best_route(chart, level.breath, start) }
+    }
+  }
+}
+
+test "a pod that's walled off from the sea stays where it is" {
+  expect route_on("B . o . # ~\n# # # # # #", 3) == [at(0, 0)]
+}
+
+test "the pod doesn't leave its opening for one that's no nearer the sea" {
+  map = """
+    . o o o ~
+    o o o o ~
+    B o o o ~
+    # # # # #
+    """
+  expect route_on(map, 1) == [at(0, 2)]
 }
