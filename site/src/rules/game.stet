@@ -4,7 +4,7 @@ import ./chart { Chart }
 import ./drift { can_leave, is_loose_and_clear, leaving }
 import ./grid { Cell, Seam, Tide, seam_between }
 import ./level { Level }
-import ./route { best_route, is_safe }
+import ./route { best_route, has_way_out, is_best, is_safe }
 
 pub type Game {
   pub readonly level: Level,
@@ -167,6 +167,12 @@ pub fn Game.run_tide(edit self) -> Passage? {
       and passage.route.last() == @pod
   } else {
     identical(self, old self)
+  }
+
+  // The pod gets as near to the sea as it can, and is never left in the ice if there's a way out.
+  claim if result is some(passage) {
+    is_best(@chart, @level.breath, passage.route)
+      and if has_way_out(@chart, @level.breath, old @pod) { @outcome() == :escaped }
   }
 
   // The tide neither makes a crack nor pays one back.
