@@ -42,6 +42,27 @@ fn is_held(chart: Chart, holders: Set<Cell>, cell: Cell, tide: Tide) -> Bool {
   holders.any(fixed => cell.drifts_into(fixed, tide) or chart.are_joined(cell, fixed))
 }
 
+// Parts some ice into the cells that these holders stop, and the rest.
+fn sort_out(
+  chart: Chart,
+  holders: Set<Cell>,
+  ice: Set<Cell>,
+  tide: Tide,
+) -> (Set<Cell>, Set<Cell>) {
+  claim every cell: Cell { ice.has(cell) == (result.0.has(cell) or result.1.has(cell)) }
+  claim every cell in result.0 {
+    any fixed in holders { stops(chart, fixed, cell, tide) }
+  }
+
+  claim every cell in result.1 {
+    not result.0.has(cell) and every fixed in holders { not stops(chart, fixed, cell, tide) }
+  }
+
+  held = ice.filter(cell => is_held(chart, holders, cell, tide))
+  rest = ice.filter(cell => not held.has(cell))
+  (held, rest)
+}
+
 // Slabs that leave on one tide move together, so they're never in each other's way. But a loose
 // slab that's stuck is as fixed as any other ice, and stops those behind it.
 pub fn leaving(chart: Chart, tide: Tide) -> Set<Cell> {
@@ -69,8 +90,8 @@ pub fn leaving(chart: Chart, tide: Tide) -> Set<Cell> {
       }
     }
 
-    held = free.filter(cell => is_held(chart, just_fixed, cell, tide))
-    free = free.filter(cell => not held.has(cell))
+    (held, still_free) = sort_out(chart, just_fixed, free, tide)
+    free = still_free
     just_fixed = held
   }
 
