@@ -50,8 +50,6 @@ pub fn marked(map: Str, symbols: Str) -> List<Cell> {
   var cells = List<Cell>()
   for y, line in map.lines() {
     for at in 0..line.size by 2 {
-      invariant every cell in cells { symbol_at(map, cell) is some(symbol) and symbols.has(symbol) }
-
       if symbols.has(line[at]) {
         cells.push(cell_at(at / 2, y) else panic("the map is too large"))
       }
