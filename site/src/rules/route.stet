@@ -123,42 +123,20 @@ pub fn explore(chart: Chart, breath: Size, start: Cell) -> List<Trail> {
   proved require chart.is_open(start)
   claim every trail in result { is_sound(chart, breath, trail) and trail.cells[0] == start }
   claim is_matched(result, start, 0, 1) and is_explored(chart, breath, result, result.size)
-  claim every j in 0..result.size {
-    every i in 0..j { result[i].cells.size <= result[j].cells.size }
-  }
+  claim is_shortest_first(result)
 
   var trails: List<Trail> = [Trail { cells: [start], dive: 0 }], done = 0
 
   // A cell is worth a second visit if the calf would get there with more breath left.
   var least_dive = Map.of([start], cell => (cell, 0))
   while done < trails.size {
-    invariant is_matched(trails, start, 0, 1) and is_explored(chart, breath, trails, done)
-    invariant every j in 0..trails.size {
-      every i in 0..j { trails[i].cells.size <= trails[j].cells.size }
-    }
-
-    invariant if done < trails.size {
-      every found in trails { found.cells.size <= trails[done].cells.size + 1 }
-    }
-
-    invariant every cell, least in least_dive {
-      any found in trails { found.end() == cell and found.dive == least }
-    }
+    invariant is_search_state(chart, breath, start, trails, done, least_dive)
 
     trail = copy trails[done]
     neighbors = trail.end().neighbors()
     for at, next in neighbors {
       invariant done < trails.size and trails[done] == trail
-      invariant is_matched(trails, start, 0, 1) and is_explored(chart, breath, trails, done)
-      invariant every j in 0..trails.size {
-        every i in 0..j { trails[i].cells.size <= trails[j].cells.size }
-      }
-
-      invariant every found in trails { found.cells.size <= trail.cells.size + 1 }
-      invariant every cell, least in least_dive {
-        any found in trails { found.end() == cell and found.dive == least }
-      }
-
+      invariant is_search_state(chart, breath, start, trails, done, least_dive)
       invariant every k in 0..at { is_tried(chart, breath, trails, trail, neighbors[k]) }
       invariant every found in trails { is_sound(chart, breath, found) and found.cells[0] == start }
 
@@ -180,40 +158,12 @@ fn distances_to_sea(chart: Chart) -> Map<Cell, Int> {
 
   var distances = Map.of(chart.sea.keys(), cell => (cell, 0)), queue = chart.sea.keys(), done = 0
   while queue.get(done) is some(cell) {
-    invariant 0 <= done <= queue.size
-    invariant every other: Cell { distances.has(other) == queue.has(other) }
-    invariant every other in chart.sea { distances.get(other) == 0 }
-    invariant every other, distance in distances { has_way_down(chart, distances, other, distance) }
-    invariant every i in 0..done {
-      every next: Cell { is_measured(chart, distances, queue[i], next) }
-    }
-
-    invariant every j in 0..queue.size {
-      every i in 0..j { distances[queue[i]] <= distances[queue[j]] }
-    }
-
-    invariant if done < queue.size {
-      every _, distance in distances { distance <= distances[queue[done]] + 1 }
-    }
+    invariant is_measuring_state(chart, distances, queue, done)
 
     neighbors = cell.neighbors()
     for at, next in neighbors {
       invariant done < queue.size and queue[done] == cell
-      invariant every other: Cell { distances.has(other) == queue.has(other) }
-      invariant every other in chart.sea { distances.get(other) == 0 }
-      invariant every other, distance in distances {
-        has_way_down(chart, distances, other, distance)
-      }
-
-      invariant every i in 0..done {
-        every other: Cell { is_measured(chart, distances, queue[i], other) }
-      }
-
-      invariant every j in 0..queue.size {
-        every i in 0..j { distances[queue[i]] <= distances[queue[j]] }
-      }
-
-      invariant every _, distance in distances { distance <= distances[cell] + 1 }
+      invariant is_measuring_state(chart, distances, queue, done)
       invariant every k in 0..at { is_measured(chart, distances, cell, neighbors[k]) }
 
       if distances.has(next) or not chart.is_deep(next) { continue }
