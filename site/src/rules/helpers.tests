@@ -1,8 +1,10 @@
 // Charts for the tests of the rules.
 import random
 import ./chart { Chart, marked }
+import ./game { Game }
 import ./grid { Cell, Seam, Tide, all_cells, cell_at, seam_between }
-import ./level { Level }
+import ./level { Level, cuts_to_free }
+import ./levels { levels }
 
 pub fn at(x: Int, y: Int) -> Cell { cell_at(x, y) else panic("that's off the chart") }
 
@@ -55,4 +57,42 @@ pub fn cove(budget: Size = 7) -> Level {
   Level("Cove", "", breath: 2, budget: budget, tides: tides, map: map, old_cracks: [
     [(5, 3), (5, 2), (6, 2)],
   ])
+}
+
+// A level on a jumble of land, shoals and ice, with crack to spare.
+fn random_level(seed: Int) -> Level {
+  var rng = random.new(seed), map = ""
+  for cell in all_cells() {
+    inland = Char("#:...ooooooooooo"[rng.below(16)])
+    map.add(if cell.x == 15 { "~\n" } else if cell == at(1, 6) { "B " } else { "{inland} " })
+  }
+
+  tides = [Tide.north, Tide.east, Tide.south, Tide.west, Tide.east, Tide.north]
+  Level("Jumble", "", breath: 1 + rng.below(3), budget: 400, tides: tides, map: map)
+}
+
+// A careless player's game, as it stands just before each tide. Half of the seeds play a real
+// level, where they mostly keep to its plan.
+pub fn random_turns(seed: Int) -> List<Game> {
+  var rng = random.new(seed), turns = List<Game>()
+  var game = Game(if rng.chance(0.5) { levels[rng.below(levels.size)] } else { random_level(seed) })
+  while game.outcome() == :playing {
+    if rng.chance(0.85) { cut_loose(edit game, copy game.level.plan[game.turn]) }
+    for _ in 0..rng.below(2 + game.level.budget / 40) {
+      (x, y, width, height) = (rng.below(16), rng.below(12), 1 + rng.below(5), 1 + rng.below(5))
+      cut_loose(edit game, all_cells().filter(cell => x <= cell.x < x + width and y <= cell.y < y + height))
+    }
+
+    turns.push(game)
+    _ = game.run_tide()
+  }
+
+  turns
+}
+
+// Cracks all around these cells, as far as that's allowed.
+pub fn cut_loose(edit game: Game, cells: [Cell]) {
+  for seam in cuts_to_free(game.chart, cells) {
+    if game.refusal(seam) is none { game.crack(seam) catch _ { panic("that crack was allowed") } }
+  }
 }
