@@ -5,8 +5,8 @@ import ./rules/grid { Cell, columns, rows }
 
 const cells_a_second = 3.4
 
-// The last whale is this many cells behind the first.
-pub const pod_length = 1.7
+// The last whale has arrived once the first could have swum this many cells past the route's end.
+pub const pod_length = 2.2
 
 pub data Playback { before: Game, passage: Passage }
 

@@ -23,6 +23,11 @@ pub data Blow { place: Point, size: F64, age: F64 = 0.0 }
 pub const blow_seconds = 1.4
 pub const calf_lag = 0.6
 
+// A whale trails its goal, so it waits at each end of the route for this many cells' time. If it
+// didn't, it would cut the corner on its way out of one pool and into the next.
+const lead_in = 1.2
+const lead_out = 0.5
+
 pub data Pod { whales: List<Whale>, blows: List<Blow> = [], time: F64 = 0.0 }
 
 // Where the pod is. `route` is just one cell while it rests.
@@ -31,7 +36,7 @@ pub data Course { route: List<Cell>, swum: F64 }
 pub fn Pod.new() -> Pod {
   Pod {
     whales: [
-      Whale { length: 1.25, lag: pod_length, heading: -2.1, since_breath: 1.0 },
+      Whale { length: 1.25, lag: pod_length - lead_out, heading: -2.1, since_breath: 1.0 },
       Whale { length: 1.02, lag: 1.15, heading: -0.9, since_breath: 2.6 },
       Whale { length: 1.18, lag: 0.0, heading: 1.6, since_breath: 4.4 },
       Whale { length: 0.68, lag: calf_lag, heading: 1.4, since_breath: 3.9, is_calf: true },
@@ -54,24 +59,60 @@ pub fn Pod.advance(edit self, chart: Chart, course: Course, seconds: F64) {
 
 fn Whale.goal(self, chart: Chart, course: Course, time: F64) -> Point {
   (distance, last) = (course.swum - @lag, course.route.size - 1)
-  if course.swum > 0.0 and distance < F64(last) {
+  if last > 0 and -lead_in < distance < F64(last) + lead_out {
     return place_along(course.route, distance) + polar(@lag * 4.0, 0.14)
   }
 
+  // A tide can reshape the pool, and then the clear way into the new one is by the pod's own cell.
+  home = course.route[if distance > 0.0 { last } else { 0 }]
+  pool = pool_around(chart, home)
+  if not pool.has(@place) { return center(home) }
+
   // The calf circles inside its mother, who leads.
-  (middle, room) = pool_around(chart, course.route[if course.swum > 0.0 { last } else { 0 }])
+  (middle, room) = (pool.middle(), 0.24 + 0.055 * F64(pool.area()))
   if @is_calf { return middle + polar(time * 0.55 - 0.25, room * 0.55) }
   middle + polar(time * 0.55 - @lag * 2.2, room * (1.0 + 0.1 * (time * 0.4 + @lag * 5.0).sin()))
 }
 
-// The middle of the open water beside a cell, and how wide a circle fits in it.
-fn pool_around(chart: Chart, cell: Cell) -> (Point, F64) {
-  near = cell.neighbors().filter(other => chart.is_open(other))
-  pool = Set.of([cell] + near + near.flat_map(other => other.neighbors()))
-    .filter(other => chart.is_open(other))
-  var middle = Point {}
-  for other in pool { middle += center(other) / F64(pool.size) }
-  (middle, min(0.24 + 0.055 * F64(pool.size), 0.8))
+// A rectangle of cells, by its edges. Any other shape could have land or ice between its parts.
+data Pool { left: Int, top: Int, right: Int, bottom: Int }
+
+fn Pool.area(self) -> Int { (@right - @left) * (@bottom - @top) }
+
+fn Pool.middle(self) -> Point {
+  Point { x: F64(@left + @right), y: F64(@top + @bottom) } / 2.0
+}
+
+fn Pool.has(self, place: Point) -> Bool {
+  F64(@left) < place.x < F64(@right) and F64(@top) < place.y < F64(@bottom)
+}
+
+fn Pool.is_open(self, chart: Chart) -> Bool {
+  for y in @top..@bottom {
+    for x in @left..@right {
+      cell = cell_at(x, y) else return false
+      if not chart.is_open(cell) { return false }
+    }
+  }
+
+  true
+}
+
+// How many cells a pool may take in on each side of the pod's own, with the most even first.
+const spreads = [(1, 1), (0, 2), (2, 0), (0, 1), (1, 0), (0, 0)]
+
+// The largest pool of open water around a cell.
+fn pool_around(chart: Chart, cell: Cell) -> Pool {
+  (x, y) = (Int(cell.x), Int(cell.y))
+  var best = Pool { left: x, top: y, right: x + 1, bottom: y + 1 }
+  for (west, east) in spreads {
+    for (north, south) in spreads {
+      pool = Pool { left: x - west, top: y - north, right: x + 1 + east, bottom: y + 1 + south }
+      if pool.area() > best.area() and pool.is_open(chart) { best = pool }
+    }
+  }
+
+  best
 }
 
 fn Whale.swim_to(edit self, goal: Point, seconds: F64) {

@@ -80,7 +80,10 @@ pub fn random_turns(seed: Int) -> List<Game> {
     if rng.chance(0.85) { cut_loose(edit game, copy game.level.plan[game.turn]) }
     for _ in 0..rng.below(2 + game.level.budget / 40) {
       (x, y, width, height) = (rng.below(16), rng.below(12), 1 + rng.below(5), 1 + rng.below(5))
-      cut_loose(edit game, all_cells().filter(cell => x <= cell.x < x + width and y <= cell.y < y + height))
+      cut_loose(
+        edit game,
+        all_cells().filter(cell => x <= cell.x < x + width and y <= cell.y < y + height),
+      )
     }
 
     turns.push(game)
@@ -93,6 +96,8 @@ pub fn random_turns(seed: Int) -> List<Game> {
 // Cracks all around these cells, as far as that's allowed.
 pub fn cut_loose(edit game: Game, cells: [Cell]) {
   for seam in cuts_to_free(game.chart, cells) {
-    if game.refusal(seam) is none { game.crack(seam) catch _ { panic("that crack was allowed") } }
+    if game.refusal(seam) is none {
+      game.crack(seam) catch _ { panic("that crack was allowed") }
+    }
   }
 }
