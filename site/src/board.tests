@@ -122,6 +122,25 @@ test "the whales leave their pool for the sea" {
   expect sees_whales(tab, 12.2, 5.3) and not sees_whales(tab, 2.5, 6.2)
 }
 
+test "the whales are seen to surface in the hole on their way" {
+  set_time_limit(2m)
+  tab = open_game()
+  tab.set_frame_rate(10)
+  cell = pixels(tab, 1.0)
+  draw(tab, first_notch)
+  start_tide(tab)
+
+  // The slab has gone after a second and a half, and the pod then has seven cells to swim.
+  wait(1500ms)
+  frames = List.filled_by(25, _ => {
+    wait(100ms)
+    tab.color_at(css(chart), 7.5 * cell, 4.5 * cell)
+  })
+
+  expect frames[..10].all(is_water) and frames[10..].any(seen => seen.r > 230)
+  expect text_of(tab, ".advice") == "The tide is running north…"
+}
+
 // Seams are ragged, so this looks a little to each side of one that runs from north to south.
 fn has_dark_line(tab: BrowserTab, x: F64, y: F64) -> Bool {
   [-0.09, -0.06, -0.03, 0.0, 0.03, 0.06, 0.09].any(aside => color(tab, x + aside, y).r < 130)
