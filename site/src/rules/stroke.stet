@@ -9,8 +9,17 @@ pub type Stroke { pub readonly tip: Corner, pub readonly has_moved: Bool, steps:
 
 pub fn Stroke.new(start: Corner) -> Stroke { Stroke { tip: start, has_moved: false, steps: [] } }
 
+spec fn differ_only_in_cracks(a: Game, b: Game) -> Bool {
+  identical(a.level, b.level)
+    and identical(a.chart.ice, b.chart.ice)
+    and a.pod == b.pod
+    and a.turn == b.turn
+}
+
 // The stroke passes over whatever it can't crack. If that left ice whole, it returns the reason.
 pub fn Stroke.move_to(edit self, target: Corner, edit game: Game) -> Refusal? {
+  claim differ_only_in_cracks(game, old game)
+
   var refusal: Refusal? = none
   for next in @tip.steps_to(target) {
     if @steps.last()?.from == next {
@@ -36,6 +45,8 @@ fn try_crack(edit game: Game, seam: Seam) -> Refusal? {
 
 // A tap mends the player's own crack, and otherwise makes one.
 pub fn toggle(edit game: Game, seam: Seam) -> Refusal? {
+  claim differ_only_in_cracks(game, old game)
+
   if not game.can_mend(seam) { return try_crack(edit game, seam) }
   game.mend(seam)
   none

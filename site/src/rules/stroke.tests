@@ -1,5 +1,5 @@
-import ./grid { seam_between }
-import ./helpers { at, cove }
+import ./grid { Cell, seam_between }
+import ./helpers { at, cove, random_turns }
 
 // Drags through these corners, and returns the last refusal.
 fn drag(edit game: Game, corners: [(Int, Int)]) -> Refusal? {
@@ -32,4 +32,19 @@ test "a second tap undoes the first" {
   seam = seam_between(at(3, 1), at(3, 2))
   expect toggle(edit game, seam) is none and game.crack_left() == 0
   expect toggle(edit game, seam) is none and game.crack_left() == 1
+}
+
+test "any stroke that's retraced to its start leaves the game as it was" (
+  seed: Int,
+  cells: List<Cell>,
+) {
+  for before in random_turns(seed) {
+    var game = copy before
+    corners = [Corner { x: 8, y: 6 }] + cells.map(cell => Corner { x: cell.x, y: cell.y })
+    var stroke = Stroke(corners[0])
+    for corner in corners { _ = stroke.move_to(corner, edit game) }
+    expect game.drawn.has_all(before.drawn)
+    while stroke.steps.last()?.from is some(corner) { _ = stroke.move_to(copy corner, edit game) }
+    expect stroke.tip == corners[0] and game == before
+  }
 }
