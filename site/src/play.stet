@@ -43,6 +43,18 @@ pub live tip = if not @can_act {
   @hovered
 }
 
+// A Game keeps its own rules, but this file could put the wrong one on show.
+tested claim @game.level.name == levels[@index].name
+
+tested claim if @playback is some(playback) {
+  playback.before.turn + 1 == @game.turn
+    and playback.passage.route.first() == playback.before.pod
+    and playback.passage.route.last() == @game.pod
+    and playback.passage.slabs.same_as(playback.before.chart.ice.difference(@game.chart.ice))
+}
+
+tested claim if @drag is some(drag) { @can_act and drag.before.turn == @game.turn }
+
 // Only one pointer draws at a time, so a stray finger does nothing.
 pub fn press(pointer: Int, place: Point) {
   if not @can_act { return }
