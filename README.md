@@ -19,31 +19,39 @@ Everything in a level can be undone, and Hint shows a way through. The browser k
 
 ## The rules
 
-These are proved, for any chart and any play:
+These are proved, for any level and any play:
 
 - **A slab leaves only if it's cut loose, and its whole path to the chart's edge is clear** of land and of ice that stays. All the ice that could leave on a tide does.
-- **Ice remaining plus ice carried off equals the starting count.** Each cell of the starting ice is in exactly one of the two.
+- **Ice remaining plus ice carried off equals the starting count.** Each cell of the starting ice is in exactly one of the two, and ice that has gone stays gone.
 - **The pod never attempts a gap longer than its calf's breath.** Each route goes a cell at a time from where the pod is, keeps off land and shoals, and ends in open water.
-- Your cracks never come to more than the level's budget, and never go through a ridge.
-- Recording a win never makes a level's best result worse.
+- The pod goes to the opening nearest the sea that it can reach, in the fewest moves. If it can reach the sea, it does.
+- Only a tide moves the ice, the pod or the turn. Cracking and mending change just their own seam, a tide changes no crack, and none of them changes the level.
+- Your cracks never come to more than the level's budget, and never go through a ridge. Until the game is over or the budget is spent, any other whole seam in the ice can be cracked. A crack that has let ice go is never paid back.
+- The forecast's leaving ice and route, and whether it says that the pod escapes, are what the tide then does.
+- Recording a win never makes a level's best result worse, and changes no other level's. Less crack never earns fewer stars.
 
-That the tide changes direction each turn is checked whenever a level is built.
+The proofs stop at the files in site/src/rules, and cover the calls that return. That none of those panics or runs forever is only tested. Undo, Start over and choosing a level replace the whole game, which no proof covers.
+
+That the tide changes direction each turn, and that the pod starts in open water, are checked at run time whenever a level is built.
 
 These are only tested:
 
-- The pod finds a route whenever there is one, and goes to the opening nearest the sea. What it can reach is compared with a plain model on random charts.
-- The grid's geometry, which the proofs share with the code: which cells touch, and which seam lies between two of them.
-- Every level can be won at par, and none wins itself. Par is the best that a random search found, so it may be possible to beat it.
-- The forecast, the hints, the stars, mending, Undo and saving.
+- Reading a level from its map. Every level can be won at par, and none wins itself. Par is the best that a random search found, so it may be possible to beat it.
+- The rest of the forecast: the amber slabs, their crosses and the violet ice. They're checked on every turn of random games, or for the violet ice the last. How the leaving ice is counted as slabs has examples.
+- Following the hints wins, from wherever one is given.
+- That a crack can be mended while its ice is still there, which seams a drag or a tap means, the line between one star and two, and saving.
+- Undo and Start over, by a session at the page that's compared with a plain list of games. After each event of any page test, the turn on show is checked against the game.
+- The animation. On random games and every level's plan, the middle of each whale passes through the whole route in order, keeps off land and shoals, is never under more ice in a row than the calf's breath, and rests in open water. That's tried at 20 frames a second or more. On random games, slabs slide straight off the chart, over nothing that stays, before the pod sets out.
 - What the page shows. Page tests draw with a mouse, fingers and keys, and read back the figures and sample the canvas.
 
-The whales' swimming, their breath bubbles and the thumbnails were only checked by eye. The sounds run in the tests, but nobody has listened to them. A screen reader gets the figures and the advice, but no description of the chart.
+The whales' shapes, their breath bubbles and the thumbnails were only checked by eye. After Undo, the whales go straight back to their pool, by no route. The sounds run in the tests, but nobody has listened to them. A screen reader gets the figures and the advice, but no description of the chart.
 
 ## Where the brief was silent
 
 - Ice is frozen to the shore, and has to be cut from it.
 - Slabs that leave on the same tide move together, so they don't block each other. A loose slab that's stuck blocks those behind it.
 - A breath is the number of ice cells that the calf can pass under in a row. Nothing moves diagonally.
+- Nearness to the sea is counted around land and shoals, as if there were no ice. The pod stays put unless it can get nearer, and is never in a slab's way.
 - Ice floats over shoals, but whales can't cross them, so the way that a slab leaves isn't always a way out for the pod.
 - A level has a fixed list of tides and one budget for them all. A crack can be mended for a refund until ice on either side of it has gone.
 
@@ -51,7 +59,7 @@ The whales' swimming, their breath bubbles and the thumbnails were only checked 
 
 | In site/src | What it has |
 |-|-|
-| rules/ | The game, with no vars or views. drift.stet, route.stet and game.stet have the main claims, and levels.stet has the maps |
+| rules/ | The game, with no vars or views. drift.stet, route.stet, game.stet and forecast.stet have the main claims, route_proof.stet has what the route's proof needs, and levels.stet has the maps |
 | play.stet, saved.stet | The page's state |
 | art/ | Painting, which scene.stet puts together |
 | The rest | The views, the timing of a turn, and the sound |
