@@ -24,7 +24,6 @@ pub fn Forecast.of(game: Game) -> Forecast {
   }
 
   (later, passage) = rehearse(game) else return Forecast {}
-  proof is_loose_and_clear(game.chart, passage.slabs, passage.tide)
   prove is_cut_out(game.chart, passage.slabs)
   (after, route) = (later.chart, passage.route)
   jammed = slabs_in(after, loose_ice(after))
