@@ -37,7 +37,7 @@ That the tide changes direction each turn, and that the pod starts in open water
 These are only tested:
 
 - Reading a level from its map. Every level can be won at par, and none wins itself. Par is the best that a random search found, so it may be possible to beat it.
-- The rest of the forecast: the amber slabs, their crosses and the violet ice. They're checked on every turn of random games, or for the violet ice the last. How the leaving ice is counted as slabs has examples.
+- The rest of the forecast: the amber slabs, their crosses and the violet ice. They're checked on every turn of random games, or for the violet ice the last. The number of slabs is checked on a few examples.
 - Following the hints wins, from wherever one is given.
 - That a crack can be mended while its ice is still there, which seams a drag or a tap means, the line between one star and two, and saving.
 - Undo and Start over, by a session at the page that's compared with a plain list of games. After each event of any page test, the turn on show is checked against the game.

@@ -30,9 +30,7 @@ pub type Game {
       }
     }
   }
-  claim every gone in @carried_off {
-    any turn in 0..@turn { has_clear_path(@chart, gone, @level.tides[turn]) }
-  }
+  claim had_clear_paths(@chart, @carried_off, @level.tides, @turn)
   // Every new crack has been paid for, out of the level's budget.
   claim every seam: Seam {
     @chart.cracks.has(seam) == (@level.chart.cracks.has(seam) or @drawn.has(seam))
@@ -53,6 +51,32 @@ pub type Game {
   claim every method except [run_tide] {
     identical(@chart.ice, old @chart.ice) and @pod == old @pod and @turn == old @turn
   }
+
+spec fn had_clear_paths(chart: Chart, gone: Set<Cell>, tides: [Tide], turns: Int) -> Bool {
+  opaque
+
+  turns <= tides.size and every cell in gone {
+    any turn in 0..turns { has_clear_path(chart, cell, tides[turn]) }
+  }
+}
+
+// A path that was clear stays clear, since nothing solid is ever added.
+proof fn paths_stay_clear(
+  was: Chart,
+  now: Chart,
+  was_gone: Set<Cell>,
+  gone: Set<Cell>,
+  tides: [Tide],
+  turn: Size,
+) {
+  require turn < tides.size and had_clear_paths(was, was_gone, tides, turn)
+  require every cell: Cell {
+    if now.is_solid(cell) { was.is_solid(cell) }
+  }
+
+  require every cell in gone { was_gone.has(cell) or has_clear_path(now, cell, tides[turn]) }
+  claim had_clear_paths(now, gone, tides, turn + 1)
+}
 
 spec fn has_clear_path(chart: Chart, cell: Cell, tide: Tide) -> Bool {
   every solid: Cell {
@@ -202,11 +226,7 @@ pub fn Game.run_tide(edit self) -> Passage? {
   slabs = leaving(@chart, tide)
   proof is_loose_and_clear(@chart, slabs, tide)
   move_cells(slabs, edit @chart.ice, edit @carried_off)
-  prove every gone in slabs { has_clear_path(@chart, gone, tide) }
-  prove every gone in old @carried_off {
-    any turn in 0..@turn { has_clear_path(@chart, gone, @level.tides[turn]) }
-  }
-
+  proof paths_stay_clear(old @chart, @chart, old @carried_off, @carried_off, @level.tides, @turn)
   route = best_route(@chart, @level.breath, @pod)
   @pod = route[route.size - 1]
   @turn += 1
