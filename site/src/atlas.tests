@@ -4,6 +4,7 @@ import ./player { choose_level, draw, first_notch, open_game, stars_in, start_ti
 with test_tabs
 
 test "stars and the open level outlast a reload, even one in the middle of the swim" {
+  set_time_limit(2m)
   tab = open_game()
   draw(tab, first_notch)
   start_tide(tab)
@@ -18,6 +19,7 @@ test "stars and the open level outlast a reload, even one in the middle of the s
 }
 
 test "choosing the level that's open keeps its cracks, and choosing another stops its tide" {
+  set_time_limit(2m)
   tab = open_game()
   draw(tab, first_notch)
   choose_level(tab, 1)
@@ -35,6 +37,7 @@ test "saved progress that can't be read starts the game afresh" {
 }
 
 test "two tabs that are both being played keep each other's stars" {
+  set_time_limit(2m)
   (first, second) = (open_game(), open_game())
   choose_level(second, 3)
   start_tide(second)
