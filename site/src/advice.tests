@@ -72,6 +72,17 @@ test "the first level shows its hint, and the others wait to be asked" {
   expect text_of(tab, ".hint") == "Cut along the dashed line."
 }
 
+test "a player who has found their own way out is told to let the tide run" {
+  tab = open_game()
+  draw(tab, [(6, 4), (6, 5), (9, 5), (9, 4)])
+  expect text_of(tab, ".advice") == "This tide will open the way to the sea."
+  expect text_of(tab, ".hint") == "Now let the tide run."
+
+  // Now there's too little crack left for the level's plan.
+  draw(tab, [(5, 7), (7, 7)])
+  expect text_of(tab, ".hint") == "Now let the tide run."
+}
+
 test "the player is told why a ridge won't crack" {
   tab = open_game()
   choose_level(tab, 5)
