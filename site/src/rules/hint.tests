@@ -1,5 +1,6 @@
-import ./grid { seam_between }
+import ./grid { Cell, seam_between }
 import ./helpers { at, cove, random_turns }
+import ./level { Level }
 import ./levels { levels }
 
 fn follow_hints(edit game: Game) {
@@ -40,5 +41,43 @@ test "wherever a careless player is given a hint, following the hints wins" (see
     if hint_for(game) == :off_course { continue }
     follow_hints(edit game)
     expect game.outcome() == :escaped
+  }
+}
+
+// A game in which the whole plan has been cut at once, but with one slab a cell larger.
+fn with_larger_slab(level: Level, turn: Int, extra: Cell) -> Game {
+  var game = Game(level), chart = copy level.chart
+  for i, planned in level.plan {
+    cells = if i == turn { planned + [extra] } else { planned }
+    for seam in cuts_to_free(chart, cells) {
+      _ = game.crack(seam) catch _ { continue }
+    }
+
+    chart.ice.remove_all(Set.of(cells))
+  }
+
+  game
+}
+
+test "a player whose cracks already win is never told to cut more, or to go back" {
+  set_time_limit(2m)
+  for level in levels {
+    var wins = 0
+    for turn, cells in level.plan {
+      for extra in Set.of(cells.flat_map(cell => cell.neighbors())).difference(Set.of(cells)) {
+        if not level.chart.ice.has(extra) { continue }
+        var game = with_larger_slab(level, turn, extra), hints = List<Hint>()
+        while hint_for(game) is some(hint) {
+          hints.push(hint)
+          _ = game.run_tide()
+        }
+
+        if game.outcome() != :escaped { continue }
+        expect hints.all(hint => hint == :run_tide)
+        wins += 1
+      }
+    }
+
+    expect wins > 0
   }
 }
