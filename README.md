@@ -38,7 +38,7 @@ These are only tested:
 
 - Reading a level from its map. Every level can be won at par, and none wins itself. Par is the best that a random search found, so it may be possible to beat it.
 - The rest of the forecast: the amber slabs, their crosses and the violet ice. They're checked on every turn of random games, or for the violet ice the last. The number of slabs is checked on a few examples.
-- Following the hints wins, from wherever one is given.
+- Following the hints wins, from wherever one is given. If your cracks already win, the hint is just to let the tide run.
 - That a crack can be mended while its ice is still there, which seams a drag or a tap means, the line between one star and two, and saving.
 - Undo and Start over, by a session at the page that's compared with a plain list of games. After each event of any page test, the turn on show is checked against the game.
 - The animation. On random games and every level's plan, the middle of each whale passes through the whole route in order, keeps off land and shoals, is never under more ice in a row than the calf's breath, and rests in open water. That's tried at 20 frames a second or more. On random games, slabs slide straight off the chart, over nothing that stays, before the pod sets out.

@@ -7,9 +7,16 @@ pub type Hint = cut(List<Seam>) | run_tide | off_course
 
 pub fn hint_for(game: Game) -> Hint? {
   if game.outcome() != :playing { return none }
+  if tides_alone_win(game) { return :run_tide }
   if not plan_wins(game) { return :off_course }
   cuts = planned_cuts(game)
   if cuts.is_empty() { :run_tide } else { :cut(cuts) }
+}
+
+// The player may have found a way of their own, and more crack would only cost them stars.
+fn tides_alone_win(take game: Game) -> Bool {
+  while game.outcome() == :playing { _ = game.run_tide() }
+  game.outcome() == :escaped
 }
 
 fn planned_cuts(game: Game) -> List<Seam> { cuts_to_free(game.chart, game.level.plan[game.turn]) }
