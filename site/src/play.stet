@@ -2,20 +2,20 @@
 import extra/undo
 import ./art/point { Point }
 import ./playback { Playback }
-import ./pointing { nearest_corner, nearest_seam, snapped_corner }
+import ./pointing { Gesture, nearest_corner }
 import ./rules/forecast { Forecast }
 import ./rules/game { Game, Refusal }
 import ./rules/grid { Corner, Seam, Tide, columns, rows, seam_along }
 import ./rules/hint { hint_for }
 import ./rules/levels { levels }
-import ./rules/stroke { Stroke, toggle }
+import ./rules/stroke { toggle }
 import ./saved
 import ./sound
 
 pub const reduced_motion = "(prefers-reduced-motion: reduce)"
 
 // `before` is kept so that the whole drag is one step of Undo.
-data Drag { pointer: Int, stroke: Stroke, before: Game }
+data Drag { pointer: Int, gesture: Gesture, before: Game }
 
 pub var index = saved.progress.last_index()  // Which of the levels is open.
 pub var game = Game(levels[@index])
@@ -38,7 +38,7 @@ pub live is_untouched = @game.turn == 0 and @game.drawn.is_empty()
 pub live tip = if not @can_act {
   none
 } else if @drag is some(drag) {
-  some(drag.stroke.tip)
+  some(drag.gesture.stroke.tip)
 } else {
   @hovered
 }
@@ -60,25 +60,22 @@ pub fn press(pointer: Int, place: Point) {
   if not @can_act { return }
   if @drag is some(drag) and drag.pointer != pointer { return }
   settle()
-  @drag = Drag { pointer, stroke: Stroke(nearest_corner(place)), before: @game }
+  @drag = Drag { pointer, gesture: Gesture(place), before: @game }
 }
 
 pub fn move(pointer: Int, place: Point) {
   @hovered = nearest_corner(place)
   if edit @drag is some(drag) and drag.pointer == pointer {
-    corner = snapped_corner(place) else return
-    if corner == drag.stroke.tip { return }
+    corner = drag.gesture.next_corner(place) else return
     length = @game.drawn.size
-    @refusal = drag.stroke.move_to(corner, edit @game) else @refusal
+    @refusal = drag.gesture.stroke.move_to(corner, edit @game) else @refusal
     if @game.drawn.size > length { sound.crack() }
   }
 }
 
-// A press that never reached a second corner is a tap on the nearest seam.
 pub fn release(pointer: Int, place: Point) {
   if @drag?.pointer != pointer { return }
-  if @drag?.stroke.has_moved == false and nearest_seam(place) is some(seam) { tap(seam) }
-
+  if @drag?.gesture.tapped_seam(place) is some(seam) { tap(seam) }
   end_drag()
 }
 

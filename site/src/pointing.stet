@@ -1,9 +1,26 @@
 // What a pointer at some place on the chart is pointing at.
 import ./art/point { Point }
 import ./rules/grid { Corner, Seam, columns, rows, seam_along }
+import ./rules/stroke { Stroke }
 
 // A stroke only moves to a corner that's this near, so a shaky hand doesn't zigzag.
 const snap_distance = 0.42
+
+// One press of a pointer, which may turn out to be a stroke or a tap.
+pub data Gesture { stroke: Stroke }
+
+pub fn Gesture.new(place: Point) -> Gesture { Gesture { stroke: Stroke(nearest_corner(place)) } }
+
+// Where the stroke should go now that the pointer is here, unless it should stay where it is.
+pub fn Gesture.next_corner(self, place: Point) -> Corner? {
+  corner = try snapped_corner(place)
+  if corner == @stroke.tip { none } else { corner }
+}
+
+// A press that never reached a second corner is a tap on the nearest seam.
+pub fn Gesture.tapped_seam(self, released_at: Point) -> Seam? {
+  if @stroke.has_moved { none } else { nearest_seam(released_at) }
+}
 
 pub fn nearest_corner(place: Point) -> Corner {
   Corner {
@@ -16,12 +33,12 @@ fn offset_from(corner: Corner, place: Point) -> Point {
   place - Point { x: F64(corner.x), y: F64(corner.y) }
 }
 
-pub fn snapped_corner(place: Point) -> Corner? {
+fn snapped_corner(place: Point) -> Corner? {
   corner = nearest_corner(place)
   if offset_from(corner, place).length() <= snap_distance { corner } else { none }
 }
 
-pub fn nearest_seam(place: Point) -> Seam? {
+fn nearest_seam(place: Point) -> Seam? {
   corner = nearest_corner(place)
   offset = offset_from(corner, place)
   if offset.x.abs() > offset.y.abs() {
