@@ -27,6 +27,18 @@ test "a tap cracks a seam, and a second tap mends it" {
   expect text_of(tab, "#crack-left") == "8 of 8" and color(tab, 9.5, 6.0).r > 170
 }
 
+test "a finger that slips a few pixels as it taps a crack still mends it" {
+  tab = open_game()
+  tab.resize(360, 740)
+  tap(tab, 9.5, 6.0)
+  expect text_of(tab, "#crack-left") == "7 of 8"
+  (x, y) = (pixels(tab, 9.5), pixels(tab, 6.0))
+  tab.finger_down(css(chart), x + 1.0, y)
+  tab.finger_move(css(chart), x - 3.0, y)
+  tab.finger_up()
+  expect text_of(tab, "#crack-left") == "8 of 8"
+}
+
 test "a stroke is one step of Undo, and a stroke that changes nothing is none" {
   tab = open_game()
   draw(tab, [(5, 6), (8, 6), (5, 6)])
