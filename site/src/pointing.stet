@@ -6,20 +6,27 @@ import ./rules/stroke { Stroke }
 // A stroke only moves to a corner that's this near, so a shaky hand doesn't zigzag.
 const snap_distance = 0.42
 
-// One press of a pointer, which may turn out to be a stroke or a tap.
-pub data Gesture { stroke: Stroke }
+// A finger slips a little as it taps. The middle of a seam is so near to both of its corners that
+// this would otherwise make a stroke.
+const tap_slip = 0.3
 
-pub fn Gesture.new(place: Point) -> Gesture { Gesture { stroke: Stroke(nearest_corner(place)) } }
+// One press of a pointer, which may turn out to be a stroke or a tap.
+pub data Gesture { start: Point, stroke: Stroke }
+
+pub fn Gesture.new(start: Point) -> Gesture {
+  Gesture { start, stroke: Stroke(nearest_corner(start)) }
+}
 
 // Where the stroke should go now that the pointer is here, unless it should stay where it is.
 pub fn Gesture.next_corner(self, place: Point) -> Corner? {
+  if not @stroke.has_moved and (place - @start).length() < tap_slip { return none }
   corner = try snapped_corner(place)
   if corner == @stroke.tip { none } else { corner }
 }
 
-// A press that never reached a second corner is a tap on the nearest seam.
+// A press that never reached a second corner is a tap on the seam that's nearest its middle.
 pub fn Gesture.tapped_seam(self, released_at: Point) -> Seam? {
-  if @stroke.has_moved { none } else { nearest_seam(released_at) }
+  if @stroke.has_moved { none } else { nearest_seam(@start.toward(released_at, 0.5)) }
 }
 
 pub fn nearest_corner(place: Point) -> Corner {
