@@ -39,6 +39,16 @@ test "a finger that slips a few pixels as it taps a crack still mends it" {
   expect text_of(tab, "#crack-left") == "8 of 8"
 }
 
+test "a drag that goes round the outside of the chart doesn't cut across it" {
+  tab = open_game()
+  begin_stroke(tab, [(6, 1), (6, -1), (17, -1), (17, 7)])
+  point(tab, 10.0, 7.0)
+  tab.pointer_up()
+
+  // Coming back in from the east, the pointer passed along just one seam of the ice.
+  expect text_of(tab, "#crack-left") == "7 of 8"
+}
+
 test "a stroke is one step of Undo, and a stroke that changes nothing is none" {
   tab = open_game()
   draw(tab, [(5, 6), (8, 6), (5, 6)])
