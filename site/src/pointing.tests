@@ -1,5 +1,6 @@
 // Whole gestures by an unsteady hand, on a chart that's all ice.
 import random
+import ./art/point { flow }
 import ./rules/game { Game }
 import ./rules/grid { Cell, Tide, seam_between }
 import ./rules/level { Level }
@@ -65,4 +66,30 @@ test "a short drag along part of a seam cracks that seam, and no other" (
   if rng.chance(0.5) { places.reverse() }
   perform(edit game, places)
   expect game.drawn.keys() == [seam]
+}
+
+// A pointer's places as it wanders on and off the chart, along seams and through the middles of
+// cells.
+fn wander(seed: Int) -> List<Point> {
+  var rng = random.new(seed)
+  var places: List<Point> = [Point { x: F64(rng.below(32)), y: F64(rng.below(24)) } / 2.0]
+  for _ in 0..4 {
+    (from, way) = (places[places.size - 1], flow(Tide.all[rng.below(4)]))
+    places.extend(List.filled_by(5 * rng.below(20), i => from + way * (F64(i + 1) / 10.0)))
+  }
+
+  places
+}
+
+fn on_chart(place: Point) -> Point {
+  Point { x: place.x.clamp(0.0, F64(columns)), y: place.y.clamp(0.0, F64(rows)) }
+}
+
+test "a drag cracks nothing far from where the pointer has been" (seed: Int) {
+  var game = ice_field()
+  places = wander(seed)
+  perform(edit game, places)
+  for seam in game.drawn {
+    expect places.any(place => (on_chart(place) - along(seam, 0.5)).length() < 1.2)
+  }
 }
