@@ -3,8 +3,12 @@ import ./art/point { Point }
 import ./rules/grid { Corner, Seam, columns, rows, seam_along }
 import ./rules/stroke { Stroke }
 
-// A stroke only moves to a corner that's this near, so a shaky hand doesn't zigzag.
+// A stroke waits until the pointer is this near to a corner, so a shaky hand doesn't zigzag.
 const snap_distance = 0.42
+
+// But it never falls further behind than this, or it would catch up by a way that the pointer
+// hadn't taken.
+const longest_lag = 1.2
 
 // A finger slips a little as it taps. The middle of a seam is so near to both of its corners that
 // this would otherwise make a stroke.
@@ -20,7 +24,8 @@ pub fn Gesture.new(start: Point) -> Gesture {
 // Where the stroke should go now that the pointer is here, unless it should stay where it is.
 pub fn Gesture.next_corner(self, place: Point) -> Corner? {
   if not @stroke.has_moved and (place - @start).length() < tap_slip { return none }
-  corner = try snapped_corner(place)
+  is_lagging = offset_from(@stroke.tip, place).length() > longest_lag
+  corner = if is_lagging { nearest_corner(place) } else { try snapped_corner(place) }
   if corner == @stroke.tip { none } else { corner }
 }
 
