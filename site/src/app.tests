@@ -57,6 +57,14 @@ test "on a phone, the chart, the crack that's left and the main button all fit t
   expect text_of(tab, "#crack-left") == "5 of 8"
 }
 
+test "on a small phone that's held sideways, the whole chart fits the screen" {
+  tab = open_game()
+  tab.resize(640, 360)
+  expect tab.bounding_box(css(chart)).height < 360.0
+  draw(tab, first_notch)
+  expect text_of(tab, "#crack-left") == "5 of 8"
+}
+
 test "the sound stays off once it's been turned off" {
   tab = open_game()
   expect tab.attribute("Sound", "aria-pressed") == "true"
