@@ -65,6 +65,22 @@ test "on a small phone that's held sideways, the whole chart fits the screen" {
   expect text_of(tab, "#crack-left") == "5 of 8"
 }
 
+// A swipe on the chart draws, so a finger needs some other part of the page to scroll by.
+test "in any window, the whole chart can be seen at once, with room to spare for a finger" {
+  set_time_limit(3m)
+  tab = open_game()
+  for width in [320, 568, 640, 667, 900, 1400] {
+    for height in [280, 360, 500, 900] {
+      tab.resize(width, height)
+      box = tab.bounding_box(css(chart))
+      (spare_width, spare_height) = (F64(width) - box.width, F64(height) - box.height)
+      expect spare_width >= 0.0 and spare_height >= 0.0 and max(spare_width, spare_height) >= 44.0
+      expect box.width >= 200.0 and (box.width / box.height).is_near(4.0 / 3.0, 0.01)
+      expect not tab.overflows_horizontally(css("html"))
+    }
+  }
+}
+
 test "the sound stays off once it's been turned off" {
   tab = open_game()
   expect tab.attribute("Sound", "aria-pressed") == "true"
