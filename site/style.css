@@ -38,8 +38,9 @@ main {
   gap: 1rem 1.75rem;
 }
 
-/* In a short window, the chart stays in sight while the panel scrolls. */
-.board { grid-area: board; align-self: start; position: sticky; top: 0.5rem }
+/* In a short window, the chart stays in sight while the panel scrolls. It's never as tall as the
+   window, since a finger on it draws, and needs somewhere else to scroll by. */
+.board { grid-area: board; place-self: start center; width: 100%; max-width: calc((100svh - 3rem) * 4 / 3); position: sticky; top: 0.5rem }
 
 #chart {
   display: block;
@@ -161,7 +162,7 @@ dialog > header h2 { margin-inline-end: auto; font-size: 1.5rem }
   .figures { display: contents }
   .story h2 { font-size: 1.4rem }
   .story p { font-size: 0.875rem; line-height: 1.4 }
-  .board { position: relative; top: 0; margin-inline: -0.75rem }
+  .board { position: relative; top: 0; width: calc(100% + 1.5rem); margin-inline: -0.75rem }
   #chart { border-radius: 0; box-shadow: none }
   .hint { bottom: 0.15rem; padding-block: 0.1rem; font-size: 0.75rem }
 }
