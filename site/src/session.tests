@@ -1,11 +1,11 @@
 // Whole sessions at the page, which put the state in play.stet to work.
 import random
-import test_tabs { BrowserTab, css }
+import test_tabs { BrowserTab, css, wait }
 import ./rules/game { Game }
 import ./rules/grid { Seam }
 import ./rules/level { cuts_to_free }
 import ./rules/levels { levels }
-import ./player { chart, choose_level, open_game, tap, text_of }
+import ./player { chart, choose_level, draw, first_notch, open_game, tap, text_of }
 
 with test_tabs
 
@@ -86,4 +86,55 @@ test "a level that's lost, or only under way, earns no stars" {
   expect tab.is_visible("The freeze has set in")
   tab.click("Levels")
   expect text_of(tab, "#total-stars") == "0 of 36 stars"
+}
+
+// The middle of a control, in pixels from the chart's corner.
+fn place_under(tab: BrowserTab, target: Str) -> (F64, F64) {
+  (control, board) = (tab.bounding_box(target), tab.bounding_box(css(chart)))
+  (control.x + control.width / 2.0 - board.x, control.y + control.height / 2.0 - board.y)
+}
+
+// Clicks a control twice, with a mouse or with a finger that lands a little apart the second time.
+fn click_twice(tab: BrowserTab, target: Str, is_touch: Bool) {
+  if not is_touch { return tab.double_click(target) }
+  (x, y) = place_under(tab, target)
+  tab.tap(target)
+  wait(200ms)
+  tab.finger_down(css(chart), x + 6.0, y - 6.0)
+  tab.finger_up()
+}
+
+test "no control that covers the chart lets a second click through to the ice" {
+  set_time_limit(3m)
+  is_touch = each(false, true)
+  tab = open_game()
+  tab.set_reduced_motion(true)
+  tab.click("Levels")
+  click_twice(tab, css(".atlas li:nth-child(6) button"), is_touch)
+  expect text_of(tab, "#crack-left") == "21 of 21"
+  for label in ["Back one tide", "Try again"] {
+    while tab.count(css(".ending")) == 0 { tab.click(css(".controls .primary")) }
+    click_twice(tab, label, is_touch)
+    expect text_of(tab, "#crack-left") == "21 of 21"
+  }
+
+  choose_level(tab, 1)
+  for (label, untouched) in [("Play again", "8 of 8"), ("Next level", "17 of 17")] {
+    draw(tab, first_notch)
+    tab.click(css(".controls .primary"))
+    click_twice(tab, label, is_touch)
+    expect text_of(tab, "#crack-left") == untouched
+  }
+}
+
+test "a tap where a control has just been does crack the ice, after a moment" {
+  tab = open_game()
+  tab.set_reduced_motion(true)
+  for _ in 0..2 { tab.click(css(".controls .primary")) }
+  (x, y) = place_under(tab, "Try again")
+  tab.click("Try again")
+  wait(600ms)
+  tab.finger_down(css(chart), x, y)
+  tab.finger_up()
+  expect text_of(tab, "#crack-left") == "7 of 8"
 }
