@@ -3,13 +3,19 @@ import browser
 import icons { Icon }
 import widgets/dialog { Dialog }
 import ./art/scene { paint_thumbnail }
+import ./board { note_press_on_cover }
 import ./play
 import ./rules/levels { levels }
 import ./saved
 import ./stars { Stars }
 
 pub view Atlas(on.close) {
-  <Dialog class="atlas" aria-label="Levels" on.close={on.close()}>
+  <Dialog
+    class="atlas"
+    aria-label="Levels"
+    on.close={on.close()}
+    on.pointerdown={note_press_on_cover(event)}
+  >
     <header>
       <h2>"Levels"</h2>
       <p id="total-stars">"{saved.progress.total_stars()} of {levels.size * 3} stars"</p>

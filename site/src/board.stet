@@ -8,6 +8,28 @@ import ./rules/hint { Hint }
 
 const widest_canvas = 2048
 
+// Two presses that are this close are the halves of a double click.
+const double_click_ms = 500.0
+const double_click_pixels = 24.0
+
+data Press { place: Point, time_stamp: F64 }
+
+// A dialog or a card that covers the chart may go at the first of those presses. The second was
+// meant for it too, and mustn't crack the ice. So each of them tells of its presses here.
+var press_on_cover: Press? = none
+
+pub fn note_press_on_cover(event: PointerEvent) {
+  @press_on_cover = Press { place: place_in_window(event), time_stamp: event.time_stamp }
+}
+
+fn is_second_click(event: PointerEvent) -> Bool {
+  first = @press_on_cover else return false
+  event.time_stamp - first.time_stamp < double_click_ms
+    and (place_in_window(event) - first.place).length() < double_click_pixels
+}
+
+fn place_in_window(event: PointerEvent) -> Point { Point { x: event.client_x, y: event.client_y } }
+
 pub view Board() {
   <canvas
     id="chart"
@@ -17,13 +39,17 @@ pub view Board() {
     on.keydown={press_key(event)}
     on.blur={play.leave()}
     on.mount={await animate(element)}
-    on.pointerdown={if event.button == 0 { play.press(event.id, place_of(event)) }}
+    on.pointerdown={press_pointer(event)}
     on.pointermove={play.move(event.id, place_of(event))}
     on.pointerup={play.release(event.id, place_of(event))}
     on.pointercancel={play.cancel(event.id)}
     on.pointerleave={play.leave()}
   ></canvas>
   if play.hint is some(hint) { <p class="hint">{describe(hint)}</p> }
+}
+
+fn press_pointer(event: PointerEvent) {
+  if event.button == 0 and not is_second_click(event) { play.press(event.id, place_of(event)) }
 }
 
 table arrow(key: Str) -> Tide? {

@@ -1,4 +1,5 @@
 // The card that covers the chart when a game is over.
+import ./board { note_press_on_cover }
 import ./play
 import ./rules/game { Game }
 import ./rules/level { Level }
@@ -17,7 +18,11 @@ pub view Ending(game: Game, on.browse) {
 view Escaped(level: Level, used: Int, on.browse) {
   live rescued = levels.count(other => saved.progress.stars(other) > 0)
 
-  <section class="ending" aria-labelledby="ending-title">
+  <section
+    class="ending"
+    aria-labelledby="ending-title"
+    on.pointerdown={note_press_on_cover(event)}
+  >
     <Stars count={level.stars(used)}/>
     <h2 id="ending-title">
       if @rescued == levels.size { "Every pod is free" } else { "Open water!" }
@@ -41,7 +46,11 @@ fn verdict(level: Level, used: Int) -> Text {
 }
 
 view FrozenIn() {
-  <section class="ending" aria-labelledby="ending-title">
+  <section
+    class="ending"
+    aria-labelledby="ending-title"
+    on.pointerdown={note_press_on_cover(event)}
+  >
     <h2 id="ending-title">"The freeze has set in"</h2>
     <p>"The pod has air, but no way out. They're counting on you to try again."</p>
     <footer>
