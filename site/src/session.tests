@@ -127,6 +127,16 @@ test "no control that covers the chart lets a second click through to the ice" {
   }
 }
 
+test "nor does the help's Close button, which can be over the ice on a tablet" {
+  set_time_limit(2m)
+  tab = open_game()
+  choose_level(tab, 10)
+  tab.resize(768, 1024)
+  tab.click("How to play")
+  tab.double_click("Close")
+  expect text_of(tab, "#crack-left") == "34 of 34"
+}
+
 test "a tap where a control has just been does crack the ice, after a moment" {
   tab = open_game()
   tab.set_reduced_motion(true)
