@@ -15,7 +15,12 @@ It's written in Stet, whose pages are experimental. It has only been tried in Ch
 - The chart shows what the next tide would do. Green slabs will leave, amber ones are loose but blocked, and a hole in the violet ice would be within the calf's breath.
 - Let the tide run. Get the pod to the sea before the tides run out, with as little crack as you can.
 
-Everything in a level can be undone, and Hint shows a way through. The browser keeps your stars and which level is open, but not a half-played level.
+Undo goes back through everything that you've done since you opened the level, and Hint shows a way through. The browser keeps your stars and which level is open, but not a half-played level.
+
+## Open questions for the owner
+
+- **Should a half-played level be kept?** Reloading, or opening another level and coming back, drops its cracks and its Undo without a warning. The page could ask first, or save each level's moves.
+- **Should the game be playable with a screen reader?** It gets the figures and the advice, but nothing about the chart or the cursor. The page could announce what's beside the cursor at each move.
 
 ## The rules
 
@@ -36,15 +41,16 @@ That the tide changes direction each turn, and that the pod starts in open water
 
 These are only tested:
 
-- Reading a level from its map. Every level can be won at par, and none wins itself. Par is the best that a random search found, so it may be possible to beat it.
+- Reading a level from its map. Every level can be won at par, and none wins itself. Par is the best that two separate random searches found, so it may be possible to beat it.
 - The rest of the forecast: the amber slabs, their crosses and the violet ice. They're checked on every turn of random games, or for the violet ice the last. The number of slabs is checked on a few examples.
 - Following the hints wins, from wherever one is given. If your cracks already win, the hint is just to let the tide run.
-- That a crack can be mended while its ice is still there, which seams a drag or a tap means, the line between one star and two, and saving.
+- That a crack can be mended while its ice is still there, the line between one star and two, and saving.
+- Which seams a drag or a tap means. A tap may slip a little, and a drag cracks nothing far from the pointer's path, even if it leaves the chart. A double click on a dialog or a card cracks nothing beneath it.
 - Undo and Start over, by a session at the page that's compared with a plain list of games. After each event of any page test, the turn on show is checked against the game.
 - The animation. On random games and every level's plan, the middle of each whale passes through the whole route in order, keeps off land and shoals, is never under more ice in a row than the calf's breath, and rests in open water. That's tried at 20 frames a second or more. On random games, slabs slide straight off the chart, over nothing that stays, before the pod sets out.
-- What the page shows. Page tests draw with a mouse, fingers and keys, and read back the figures and sample the canvas.
+- What the page shows. Page tests draw with a mouse, fingers and keys, and read back the figures and sample the canvas. The chart fits the window, with room to scroll by, at 24 sizes.
 
-The whales' shapes, their breath bubbles and the thumbnails were only checked by eye. After Undo, the whales go straight back to their pool, by no route. The sounds run in the tests, but nobody has listened to them. A screen reader gets the figures and the advice, but no description of the chart.
+The whales' shapes, their breath bubbles and the thumbnails were only checked by eye. After Undo, the whales go straight back to their pool, by no route. The sounds run in the tests, but nobody has listened to them.
 
 ## Where the brief was silent
 
@@ -61,6 +67,7 @@ The whales' shapes, their breath bubbles and the thumbnails were only checked by
 |-|-|
 | rules/ | The game, with no vars or views. drift.stet, route.stet, game.stet and forecast.stet have the main claims, route_proof.stet has what the route's proof needs, and levels.stet has the maps |
 | play.stet, saved.stet | The page's state |
+| pointing.stet | Which seams a press of the pointer means |
 | art/ | Painting, which scene.stet puts together |
 | The rest | The views, the timing of a turn, and the sound |
 
