@@ -15,12 +15,18 @@ It's written in Stet, whose pages are experimental. It has only been tried in Ch
 - The chart shows what the next tide would do. Green slabs will leave, amber ones are loose but blocked, and a hole in the violet ice would be within the calf's breath.
 - Let the tide run. Get the pod to the sea before the tides run out, with as little crack as you can.
 
-Undo goes back through everything that you've done since you opened the level, and Hint shows a way through. The browser keeps your stars and which level is open, but not a half-played level.
+Undo goes back through your moves on the level, and Hint shows a way through. The browser keeps your stars, which level is open, and each level's game.
 
-## Open questions for the owner
+The game can't be played with a screen reader, which gets the figures and the advice, but nothing about the chart or the cursor.
 
-- **Should a half-played level be kept?** Reloading, or opening another level and coming back, drops its cracks and its Undo without a warning. The page could ask first, or save each level's moves.
-- **Should the game be playable with a screen reader?** It gets the figures and the advice, but nothing about the chart or the cursor. The page could announce what's beside the cursor at each move.
+## Kept games
+
+- Each level keeps its own game through reloads and visits to other levels, with its last 100 steps of Undo. Leaving never costs a star or pays back a spent crack.
+- A move is kept as soon as it's finished, so a drag that's under way isn't. A tide that's still being shown counts as run, and isn't shown again.
+- A won level opens fresh once it has been left or reloaded. A lost one comes back lost.
+- The list of levels says "In progress" where a game isn't over, and has a crack of yours or a tide run.
+- A kept game that can't be read, or that legal play couldn't reach, is dropped. That costs no stars and no other level's game.
+- Each tab plays its own game. If two are on one level, the game of the one that moved last is kept, whole.
 
 ## The rules
 
