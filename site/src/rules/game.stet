@@ -1,4 +1,4 @@
-// One attempt at a level. Other files can only change a Game through the functions here, and each
+// How a level stands now. Other files can only change a Game through the functions here, and each
 // of those has to keep the claims on its type.
 import ./chart { Chart }
 import ./drift { can_leave, is_loose_and_clear, leaving }
@@ -115,6 +115,8 @@ pub fn Game.tide(self) -> Tide? {
 }
 
 pub fn Game.crack_left(self) -> Int { @level.budget - @drawn.size }
+
+pub fn Game.is_untouched(self) -> Bool { @turn == 0 and @drawn.is_empty() }
 
 // A player who still has a tide and some crack may cut any whole seam of the ice, outside a ridge.
 spec fn is_fair_crack(game: Game, seam: Seam) -> Bool {

@@ -1,5 +1,6 @@
 // Charts for the tests of the rules.
 import random
+import ./attempt { Move }
 import ./chart { Chart, marked }
 import ./game { Game }
 import ./grid { Cell, Seam, Tide, all_cells, cell_at, seam_between }
@@ -100,4 +101,19 @@ pub fn cut_loose(edit game: Game, cells: [Cell]) {
       game.crack(seam) catch _ { panic("that crack was allowed") }
     }
   }
+}
+
+// A legal move, which is often the next part of the level's plan.
+pub fn random_move(edit rng: random.Rng, game: Game) -> Move {
+  if game.outcome() != :playing or (rng.chance(0.05) and not game.is_untouched()) {
+    return :start_over
+  }
+
+  mendable = game.drawn.keys().filter(seam => game.can_mend(seam))
+  if rng.chance(0.25) and not mendable.is_empty() { return :mend(mendable[rng.below(mendable.size)]) }
+  stray: List<Cell> = [at(rng.below(16), rng.below(12))]
+  cuts = cuts_to_free(game.chart, if rng.chance(0.7) { game.level.plan[game.turn] } else { stray })
+  var seams = cuts.filter(seam => game.refusal(seam) is none)
+  seams.truncate(game.crack_left())
+  if seams.is_empty() { :tide } else { :crack(seams) }
 }
