@@ -1,10 +1,18 @@
-// A game together with the moves that led to it, which are what Undo takes back.
+// A game with the moves that led to it, which are what Undo takes back and the browser keeps.
+import json { Json }
 import ./game { Game, Passage }
 import ./grid { Seam, seam_between }
 import ./level { Level }
 
+const kept_steps = 100
+
 // One step of Undo.
 pub type Move = crack(List<Seam>) | mend(Seam) | tide | start_over
+Move is Json
+
+// Only moves are saved, so no text can describe ice, a pod or a turn that play didn't lead to.
+data Journal { moves: List<Move> }
+Journal is Json { is_saved = true }
 
 pub type Attempt { pub readonly game: Game, moves: List<Move> }
   // The game is always what legal play of its level makes of the moves.
@@ -65,6 +73,8 @@ fn replay(level: Level, moves: [Move]) -> Game? {
 
 // Where the last game in these moves begins.
 fn last_start(moves: [Move]) -> Size {
+  claim result <= moves.size and (result == 0 or moves[result - 1] == :start_over)
+
   moves.find_last_where(move => move == :start_over).map(at => at + 1) else 0
 }
 
@@ -118,4 +128,45 @@ pub fn Attempt.undo(edit self) -> Bool {
   proof earlier_games_dont_matter(@game.level, @moves, start)
   @game = replay(copy @game.level, @moves[start..]) else panic("those moves were legal")
   true
+}
+
+// Leaves out the earlier games that are too far back for the kept steps of Undo to reach.
+fn recent(moves: [Move]) -> [Move] {
+  moves[last_start(moves[..max(moves.size - kept_steps, 0)])..]
+}
+
+pub fn Attempt.to_text(self) -> Text {
+  claim json.try_decode<Journal>(result) is some(journal) and journal.moves == recent(@moves)
+
+  json.encode(Journal { moves: recent(@moves) })
+}
+
+// The level is fresh if the text can't be read, or its moves aren't legal, or they've won.
+pub fn Attempt.resume(level: Level, text: Str) -> Attempt {
+  claim identical(result.game.level, level)
+  claim result.game.outcome() != :escaped or result.moves.is_empty()
+  claim if json.try_decode<Journal>(text) is some(journal)
+      and played(level, recent(journal.moves)) is some(game)
+      and game.outcome() != :escaped {
+    identical(result.game, game) and result.moves == recent(journal.moves)
+  }
+
+  journal = json.try_decode<Journal>(text) else return Attempt(level)
+  moves = recent(journal.moves)
+  game = replay(level, moves) else return Attempt(level)
+  if game.outcome() == :escaped { Attempt(level) } else { Attempt { game, moves } }
+}
+
+// This is only here to be proved. A game that wasn't won comes back exactly as it was left, with at
+// least its last 100 steps.
+pub fn comes_back(left: Attempt) -> Attempt {
+  require left.game.outcome() != :escaped
+  claim identical(result.game, left.game)
+  claim min(left.moves.size, 100) <= result.moves.size <= left.moves.size
+    and result.moves == left.moves[left.moves.size - result.moves.size..]
+
+  spec kept = recent(left.moves)
+  proof earlier_games_dont_matter(left.game.level, left.moves, left.moves.size - kept.size)
+  proof earlier_games_dont_matter(left.game.level, kept, kept.size - recent(kept).size)
+  Attempt.resume(left.game.level, left.to_text())
 }

@@ -46,3 +46,56 @@ test "a move that's illegal, or changes nothing, isn't made" {
     expect attempt == Attempt(cove())
   }
 }
+
+fn random_attempt(seed: Int, steps: Int) -> Attempt {
+  var rng = random.new(seed)
+  var attempt = Attempt(levels[rng.below(levels.size)])
+  for _ in 0..steps { expect attempt.make(random_move(edit rng, attempt.game)) }
+  attempt
+}
+
+test "a kept game comes back with the same 100 steps of Undo, unless it was won" {
+  set_time_limit(2m)
+  seed = each(0..24)
+  var left = random_attempt(seed, seed * 11)
+  var back = Attempt.resume(left.game.level, left.to_text())
+  if left.game.outcome() == :escaped { left = Attempt(copy left.game.level) }
+  for _ in 0..100 { expect back.game == left.game and back.undo() == left.undo() }
+  expect back.game == left.game
+}
+
+test "what's kept doesn't grow with each new try" {
+  var attempt = Attempt(cove())
+  for _ in 0..200 { expect attempt.make(:tide) and attempt.make(:start_over) }
+  expect json.decode<Journal>(attempt.to_text()).moves.size == 100
+}
+
+test "text that isn't a journal gives a fresh level" {
+  text = each(
+    "",
+    "nonsense",
+    "null",
+    `{"moves":["tide"`,
+    `{"moves":["tide","fly"]}`,
+    `{"moves":["tide",{"crack":[{"first":{"x":15,"y":3},"second":{"x":16,"y":3}}]}]}`,
+  )
+  expect Attempt.resume(levels[1], text) == Attempt(levels[1])
+  expect Attempt.resume(levels[1], `{"moves":["tide"]}`).game.turn == 1
+}
+
+test "a journal with one illegal move is dropped whole" {
+  notch: List<Seam> = [at(3, 1), at(2, 2)].map(other => seam_between(at(2, 1), other))
+  floor = List.filled_by(5, i => seam_between(at(i + 2, 2), at(i + 2, 3)))
+  legal: List<Move> = [:crack(notch), :tide]
+  cheats: List<List<Move>> = [
+    [:mend(notch[0])],
+    [:crack(floor), :crack([seam_between(at(3, 2), at(4, 2))])],
+    [:crack([Seam { first: at(3, 1), second: at(5, 1) }])],
+    [:tide, :tide, :tide],
+    [:tide, :tide, :crack(floor)],
+  ]
+  expect Attempt.resume(cove(), json.encode(Journal { moves: legal })).game.crack_left() == 5
+  for cheat in cheats {
+    expect Attempt.resume(cove(), json.encode(Journal { moves: legal + cheat })) == Attempt(cove())
+  }
+}

@@ -1,4 +1,5 @@
 // The grid that every chart is drawn on. Its origin is in the northwest, and y grows to the south.
+import json { Json }
 
 pub const columns = 16
 pub const rows = 12
@@ -8,6 +9,7 @@ pub type Row = Int where 0 <= it < rows
 
 // One square of ice, land or water.
 pub data Cell { x: Column, y: Row }
+pub Cell is Json
 
 // A tide is named for the way that it carries things.
 pub table Tide | dx: Int | dy: Int {
@@ -20,6 +22,7 @@ pub table Tide | dx: Int | dy: Int {
 // The line between two cells, along which a crack can run. `first` is the one to the north or the
 // west, so each seam can be written in just one way.
 pub data Seam { first: Cell, second: Cell }
+pub Seam is Json
 
 pub fn cell_at(x: Int, y: Int) -> Cell? { Cell { x: try Column.of(x), y: try Row.of(y) } }
 
