@@ -3,6 +3,7 @@ import icons { Icon }
 import ./advice { Advice, advise }
 import ./play
 import ./rules/game { Game }
+import ./saved
 
 pub view Figures(game: Game) {
   <dl class="figures">
@@ -77,5 +78,10 @@ pub view Controls() {
     <button aria-pressed={play.shows_hint} on.click={play.toggle_hint()}>
       <Icon name={icons.lightbulb}/>"Hint"
     </button>
+    if saved.has_unstored_game {
+      <small class="warning" role="alert">
+        "The browser won't save, so a reload would lose moves."
+      </small>
+    }
   </div>
 }

@@ -1,8 +1,8 @@
 // The game that's being played, and everything that the player can do to it.
-import extra/undo
 import ./art/point { Point }
 import ./playback { Playback }
 import ./pointing { Gesture, nearest_corner }
+import ./rules/attempt { Move }
 import ./rules/forecast { Forecast }
 import ./rules/game { Game, Refusal }
 import ./rules/grid { Corner, Seam, Tide, columns, rows, seam_along }
@@ -14,16 +14,15 @@ import ./sound
 
 pub const reduced_motion = "(prefers-reduced-motion: reduce)"
 
-// `before` is kept so that the whole drag is one step of Undo.
-data Drag { pointer: Int, gesture: Gesture, before: Game }
+data Drag { pointer: Int, gesture: Gesture }
 
 pub var index = saved.progress.last_index()  // Which of the levels is open.
-pub var game = Game(levels[@index])
-pub var refusal: Refusal? = none    // Why the last gesture left some ice whole.
+var attempt = saved.resume(levels[@index])  // Its finished moves.
+pub var game = @attempt.game  // That game, plus the cracks of a drag that's under way.
+pub var refusal: Refusal? = none  // Why the last gesture left some ice whole.
 pub var playback: Playback? = none  // The turn that's being shown. `game` is already past it.
-pub var elapsed = 0.0               // Seconds of that playback.
-pub var shows_hint = @index == 0    // The first level is the tutorial.
-var history = undo.History<Game>.new()
+pub var elapsed = 0.0  // Seconds of that playback.
+pub var shows_hint = @index == 0  // The first level is the tutorial.
 var drag: Drag? = none
 var hovered: Corner? = none
 
@@ -32,8 +31,8 @@ pub live shown = if @playback is some(playback) { playback.before } else { @game
 pub live forecast = if @playback is none { Forecast.of(@game) } else { Forecast {} }
 pub live can_act = @playback is none and @game.outcome() == :playing
 pub live hint = if @shows_hint and @can_act { hint_for(@game) } else { none }
-pub live can_undo = @history.can_undo()
-pub live is_untouched = @game.turn == 0 and @game.drawn.is_empty()
+pub live can_undo = @attempt.can_undo()
+pub live is_untouched = @game.is_untouched()
 
 pub live tip = if not @can_act {
   none
@@ -53,14 +52,18 @@ tested claim if @playback is some(playback) {
     and playback.passage.slabs.same_as(playback.before.chart.ice.difference(@game.chart.ice))
 }
 
-tested claim if @drag is some(drag) { @can_act and drag.before.turn == @game.turn }
+tested claim if @drag is none {
+  @game == @attempt.game
+} else {
+  @can_act and @attempt.game.turn == @game.turn and @game.drawn.has_all(@attempt.game.drawn)
+}
 
 // Only one pointer draws at a time, so a stray finger does nothing.
 pub fn press(pointer: Int, place: Point) {
   if not @can_act { return }
   if @drag is some(drag) and drag.pointer != pointer { return }
   settle()
-  @drag = Drag { pointer, gesture: Gesture(place), before: @game }
+  @drag = Drag { pointer, gesture: Gesture(place) }
 }
 
 pub fn move(pointer: Int, place: Point) {
@@ -87,7 +90,7 @@ fn tap(seam: Seam) {
 // The browser has taken the pointer for something else, so its stroke wasn't meant.
 pub fn cancel(pointer: Int) {
   if @drag is some(drag) and drag.pointer == pointer {
-    @game = drag.before
+    @game = @attempt.game
     @drag = none
   }
 }
@@ -100,18 +103,32 @@ pub fn step_cursor(way: Tide, is_cutting: Bool = false) {
   to = Corner { x: (from.x + way.dx).clamp(0, columns), y: (from.y + way.dy).clamp(0, rows) }
   @hovered = to
   if is_cutting and seam_along(from, to) is some(seam) {
-    before = copy @game
     tap(seam)
-    if @refusal is none { @history.record(before) }
+    finish_cracks()
   }
 }
 
 pub fn leave() { @hovered = none }
 
 fn end_drag() {
-  if @drag.take() is some(ended) and not ended.before.drawn.same_as(@game.drawn) {
-    @history.record(ended.before)
-  }
+  if @drag.take() is not none { finish_cracks() }
+}
+
+// All that a gesture did is one move. It may mend one seam or crack several, but never both.
+fn finish_cracks() {
+  mended = @attempt.game.drawn.difference(@game.drawn).keys()
+  cracked = @game.drawn.difference(@attempt.game.drawn).keys()
+  make(if mended is [seam] { :mend(seam) } else { :crack(cracked) })
+}
+
+fn make(move: Move) {
+  if @attempt.make(move) { show_and_keep() }
+}
+
+// Only a move may save, or a tab that had been idle would replace another tab's newer game.
+fn show_and_keep() {
+  @game = @attempt.game
+  saved.keep(@attempt)
 }
 
 // Brings whatever is under way to an end, before something else starts.
@@ -125,9 +142,11 @@ pub fn run_tide() {
   if not @can_act { return }
   settle()
   before = copy @game
-  passage = @game.run_tide() else return
-  @history.record(before)
-  if @game.outcome() == :escaped { saved.record_win(@game.level.name, @game.drawn.size) }
+  passage = @attempt.run_tide() else return
+
+  // The stars are saved first, since a won game can't be resumed to earn them again.
+  if @attempt.game.outcome() == :escaped { saved.record_win(@game.level.name, @game.drawn.size) }
+  show_and_keep()
   sound.tide()
   @playback = Playback { before, passage }
   @elapsed = 0.0
@@ -150,15 +169,13 @@ fn end_playback() {
 
 pub fn undo_last() {
   settle()
-  @history.undo(edit @game)
+  if @attempt.undo() { show_and_keep() }
 }
 
 // Starting over is a step like any other, so a slip can be undone.
 pub fn start_over() {
   settle()
-  if @is_untouched { return }
-  @history.record(@game)
-  @game = Game(@game.level)
+  make(:start_over)
 }
 
 pub fn toggle_hint() { @shows_hint = not @shows_hint }
@@ -166,8 +183,8 @@ pub fn toggle_hint() { @shows_hint = not @shows_hint }
 pub fn open(level_index: Int) {
   settle()
   @index = level_index
-  @game = Game(levels[level_index])
-  @history.clear()
+  @attempt = saved.resume(levels[level_index])
+  @game = @attempt.game
   @shows_hint = level_index == 0
   saved.record_visit(@game.level.name)
 }

@@ -110,7 +110,10 @@ pub fn random_move(edit rng: random.Rng, game: Game) -> Move {
   }
 
   mendable = game.drawn.keys().filter(seam => game.can_mend(seam))
-  if rng.chance(0.25) and not mendable.is_empty() { return :mend(mendable[rng.below(mendable.size)]) }
+  if rng.chance(0.25) and not mendable.is_empty() {
+    return :mend(mendable[rng.below(mendable.size)])
+  }
+
   stray: List<Cell> = [at(rng.below(16), rng.below(12))]
   cuts = cuts_to_free(game.chart, if rng.chance(0.7) { game.level.plan[game.turn] } else { stray })
   var seams = cuts.filter(seam => game.refusal(seam) is none)
