@@ -130,6 +130,7 @@ dialog > header h2 { margin-inline-end: auto; font-size: 1.5rem }
 .atlas li { margin: 0 }
 .atlas li button { display: grid; gap: 0.25rem; width: 100%; padding: 0.4rem; border-radius: 12px; font-size: 0.875rem; text-align: start }
 .atlas li button:hover, .atlas [aria-current=true] { background: #ffffff17 }
+.atlas .standing { display: flex; align-items: center; justify-content: space-between; height: 1.4rem }
 .atlas canvas { width: 100%; border-radius: 8px }
 
 .help { width: min(38rem, 100% - 1.5rem); max-width: none }

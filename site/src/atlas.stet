@@ -38,10 +38,21 @@ pub view Atlas(on.close) {
           >
             <canvas aria-hidden="true" on.mount={paint_thumbnail(element, level)}></canvas>
             <span class="name">"{index + 1}. {level.name}"</span>
-            <Stars count={saved.progress.stars(level)}/>
+            <span class="standing">
+              <Stars count={saved.progress.stars(level)}/>
+              <ProgressMark index={index}/>
+            </span>
           </button>
         </li>
       }
     </ol>
   </Dialog>
+}
+
+// The mark is for the game that choosing the level would show.
+view ProgressMark(index: Int) {
+  var kept = saved.resume(levels[index])
+
+  game = if index == play.index { play.game } else { @kept.game }
+  if game.is_in_progress() { <span class="badge primary">"In progress"</span> }
 }

@@ -28,6 +28,14 @@ const second_level_key = "game/Turn of the Tide"
 
 fn figures(tab: BrowserTab) -> Text { text_of(tab, "#crack-left, #ice, .controls .primary") }
 
+fn levels_in_progress(tab: BrowserTab) -> List<Text> {
+  tab.click("Levels")
+  names = tab.texts(css(".atlas li:has(.badge) .name"))
+  expect tab.texts(css(".atlas .badge")).all(text => text == "In progress")
+  tab.press("escape")
+  names
+}
+
 fn play_half_game() -> BrowserTab {
   tab = open_game()
   choose_level(tab, 2)
@@ -64,11 +72,12 @@ test "Undo stays on its own level, and takes back starting over after a reload" 
   tab = play_half_game()
   choose_level(tab, 3)
   expect text_of(tab, "#crack-left") == "13 of 13" and tab.is_disabled("Undo")
+  expect levels_in_progress(tab) == ["2. Turn of the Tide"]
   choose_level(tab, 2)
   expect figures(tab) == half_game
   tab.click("Start over")
   tab.reload()
-  expect figures(tab) == fresh_game
+  expect figures(tab) == fresh_game and levels_in_progress(tab) == []
   tab.click("Undo")
   expect figures(tab) == half_game
 }
@@ -81,7 +90,7 @@ test "a level that's reloaded during its winning tide has its stars, and opens f
   wait(500ms)
   expect text_of(tab, ".advice") == "The tide is running south…"
   tab.reload()
-  expect figures(tab) == fresh_game and tab.is_disabled("Undo")
+  expect figures(tab) == fresh_game and tab.is_disabled("Undo") and levels_in_progress(tab) == []
   tab.click("Levels")
   expect stars_in(tab, ".atlas li:nth-child(2)") == 3
 }
@@ -95,6 +104,23 @@ test "a lost level comes back lost, and can go back one tide" {
   tab.click("Back one tide")
   expect figures(tab) == "9 of 17|46 here, 3 carried off|Let the tide run north"
   expect text_of(tab, ".tides .past") == "north|south"
+}
+
+test "a level is in progress while it has a crack or a tide run, and isn't over" {
+  set_time_limit(3m)
+  tab = open_game()
+  tab.set_reduced_motion(true)
+  tap(tab, 9.5, 6.0)
+  expect levels_in_progress(tab) == ["1. First Breath"]
+  tap(tab, 9.5, 6.0)
+  expect levels_in_progress(tab) == []
+  start_tide(tab)
+  expect levels_in_progress(tab) == ["1. First Breath"]
+  start_tide(tab)
+  choose_level(tab, 2)
+  expect levels_in_progress(tab) == []
+  choose_level(tab, 1)
+  expect tab.is_visible("The freeze has set in")
 }
 
 test "a drag that's under way isn't kept, and a tide that's being shown is" {
@@ -140,6 +166,7 @@ test "two tabs keep two levels' games, and spoiling one costs nothing else" {
     expect figures(tab) == shown
     choose_level(tab, 3)
     expect text_of(tab, "#crack-left") == "12 of 13"
+    expect levels_in_progress(tab).has("2. Turn of the Tide") == (shown != fresh_game)
   }
 
   tab.click("Levels")

@@ -117,6 +117,7 @@ pub fn Game.tide(self) -> Tide? {
 pub fn Game.crack_left(self) -> Int { @level.budget - @drawn.size }
 
 pub fn Game.is_untouched(self) -> Bool { @turn == 0 and @drawn.is_empty() }
+pub fn Game.is_in_progress(self) -> Bool { @outcome() == :playing and not @is_untouched() }
 
 // A player who still has a tide and some crack may cut any whole seam of the ice, outside a ridge.
 spec fn is_fair_crack(game: Game, seam: Seam) -> Bool {
