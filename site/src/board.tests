@@ -178,3 +178,39 @@ test "another level's own land, shoals, sea, holes and old cracks are painted" {
   expect is_water(color(tab, 11.5, 6.5)) and is_snow(color(tab, 8.5, 5.5))
   expect has_dark_line(tab, 3.0, 8.5) and not has_dark_line(tab, 12.0, 8.5)
 }
+
+type Bubble = full | empty
+
+// The bubbles float at this height while the calf swims along the first level's top row of ice.
+fn bubble_at(tab: BrowserTab, cell: F64, x: F64) -> Bubble? {
+  seen = tab.color_at(css(chart), x * cell, 4.045 * cell)
+  match (seen.r, seen.g, seen.b) {
+    (0x9e, 0xea, 0xff) => :full
+    (0x33, 0x51, 0x6b) => :empty
+    else => none
+  }
+}
+
+test "the empty bubbles on the canvas count the ice that the calf has entered" {
+  set_time_limit(3m)
+  tab = open_game()
+  cell = pixels(tab, 1.0)
+  draw(tab, first_notch)
+  start_tide(tab)
+  wait(2s)
+  tab.set_frame_rate(20)
+  while [3.9, 4.0].all(x => bubble_at(tab, cell, x) is none) { wait(50ms) }
+  var edge = 3.3, checked = Set<Int>()
+  while checked.size < 8 {
+    wait(50ms)
+    while bubble_at(tab, cell, edge) is none { edge += 0.04 }
+
+    // The calf is under the middle bubble. Near a seam, this can't tell which cell that's in.
+    calf = edge + 0.265
+    if (calf - calf.round()).abs() < 0.06 or calf < 4.0 { continue }
+    column = calf.floor().to_int_clamped()
+    empty = [-0.22, 0.0, 0.22].count(aside => bubble_at(tab, cell, calf + aside) == :empty)
+    expect (column, empty) == (column, [1, 2, 3, 0, 1, 2, 3, 0][column - 4])
+    checked.add(column)
+  }
+}
