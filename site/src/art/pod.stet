@@ -21,7 +21,7 @@ pub data Whale {
 pub data Blow { place: Point, size: F64, age: F64 = 0.0 }
 
 pub const blow_seconds = 1.4
-pub const calf_lag = 0.6
+const calf_lag = 0.6
 
 // A whale trails its goal, so it waits at each end of the route for this many cells' time. If it
 // didn't, it would cut the corner on its way out of one pool and into the next.

@@ -13,7 +13,7 @@ import ./land { paint_land }
 import ./marks { paint_game_cracks, paint_hairlines, paint_hint, paint_tip }
 import ./mesh { Mesh }
 import ./overlay { paint_forecast, paint_route, paint_snags }
-import ./pod { Course, Pod, calf_lag }
+import ./pod { Course, Pod, Whale }
 import ./point { Point, flow }
 import ./water { paint_current, paint_water }
 import ./whales { paint_blow, paint_breath, paint_shadows, paint_whales }
@@ -129,11 +129,14 @@ fn Painter.paint_drift(edit self, playback: Playback, elapsed: F64) {
 
 fn Painter.paint_breathing(self, scene: Scene) {
   for blow in @pod.blows { paint_blow(@pen, blow) }
-  course = course_in(scene)
-  if course.swum > 0.0 and @pod.whales.first_where(whale => whale.is_calf) is some(calf) {
-    used = dive_along(course.route, scene.game.chart.ice, course.swum - calf_lag)
-    paint_breath(@pen, calf.place, scene.game.level.breath, used)
+  if course_in(scene).swum > 0.0 and @pod.whales.first_where(whale => whale.is_calf) is some(calf) {
+    paint_breath(@pen, calf.place, scene.game.level.breath, empty_bubbles(scene, calf))
   }
+}
+
+fn empty_bubbles(scene: Scene, calf: Whale) -> Int {
+  course = course_in(scene)
+  dive_along(course.route, scene.game.chart.ice, course.swum - calf.lag)
 }
 
 // A small picture of a level as it begins.

@@ -6,6 +6,7 @@ import ../rules/levels { levels }
 // The pod, and the cells that the middle of each whale has been in, in order.
 data Watch { pod: Pod = Pod(), tracks: List<List<Cell>> = [[], [], [], []] }
 
+// In every frame, the bubbles are held against the calf's own track.
 fn Watch.frame(edit self, game: Game, playback: Playback?, elapsed: F64, seconds: F64) {
   scene = Scene { game, forecast: Forecast {}, playback, elapsed, hint: [], tip: none }
   @pod.advance(game.chart, course_in(scene), seconds)
@@ -13,6 +14,10 @@ fn Watch.frame(edit self, game: Game, playback: Playback?, elapsed: F64, seconds
     (x, y) = (whale.place.x.floor().to_int_clamped(), whale.place.y.floor().to_int_clamped())
     cell = cell_at(x, y) else panic("a whale has left the chart")
     if @tracks[i].last() != cell { @tracks[i].push(cell) }
+    if whale.is_calf {
+      entered_since_air = @tracks[i].reversed().find_where(passed => game.chart.is_open(passed))
+      expect empty_bubbles(scene, whale) == entered_since_air
+    }
   }
 }
 
