@@ -8,6 +8,9 @@ const cells_a_second = 3.4
 // The last whale has arrived once the first could have swum this many cells past the route's end.
 pub const pod_length = 2.2
 
+// A whale swims a little off the route's middle, so it can enter a cell from this far away.
+const entry_distance = 0.7
+
 pub data Playback { before: Game, passage: Passage }
 
 // How far the slabs have to go before the last of them is off the chart.
@@ -43,8 +46,21 @@ pub fn place_along(route: [Cell], distance: F64) -> Point {
   center(route[passed]).toward(center(route[next]), (distance - F64(passed)).clamp(0.0, 1.0))
 }
 
+// Which cell of the route a whale is in, given that it trails its `goal` along it. A route can pass
+// through a cell twice, so this finds the latest visit that the whale could have got to.
+pub fn distance_reached(route: [Cell], place: Point, goal: F64) -> Int {
+  furthest = (goal + entry_distance).floor().to_int_clamped(0, route.size - 1)
+  var nearest = 0
+  for at in 1..=furthest {
+    if (center(route[at]) - place).length() <= (center(route[nearest]) - place).length() {
+      nearest = at
+    }
+  }
+
+  nearest
+}
+
 // How many cells of ice a whale that's this far along has been under since it last had air.
-pub fn dive_along(route: [Cell], ice: Set<Cell>, distance: F64) -> Int {
-  at = distance.round().to_int_clamped(0, route.size - 1)
+pub fn dive_along(route: [Cell], ice: Set<Cell>, at: Int) -> Int {
   at - (route[..at + 1].find_last_where(cell => not ice.has(cell)) else 0)
 }

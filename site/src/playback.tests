@@ -24,7 +24,7 @@ test "a place on a route is between its cells, and stops at either end" {
 test "a dive is counted from the last air" {
   route = List.filled_by(6, x => at(x, 0))
   ice = Set.of([at(1, 0), at(2, 0), at(4, 0)])
-  expect List.filled_by(6, i => dive_along(route, ice, F64(i))) == [0, 1, 2, 0, 1, 0]
+  expect List.filled_by(6, i => dive_along(route, ice, i)) == [0, 1, 2, 0, 1, 0]
 }
 
 // The cell that's under the middle of a drifting one, unless that has left the chart.

@@ -1,7 +1,7 @@
 // Paints each frame. The parts that are slow to paint are kept on canvases of their own, and are
 // only painted again when they change.
 import browser
-import ../playback { Playback, dive_along }
+import ../playback { Playback, distance_reached, dive_along }
 import ../rules/chart { Chart }
 import ../rules/forecast { Forecast }
 import ../rules/game { Game }
@@ -136,7 +136,8 @@ fn Painter.paint_breathing(self, scene: Scene) {
 
 fn empty_bubbles(scene: Scene, calf: Whale) -> Int {
   course = course_in(scene)
-  dive_along(course.route, scene.game.chart.ice, course.swum - calf.lag)
+  reached = distance_reached(course.route, calf.place, course.swum - calf.lag)
+  dive_along(course.route, scene.game.chart.ice, reached)
 }
 
 // A small picture of a level as it begins.

@@ -1,4 +1,5 @@
 // The whales as the frames show them, held against the route that the rules proved.
+import random
 import ../rules/grid { Tide, cell_at }
 import ../rules/helpers { at, cut_loose, random_turns }
 import ../rules/levels { levels }
@@ -124,4 +125,23 @@ test "the whales keep to open water when a tide reshapes their pool" {
   var game = level_on(map, 1)
   cut_loose(edit game, copy game.level.plan[0])
   watch_turn(game, 60.0)
+}
+
+// The page's longest frame is a quarter of a second, in which the calf can pass a whole cell.
+test "the bubbles suit the calf's cell, however uneven the frames are" (seed: Int) {
+  var rng = random.new(seed), game = Game(levels[0]), pod = Pod(), elapsed = 0.0
+  cut_loose(edit game, levels[0].plan[0])
+  before = copy game
+  playback = Playback { before, passage: game.run_tide() else panic("the game isn't over") }
+  while elapsed < playback.seconds() {
+    seconds = [0.007, 0.017, 0.05, 0.25][rng.below(4)]
+    elapsed += seconds
+    scene = Scene { game, forecast: Forecast {}, playback, elapsed, hint: [], tip: none }
+    pod.advance(game.chart, course_in(scene), seconds)
+    calf = pod.whales.first_where(whale => whale.is_calf) else panic("every pod has a calf")
+    if 4.0 <= calf.place.x < 12.0 and 4.0 <= calf.place.y < 5.0 {
+      column = calf.place.x.floor().to_int_clamped()
+      expect empty_bubbles(scene, calf) == [1, 2, 3, 0, 1, 2, 3, 0][column - 4]
+    }
+  }
 }
