@@ -21,10 +21,11 @@ h1, h2 { font-family: var(--font-heading); font-weight: 500; letter-spacing: 0 }
 /* The chart is as large as the window allows, with the panel beside it. */
 .page {
   --panel: 21rem;
-  width: min(100%, (100dvh - 6rem) * 4 / 3 + var(--panel) + 4.75rem);
+  --hint-row: 2rem;
+  width: min(100%, (100dvh - 4.75rem - var(--hint-row)) * 4 / 3 + var(--panel) + 4.75rem);
   min-width: min(100%, 56rem);
   margin-inline: auto;
-  padding: 0 1.5rem 1.25rem;
+  padding: 0 1.5rem var(--hint-row);
 }
 
 .page > header { display: flex; align-items: center; gap: 0.25rem; height: 4.5rem }
@@ -42,6 +43,9 @@ main {
    window, since a finger on it draws, and needs somewhere else to scroll by. */
 .board { grid-area: board; place-self: start center; width: 100%; max-width: calc((100svh - 3rem) * 4 / 3); position: sticky; top: 0.5rem }
 
+/* The hint has a row under the chart. It's there even when empty, so that nothing jumps. */
+.board { display: grid; grid-template: auto minmax(var(--hint-row), auto) / minmax(0, 1fr); margin-bottom: calc(-1 * var(--hint-row)) }
+
 #chart {
   display: block;
   width: 100%;
@@ -55,7 +59,7 @@ main {
   -webkit-tap-highlight-color: transparent;
 }
 
-.hint { position: absolute; inset: auto 0 0.6rem; width: fit-content; max-width: 96%; margin: 0 auto; padding: 0.3rem 0.9rem; border-radius: 99px; background: #081b2ce0; color: var(--gold); font-size: 0.9rem; pointer-events: none }
+.hint { place-self: center; margin: 0; color: var(--gold); font-size: 0.9rem; line-height: 1.2; text-align: center }
 
 .story { grid-area: story; display: grid; gap: 0.3rem }
 .story h2 { font-size: 1.8rem; line-height: 1.15 }
@@ -151,7 +155,7 @@ dialog > header h2 { margin-inline-end: auto; font-size: 1.5rem }
 
 /* On a phone or an upright tablet, the panel goes above and below the chart. */
 @media (max-width: 40rem), (max-aspect-ratio: 1) {
-  .page { width: 100%; min-width: 0; padding-inline: 0.75rem }
+  .page { --hint-row: 1.5rem; width: 100%; min-width: 0; padding-inline: 0.75rem }
   .page > header { height: 3.25rem }
   .page > header { gap: 0 }
   h1 { font-size: min(1.15rem, 4.4vw) }
@@ -163,7 +167,7 @@ dialog > header h2 { margin-inline-end: auto; font-size: 1.5rem }
   .figures { display: contents }
   .story h2 { font-size: 1.4rem }
   .story p { font-size: 0.875rem; line-height: 1.4 }
-  .board { position: relative; top: 0; width: calc(100% + 1.5rem); margin-inline: -0.75rem }
+  .board { position: relative; top: 0; width: calc(100% + 1.5rem); margin: 0 -0.75rem -0.5rem }
   #chart { border-radius: 0; box-shadow: none }
-  .hint { bottom: 0.15rem; padding-block: 0.1rem; font-size: 0.75rem }
+  .hint { font-size: 0.8rem }
 }
