@@ -153,21 +153,49 @@ dialog > header h2 { margin-inline-end: auto; font-size: 1.5rem }
 .shoal { background: #6cc6cb }
 .sea { background: #1461ab }
 
-/* On a phone or an upright tablet, the panel goes above and below the chart. */
-@media (max-width: 40rem), (max-aspect-ratio: 1) {
+/* In a small window, the level's name stays above the chart, and its story comes last. */
+@media (width <= 40rem), (height <= 32rem), (aspect-ratio <= 1) {
   .page { --hint-row: 1.5rem; width: 100%; min-width: 0; padding-inline: 0.75rem }
-  .page > header { height: 3.25rem }
-  .page > header { gap: 0 }
+  .page > header { gap: 0; height: 3.25rem }
   h1 { font-size: min(1.15rem, 4.4vw) }
+  .story { display: contents }
+  .story h2 { grid-area: title; font-size: 1.2rem }
+  .story p { grid-area: story; font-size: 0.875rem; line-height: 1.4 }
+  .story .eyebrow { grid-area: title; place-self: center end }
+  .hint { font-size: 0.8rem }
+}
+
+/* On an upright phone or tablet, the panel goes below the chart. */
+@media (width < 35rem), (width <= 40rem) and (height > 32rem), (aspect-ratio <= 1) {
   main {
-    grid-template: "story story" "board board" "crack crack" "advice advice" "controls controls" "tides tides" ". ." / auto minmax(0, 1fr);
-    gap: 0.7rem 1.5rem;
+    grid-template: "title title" "board board" "crack crack" "advice advice" "controls controls" "tides tides" ". ." "story story" / auto minmax(0, 1fr);
+    gap: 0.6rem 1.5rem;
   }
 
   .figures { display: contents }
-  .story h2 { font-size: 1.4rem }
-  .story p { font-size: 0.875rem; line-height: 1.4 }
   .board { position: relative; top: 0; width: calc(100% + 1.5rem); margin: 0 -0.75rem -0.5rem }
   #chart { border-radius: 0; box-shadow: none }
-  .hint { font-size: 0.8rem }
+}
+
+/* On a sideways phone, the panel is packed tightly enough to fit beside the chart. */
+@media (width >= 35rem) and (height <= 32rem) {
+  .page > header { height: 2.75rem }
+  main {
+    grid-template: "title figures" auto "board figures" 1fr "board advice" auto "board controls" auto "story story" auto / minmax(0, calc((100svh - 6.25rem) * 4 / 3)) minmax(17rem, 1fr);
+    gap: 0.4rem 0.75rem;
+  }
+
+  .board { margin-bottom: 0 }
+  .figures { gap: 0.65rem 1rem; padding-top: 0.3rem }
+  .figures > div { gap: 0.15rem }
+  .figures dt { line-height: 1.2 }
+  .figures b { font-size: 1.2rem }
+  .figures small { font-size: 0.75rem }
+  .gauge { gap: 1px; height: 0.4rem }
+  .tides { gap: 0.2rem }
+  .tides li { gap: 0.1rem; padding: 0.1rem 0.4rem; font-size: 0.8rem }
+  .advice { min-height: 3.6rem; padding: 0.2rem 0.6rem; font-size: 0.8rem; line-height: 1.3 }
+  .controls { gap: 0.35rem }
+  .controls button { min-height: 2.3rem; padding-inline: 0.4rem }
+  .controls .primary { min-height: 2.5rem; font-size: 1rem }
 }

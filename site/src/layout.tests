@@ -1,6 +1,6 @@
 // Where the parts of the page are, in windows of many sizes.
-import test_tabs { BoundingBox, BrowserTab, css }
-import ./player { chart, choose_level, open_game, run_tide, text_of }
+import test_tabs { BrowserTab, css, open_blank_tab }
+import ./player { chart, choose_level, draw, open_game, run_tide, text_of }
 
 with test_tabs
 
@@ -34,4 +34,53 @@ test "in any window, no part of the page covers the chart, even with the longest
       expect not covers_chart(tab, all_but_chart)
     }
   }
+}
+
+const phones = [(667, 375), (844, 390), (390, 800)]
+
+// Whether all of these parts are inside a window of this size, when the page isn't scrolled.
+fn fits(tab: BrowserTab, selector: Str, width: Int, height: Int) -> Bool {
+  top = tab.bounding_box(css(".page")).y
+  boxes = tab.bounding_boxes(css(selector))
+  not boxes.is_empty() and boxes.all(box => {
+    0.0 <= box.x
+      and box.x + box.width <= F64(width)
+      and top <= box.y
+      and box.y + box.height <= top + F64(height)
+  })
+}
+
+fn expect_playable_on_phones(tab: BrowserTab) {
+  for (width, height) in phones {
+    tab.resize(width, height)
+    expect tab.bounding_box(css(chart)).width >= 340.0 and not covers_chart(tab, all_but_chart)
+    parts = [chart, ".hint", ".tides li", "#crack-left", "#breath", ".advice", ".controls button"]
+    expect parts.filter(part => not fits(tab, part, width, height)) == []
+  }
+}
+
+test "on a phone either way up, every level shows the chart and its panel without scrolling" {
+  set_time_limit(5m)
+  tab = open_game()
+  for number in 1..=12 {
+    choose_level(tab, number)
+    if number > 1 { tab.press("h") }
+    expect_playable_on_phones(tab)
+  }
+}
+
+test "so does the longest advice, on a touch screen" {
+  set_time_limit(2m)
+  tab = open_blank_tab()
+  tab.add_touch_screen()
+  tab.set_frame_rate(4)
+  tab.visit("/")
+  choose_level(tab, 12)
+  tab.press("h")
+  for _ in 0..3 { run_tide(tab) }
+  draw(tab, [(15, 5), (14, 5), (14, 6), (15, 6)])
+  draw(tab, [(5, 9), (6, 9), (6, 10), (5, 10), (5, 9)])
+  expect text_of(tab, ".advice")
+    .starts_with("1 slab will drift east, but 1 loose slab is blocked. It's")
+  expect_playable_on_phones(tab)
 }
