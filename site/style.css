@@ -34,8 +34,9 @@ h1 { margin: 0 auto 0 0; font-size: 1.7rem; white-space: nowrap }
 h1 span { color: var(--muted-foreground); font-style: italic }
 
 main {
+  --columns: minmax(0, 1fr) var(--panel);
   display: grid;
-  grid-template: "board story" auto "board figures" 1fr "board advice" auto "board controls" auto / minmax(0, 1fr) var(--panel);
+  grid-template: "board story" auto "board figures" 1fr "board advice" auto "board controls" auto / var(--columns);
   gap: 1rem 1.75rem;
 }
 
@@ -100,19 +101,20 @@ main {
 .stars svg { width: 1em; height: 1em }
 .stars .earned { color: var(--gold); fill: currentColor }
 
+/* When a game is over, its card heads the panel, in place of the story. */
+main:has(.ending) { grid-template: "board story" auto "board ending" auto "board figures" 1fr "board advice" auto "board controls" auto / var(--columns) }
+main:has(.ending) .story h2 + p { display: none }
+
 .ending {
-  position: absolute;
-  inset: 50% auto auto 50%;
-  translate: -50% -50%;
+  grid-area: ending;
   display: grid;
+  align-content: center;
   justify-items: center;
-  gap: 0.6rem;
-  width: min(22rem, 88%);
-  padding: 1.4rem;
+  gap: 0.5rem;
+  padding: 0.9rem;
   border: 1px solid #ffffff26;
   border-radius: 16px;
-  background: #081b2cf5;
-  box-shadow: 0 16px 48px #0009;
+  background: var(--card);
   text-align: center;
   animation: surface 0.5s ease-out;
 }
@@ -163,28 +165,38 @@ dialog > header h2 { margin-inline-end: auto; font-size: 1.5rem }
   .story p { grid-area: story; font-size: 0.875rem; line-height: 1.4 }
   .story .eyebrow { grid-area: title; place-self: center end }
   .hint { font-size: 0.8rem }
+  .ending { gap: 0.3rem; padding: 0.6rem }
+  .ending .stars, .ending h2 { font-size: 1.4rem }
 }
 
 /* On an upright phone or tablet, the panel goes below the chart. */
 @media (width < 35rem), (width <= 40rem) and (height > 32rem), (aspect-ratio <= 1) {
   main {
-    grid-template: "title title" "board board" "crack crack" "advice advice" "controls controls" "tides tides" ". ." "story story" / auto minmax(0, 1fr);
+    --columns: auto minmax(0, 1fr);
+    grid-template: "title title" "board board" "crack crack" "advice advice" "controls controls" "tides tides" ". ." "story story" / var(--columns);
     gap: 0.6rem 1.5rem;
   }
 
   .figures { display: contents }
   .board { position: relative; top: 0; width: calc(100% + 1.5rem); margin: 0 -0.75rem -0.5rem }
   #chart { border-radius: 0; box-shadow: none }
+
+  /* The chart shrinks if the card wouldn't fit under it. */
+  main:has(.ending) { grid-template: "title title" "board board" "ending ending" "crack crack" "advice advice" "controls controls" "tides tides" ". ." / var(--columns) }
+  main:has(.ending) .board { --hint-row: 0.5rem; max-width: max((100svh - 17.5rem) * 4 / 3, 7rem) }
 }
 
 /* On a sideways phone, the panel is packed tightly enough to fit beside the chart. */
 @media (width >= 35rem) and (height <= 32rem) {
   .page > header { height: 2.75rem }
   main {
-    grid-template: "title figures" auto "board figures" 1fr "board advice" auto "board controls" auto "story story" auto / minmax(0, calc((100svh - 6.25rem) * 4 / 3)) minmax(17rem, 1fr);
+    --columns: minmax(0, calc((100svh - 6.25rem) * 4 / 3)) minmax(17rem, 1fr);
+    grid-template: "title figures" auto "board figures" 1fr "board advice" auto "board controls" auto "story story" auto / var(--columns);
     gap: 0.4rem 0.75rem;
   }
 
+  main:has(.ending) { grid-template: "title ." auto "board ending" 1fr "figures advice" auto "figures controls" auto / var(--columns) }
+  .ending { margin-bottom: var(--hint-row) }
   .board { margin-bottom: 0 }
   .figures { gap: 0.65rem 1rem; padding-top: 0.3rem }
   .figures > div { gap: 0.15rem }

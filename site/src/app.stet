@@ -59,10 +59,8 @@ view Page() {
         <h2>{play.game.level.name}</h2>
         <p>{play.game.level.story}</p>
       </hgroup>
-      <div class="board">
-        <Board/>
-        <Ending game={play.shown} on.browse={@popup = :atlas}/>
-      </div>
+      <div class="board"><Board/></div>
+      <Ending game={play.shown} on.browse={@popup = :atlas}/>
       <Figures game={play.shown}/>
       <Status/>
       <Controls/>

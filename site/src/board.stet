@@ -14,8 +14,8 @@ const double_click_pixels = 24.0
 
 data Press { place: Point, time_stamp: F64 }
 
-// A dialog or a card that covers the chart may go at the first of those presses. The second was
-// meant for it too, and mustn't crack the ice. So each of them tells of its presses here.
+// A dialog or a card may go at the first of those presses, and leave the chart in its place. The
+// second was meant for it too, and mustn't crack the ice. So each tells of its presses here.
 var press_on_cover: Press? = none
 
 pub fn note_press_on_cover(event: PointerEvent) {

@@ -1,4 +1,4 @@
-// The card that covers the chart when a game is over.
+// The card that heads the panel when a game is over.
 import ./board { note_press_on_cover }
 import ./play
 import ./rules/game { Game }

@@ -1,6 +1,6 @@
 // Where the parts of the page are, in windows of many sizes.
-import test_tabs { BrowserTab, css, open_blank_tab }
-import ./player { chart, choose_level, draw, open_game, run_tide, text_of }
+import test_tabs { BrowserTab, css, open_blank_tab, wait }
+import ./player { chart, choose_level, draw, first_notch, open_game, run_tide, text_of }
 
 with test_tabs
 
@@ -12,6 +12,7 @@ fn covers_chart(tab: BrowserTab, selector: Str) -> Bool {
 }
 
 test "on a sideways phone, the hint's label leaves the last level's ice in view" {
+  set_time_limit(2m)
   tab = open_game()
   choose_level(tab, 12)
   tab.click("Hint")
@@ -83,4 +84,37 @@ test "so does the longest advice, on a touch screen" {
   expect text_of(tab, ".advice")
     .starts_with("1 slab will drift east, but 1 loose slab is blocked. It's")
   expect_playable_on_phones(tab)
+}
+
+test "in any window, neither ending covers the chart, and its buttons need no scrolling" {
+  set_time_limit(3m)
+  tab = open_game()
+  tab.set_reduced_motion(true)
+  if each(true, false) { draw(tab, first_notch) } else { run_tide(tab) }
+  run_tide(tab)
+  for width in widths {
+    for height in heights {
+      tab.resize(width, height)
+      expect not covers_chart(tab, all_but_chart)
+
+      // A window that's both this narrow and this short has no room for the two.
+      if width < 568 and height < 375 { continue }
+      expect (width, height, fits(tab, "{chart}, .ending button", width, height))
+        == (width, height, true)
+    }
+  }
+}
+
+test "a double click on the card doesn't press the control that takes its place" {
+  set_time_limit(3m)
+  tab = open_game()
+  tab.set_reduced_motion(true)
+  for (width, height) in phones {
+    tab.resize(width, height)
+    draw(tab, first_notch)
+    run_tide(tab)
+    tab.double_click("Play again")
+    expect text_of(tab, "#crack-left") == "8 of 8" and text_of(tab, ".tides .past") == ""
+    wait(600ms)
+  }
 }

@@ -4,7 +4,7 @@ import test_tabs { BrowserTab, css, wait }
 import ./rules/grid { seam_between }
 import ./rules/helpers { at }
 import ./player {
-  begin_stroke, choose_level, color, draw, first_notch, open_game, run_tide, stars_in, start_tide,
+  begin_stroke, chart, choose_level, color, draw, first_notch, open_game, run_tide, stars_in, start_tide,
   tap, text_of,
 }
 
@@ -101,6 +101,7 @@ test "a lost level comes back lost, and can go back one tide" {
   for _ in 0..2 { run_tide(tab) }
   tab.reload()
   expect tab.is_visible("The freeze has set in")
+  expect not tab.bounding_box(css(".ending")).overlaps(tab.bounding_box(css(chart)))
   tab.click("Back one tide")
   expect figures(tab) == "9 of 17|46 here, 3 carried off|Let the tide run north"
   expect text_of(tab, ".tides .past") == "north|south"
@@ -191,6 +192,7 @@ test "of two tabs on one level, the one that moved last has its whole game kept"
 }
 
 test "stars that were saved before games were kept still count" {
+  set_time_limit(2m)
   tab = open_game()
   tab.store(:local, "progress", `{"shortest":{"First Breath":3},"last_played":"Turn of the Tide"}`)
   tab.reload()

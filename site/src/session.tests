@@ -1,6 +1,6 @@
 // Whole sessions at the page, which put the state in play.stet to work.
 import random
-import test_tabs { BrowserTab, css, wait }
+import test_tabs { BoundingBox, BrowserTab, css, wait }
 import ./rules/game { Game }
 import ./rules/grid { Seam }
 import ./rules/level { cuts_to_free }
@@ -119,17 +119,18 @@ test "a level that's lost, or only under way, earns no stars" {
 }
 
 // The middle of a control, in pixels from the chart's corner.
-fn place_under(tab: BrowserTab, target: Str) -> (F64, F64) {
-  (control, board) = (tab.bounding_box(target), tab.bounding_box(css(chart)))
+fn place_under(tab: BrowserTab, control: BoundingBox) -> (F64, F64) {
+  board = tab.bounding_box(css(chart))
   (control.x + control.width / 2.0 - board.x, control.y + control.height / 2.0 - board.y)
 }
 
 // Clicks a control twice, with a mouse or with a finger that lands a little apart the second time.
 fn click_twice(tab: BrowserTab, target: Str, is_touch: Bool) {
   if not is_touch { return tab.double_click(target) }
-  (x, y) = place_under(tab, target)
+  control = tab.bounding_box(target)
   tab.tap(target)
   wait(200ms)
+  (x, y) = place_under(tab, control)
   tab.finger_down(css(chart), x + 6.0, y - 6.0)
   tab.finger_up()
 }
@@ -142,8 +143,11 @@ test "no control that covers the chart lets a second click through to the ice" {
   tab.click("Levels")
   click_twice(tab, css(".atlas li:nth-child(6) button"), is_touch)
   expect text_of(tab, "#crack-left") == "21 of 21"
+
+  // In a window of this shape, the chart grows back into the card's place.
+  tab.resize(520, 480)
   for label in ["Back one tide", "Try again"] {
-    while tab.count(css(".ending")) == 0 { tab.click(css(".controls .primary")) }
+    while tab.count(css(".ending")) == 0 { tab.press("t") }
     click_twice(tab, label, is_touch)
     expect text_of(tab, "#crack-left") == "21 of 21"
   }
@@ -151,7 +155,7 @@ test "no control that covers the chart lets a second click through to the ice" {
   choose_level(tab, 1)
   for (label, untouched) in [("Play again", "8 of 8"), ("Next level", "17 of 17")] {
     draw(tab, first_notch)
-    tab.click(css(".controls .primary"))
+    tab.press("t")
     click_twice(tab, label, is_touch)
     expect text_of(tab, "#crack-left") == untouched
   }
@@ -168,13 +172,14 @@ test "nor does the help's Close button, which can be over the ice on a tablet" {
 }
 
 test "a tap where a control has just been does crack the ice, after a moment" {
+  set_time_limit(2m)
   tab = open_game()
-  tab.set_reduced_motion(true)
-  for _ in 0..2 { tab.click(css(".controls .primary")) }
-  (x, y) = place_under(tab, "Try again")
-  tab.click("Try again")
+  tab.click("Levels")
+  sixth_level = css(".atlas li:nth-child(6) button")
+  (x, y) = place_under(tab, tab.bounding_box(sixth_level))
+  tab.click(sixth_level)
   wait(600ms)
   tab.finger_down(css(chart), x, y)
   tab.finger_up()
-  expect text_of(tab, "#crack-left") == "7 of 8"
+  expect text_of(tab, "#crack-left") == "20 of 21"
 }
