@@ -26,14 +26,14 @@ pub fn advise(game: Game, forecast: Forecast, refusal: Refusal?) -> Advice {
 
   if not forecast.jammed.is_empty() { return warning(slabs) }
   if forecast.is_advance {
-    return Advice { text: "{slabs} The pod will move up.", tone: :good }
+    return Advice { text: "{slabs} The pod will get nearer to the sea.", tone: :good }
   }
 
   if not forecast.leaving.is_empty() {
     return Advice { text: "{slabs} That won't bring the pod nearer to the sea yet." }
   }
 
-  Advice { text: "{slabs} A hole anywhere in the tinted ice is within the calf's breath." }
+  Advice { text: "{slabs} A hole anywhere in the violet ice is within the calf's breath." }
 }
 
 fn warning(text: Str) -> Advice { Advice { text, tone: :warning } }

@@ -8,7 +8,7 @@ with test_tabs
 test "the tint covers the ice where a hole would be in reach, and no more" {
   tab = open_game()
   expect text_of(tab, ".advice")
-    == "No ice is cut loose. A hole anywhere in the tinted ice is within the calf's breath."
+    == "No ice is cut loose. A hole anywhere in the violet ice is within the calf's breath."
   (near, far) = (color(tab, 7.5, 6.5), color(tab, 8.5, 6.5))
   expect is_snow(far) and near.g < far.g - 10
 }
@@ -16,7 +16,7 @@ test "the tint covers the ice where a hole would be in reach, and no more" {
 test "a slab that will leave turns green, and the advice says what the pod will do" {
   tab = open_game()
   draw(tab, [(5, 4), (5, 5), (6, 5), (6, 4)])
-  expect text_of(tab, ".advice") == "1 slab will drift north. The pod will move up."
+  expect text_of(tab, ".advice") == "1 slab will drift north. The pod will get nearer to the sea."
   slab = color(tab, 5.2, 4.8)
   expect slab.g > slab.r + 40
 
@@ -26,6 +26,16 @@ test "a slab that will leave turns green, and the advice says what the pod will 
     == "1 slab will drift north. That won't bring the pod nearer to the sea yet."
   draw(tab, first_notch)
   expect text_of(tab, ".advice") == "This tide will open the way to the sea."
+}
+
+test "the second level's advice names the violet ice, and then where the pod will get" {
+  set_time_limit(2m)
+  tab = open_game()
+  choose_level(tab, 2)
+  expect text_of(tab, ".advice")
+    == "No ice is cut loose. A hole anywhere in the violet ice is within the calf's breath."
+  draw(tab, [(6, 3), (6, 5), (7, 5), (7, 3)])
+  expect text_of(tab, ".advice") == "1 slab will drift north. The pod will get nearer to the sea."
 }
 
 test "a slab that's blocked turns amber, with a cross on what's in its way" {
