@@ -148,7 +148,7 @@ dialog > header h2 { margin-inline-end: auto; font-size: 1.5rem }
 .legend { display: grid; grid-template-columns: repeat(auto-fill, minmax(15rem, 1fr)); gap: 0.5rem; padding: 0; font-size: 0.875rem }
 .legend li { display: flex; align-items: center; gap: 0.6rem }
 .legend i { flex: none; width: 1.4rem; height: 1.4rem; border-radius: 5px }
-.in-reach { background: #d5d8f6 }
+.in-reach { background: #cbbdf7; outline: 2px solid #5a2db8; outline-offset: -4px }
 .leaving { background: #a3ebd8 }
 .jammed { background: repeating-linear-gradient(135deg, #f2dfb8 0 4px, #e6b974 4px 6px) }
 .ridge { background: #9cc6e6 }

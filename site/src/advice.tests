@@ -5,12 +5,23 @@ import ./player {
 
 with test_tabs
 
-test "the tint covers the ice where a hole would be in reach, and no more" {
+test "violet covers the ice where a hole would be in reach, and no more" {
   tab = open_game()
   expect text_of(tab, ".advice")
     == "No ice is cut loose. A hole anywhere in the violet ice is within the calf's breath."
   (near, far) = (color(tab, 7.5, 6.5), color(tab, 8.5, 6.5))
-  expect is_snow(far) and near.g < far.g - 10
+  expect is_snow(far) and near.g < far.g - 40 and near.b > near.r > near.g
+}
+
+// Whether a line that's dark even in gray crosses this row, in the quarter of a cell before `x`.
+fn has_outline(tab: BrowserTab, x: F64, y: F64) -> Bool {
+  List.filled_by(9, i => color(tab, x - 0.03 * F64(i), y)).any(seen => seen.r < 120 and seen.g < 80)
+}
+
+test "the violet ice has an outline around it, and not around each cell" {
+  set_time_limit(2m)
+  tab = open_game()
+  expect has_outline(tab, 8.0, 6.5) and not has_outline(tab, 7.0, 6.5)
 }
 
 test "a slab that will leave turns green, and the advice says what the pod will do" {
@@ -47,6 +58,13 @@ test "a slab that's blocked turns amber, with a cross on what's in its way" {
 
   draw(tab, [(5, 4), (5, 5), (6, 5), (6, 4)])
   expect text_of(tab, ".advice") == "1 slab will drift north, but 1 loose slab is blocked."
+}
+
+test "a blocked slab is still amber in the violet ice" {
+  tab = open_game()
+  draw(tab, [(5, 6), (6, 6), (6, 7), (5, 7), (5, 6)])
+  slab = color(tab, 5.5, 6.6)
+  expect slab.r > slab.g > slab.b + 20
 }
 
 test "the player is told when the crack runs out, until they mend some" {

@@ -7,12 +7,20 @@ import ./mesh { Mesh }
 import ./point { Point, center, flow }
 
 pub fn paint_forecast(pen: Pen, mesh: Mesh, forecast: Forecast, tide: Tide, time: F64) {
-  if not forecast.is_escape {
-    fill(pen, mesh.area(forecast.in_reach), "rgb(130 120 240 / 0.17)")
-  }
-
+  if not forecast.is_escape { paint_in_reach(pen, mesh, forecast.in_reach) }
   for slab in forecast.leaving { paint_leaving(pen, mesh, slab, tide, time) }
   for slab in forecast.jammed { paint_jammed(pen, mesh, slab) }
+}
+
+// The outline runs just inside the edge, so that it neither hides a crack nor looks like one.
+fn paint_in_reach(pen: Pen, mesh: Mesh, cells: Set<Cell>) {
+  (area, edge) = (mesh.area(cells), mesh.outline(cells))
+  fill(pen, area, "rgb(145 100 245 / 0.38)")
+  apart(pen, () => {
+    pen.clip(area)
+    stroke(pen, edge, "#5a2db8", 0.3)
+    stroke(pen, edge, "#cbbdf7", 0.18)
+  })
 }
 
 fn paint_leaving(pen: Pen, mesh: Mesh, slab: Set<Cell>, tide: Tide, time: F64) {
@@ -28,7 +36,7 @@ fn paint_leaving(pen: Pen, mesh: Mesh, slab: Set<Cell>, tide: Tide, time: F64) {
 
 fn paint_jammed(pen: Pen, mesh: Mesh, slab: Set<Cell>) {
   area = mesh.area(slab)
-  fill(pen, area, "rgb(255 190 80 / 0.36)")
+  fill(pen, area, "rgb(252 208 120 / 0.6)")
   apart(pen, () => {
     pen.clip(area)
     for i in 0..(columns + rows) * 4 {
