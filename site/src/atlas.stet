@@ -54,5 +54,6 @@ view ProgressMark(index: Int) {
   var kept = saved.resume(levels[index])
 
   game = if index == play.index { play.game } else { @kept.game }
+
   if game.is_in_progress() { <span class="badge primary">"In progress"</span> }
 }

@@ -4,8 +4,8 @@ import test_tabs { BrowserTab, css, wait }
 import ./rules/grid { seam_between }
 import ./rules/helpers { at }
 import ./player {
-  begin_stroke, chart, choose_level, color, draw, first_notch, open_game, run_tide, stars_in, start_tide,
-  tap, text_of,
+  begin_stroke, chart, choose_level, color, draw, first_notch, open_game, run_tide, stars_in,
+  start_tide, tap, text_of,
 }
 
 with test_tabs

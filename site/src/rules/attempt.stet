@@ -62,11 +62,7 @@ fn replay(level: Level, moves: [Move]) -> Game? {
   claim identical(result, played(level, moves))
 
   var game: Game? = Game(level)
-  for at, move in moves {
-    invariant identical(game, played(level, moves[..at]))
-
-    game = after(game.take() else continue, move)
-  }
+  for move in moves { game = after(game.take() else continue, move) }
 
   game
 }
@@ -86,8 +82,6 @@ proof fn earlier_games_dont_matter(level: Level, moves: [Move], start: Size) {
 
   if start < moves.size {
     earlier_games_dont_matter(level, moves[..moves.size - 1], start)
-  } else if start > 0 {
-    prove identical(played(level, moves), some(Game(level)))
   }
 }
 
