@@ -12,7 +12,7 @@ It's written in Stet, whose pages are experimental. It has only been tried in Ch
 ## How to play
 
 - Drag along the lines between cells to crack the ice, or tap one. Tap your own crack to mend it. With the keyboard, the arrows move a cursor on the chart, and cut while Shift is held.
-- The chart shows what the next tide would do. Green slabs will leave, amber ones are loose but blocked, and a hole in the violet ice would be within the calf's breath.
+- The chart shows what the next tide would do. Green slabs will leave, amber ones are loose but blocked, and a hole in the outlined violet ice would be within the calf's breath.
 - Let the tide run. Get the pod to the sea before the tides run out, with as little crack as you can.
 
 Undo goes back through your moves on the level, and Hint shows a way through. The browser keeps your stars, which level is open, and each level's game.
@@ -21,12 +21,13 @@ The game can't be played with a screen reader, which gets the figures and the ad
 
 ## Kept games
 
-- Each level keeps its own game through reloads and visits to other levels, with its last 100 steps of Undo. Leaving never costs a star or pays back a spent crack.
+- Each level keeps its own game through reloads and visits to other levels, with at least its last 100 steps of Undo. Leaving never costs a star or pays back a spent crack.
 - A move is kept as soon as it's finished, so a drag that's under way isn't. A tide that's still being shown counts as run, and isn't shown again.
 - A won level opens fresh once it has been left or reloaded. A lost one comes back lost.
 - The list of levels says "In progress" where a game isn't over, and has a crack of yours or a tide run.
 - A kept game that can't be read, or that legal play couldn't reach, is dropped. That costs no stars and no other level's game.
 - Each tab plays its own game. If two are on one level, the game of the one that moved last is kept, whole.
+- If the browser refuses to save, the page says so, and keeps the games until it's closed or reloaded.
 
 ## The rules
 
@@ -40,8 +41,10 @@ These are proved, for any level and any play:
 - Your cracks never come to more than the level's budget, and never go through a ridge. Until the game is over or the budget is spent, any other whole seam in the ice can be cracked. A crack that has let ice go is never paid back.
 - The forecast's leaving ice and route, and whether it says that the pod escapes, are what the tide then does.
 - Recording a win never makes a level's best result worse, and changes no other level's. Less crack never earns fewer stars.
+- A game that isn't won, once written as text and resumed, is exactly the same game, with at least its last 100 moves. Undo takes back just the last move.
+- Whatever text is resumed, the game is one that legal moves reach from the level's start, and each of your cracks is between two neighboring cells.
 
-The proofs stop at the files in site/src/rules, and cover the calls that return. That none of those panics or runs forever is only tested. Undo, Start over and choosing a level replace the whole game, which no proof covers.
+The proofs stop at the files in site/src/rules, and cover the calls that return. That none of those panics or runs forever is only tested. So is putting each game's text in the browser, and fetching the right one back.
 
 That the tide changes direction each turn, and that the pod starts in open water, are checked at run time whenever a level is built.
 
@@ -52,11 +55,12 @@ These are only tested:
 - Following the hints wins, from wherever one is given. If your cracks already win, the hint is just to let the tide run.
 - That a crack can be mended while its ice is still there, the line between one star and two, and saving.
 - Which seams a drag or a tap means. A tap may slip a little, and a drag cracks nothing far from the pointer's path, even if it leaves the chart. A double click on a dialog or a card cracks nothing beneath it.
-- Undo and Start over, by a session at the page that's compared with a plain list of games. After each event of any page test, the turn on show is checked against the game.
-- The animation. On random games and every level's plan, the middle of each whale passes through the whole route in order, keeps off land and shoals, is never under more ice in a row than the calf's breath, and rests in open water. That's tried at 20 frames a second or more. On random games, slabs slide straight off the chart, over nothing that stays, before the pod sets out.
+- That every legal move is accepted and kept. Sessions at the page, with Undo, Start over, reloads and visits to other levels, are compared with a plain list of games for each level. Two tabs, spoiled or full storage, stars through a reload and "In progress" are tried on examples. After each event of any page test, the turn on show is checked against the game.
+- The animation. On random games and every level's plan, the middle of each whale passes through the whole route in order, keeps off land and shoals, is never under more ice in a row than the calf's breath, and rests in open water. In each frame, the empty bubbles number the ice cells that the calf has entered since it had air. That's all tried at 20 frames a second or more, and the bubbles on level 1 down to 4. On random games, slabs slide straight off the chart, over nothing that stays, before the pod sets out.
 - What the page shows. Page tests draw with a mouse, fingers and keys, and read back the figures and sample the canvas. The chart fits the window, with room to scroll by, at 24 sizes.
+- The layout. At 35 sizes, neither the hint nor an ending covers the chart, and an ending's buttons are in view, unless the window is both under 568 pixels wide and under 375 tall. At 667 by 375, 844 by 390 and 390 by 800, every level shows the chart, at least 340 pixels wide, with the hint, the tides, the crack left, the breath, the advice and the buttons, without scrolling.
 
-The whales' shapes, their breath bubbles and the thumbnails were only checked by eye. After Undo, the whales go straight back to their pool, by no route. The sounds run in the tests, but nobody has listened to them.
+The whales' shapes and the thumbnails were only checked by eye. After Undo, the whales go straight back to their pool, by no route. The sounds run in the tests, but nobody has listened to them.
 
 ## Where the brief was silent
 
@@ -71,10 +75,10 @@ The whales' shapes, their breath bubbles and the thumbnails were only checked by
 
 | In site/src | What it has |
 |-|-|
-| rules/ | The game, with no vars or views. drift.stet, route.stet, game.stet and forecast.stet have the main claims, route_proof.stet has what the route's proof needs, and levels.stet has the maps |
-| play.stet, saved.stet | The page's state |
+| rules/ | The game, with no vars or views. drift.stet, route.stet, game.stet, forecast.stet and attempt.stet have the main claims, route_proof.stet has what the route's proof needs, and levels.stet has the maps |
+| play.stet, saved.stet | The page's state, and what the browser keeps of it |
 | pointing.stet | Which seams a press of the pointer means |
 | art/ | Painting, which scene.stet puts together |
 | The rest | The views, the timing of a turn, and the sound |
 
-The page uses Stet's look, icons, dialog, shortcuts, tooltips and extra/undo. It leaves out extra/gestures and extra/zoomable, which pan and zoom, since a drag here draws and the whole chart is always in view. It leaves out toasts, since its one line of advice has to stay for as long as it's true.
+The page uses Stet's look, icons, dialog, shortcuts and tooltips. It leaves out extra/undo, whose steps can't be read out to be saved. It leaves out extra/gestures and extra/zoomable, which pan and zoom, since a drag here draws and the whole chart is always in view. It leaves out toasts, since its one line of advice has to stay for as long as it's true.
