@@ -29,6 +29,30 @@ The game can't be played with a screen reader, which gets the figures and the ad
 - Each tab plays its own game. If two are on one level, the game of the one that moved last is kept, whole.
 - If the browser refuses to save, the page says so, and keeps the games until it's closed or reloaded.
 
+## Your charts
+
+The list of levels ends with your own charts. "New chart" starts from a simple coast, and "Copy" from any level or chart, with its name and settings but no win. Charts are played and kept as levels are, but their stars don't count toward the 36. Nothing done to one changes another, or a level, even if they have the same name. A kept chart that can't be read is dropped alone.
+
+**The editor**
+
+- Choose a brush, and drag or tap to paint land, shoal, sea, open water, ice or ridge, to place the pod, or to draw or erase old cracks. With the keyboard, 1 to 9 choose a brush, the arrows move a cursor and use the brush while Shift is held, and Space paints one cell.
+- An old crack can lie only where a player could crack. Painting that ends this removes it.
+- A chart has a name of 1 to 30 characters, a breath of 1 to 5, a budget of 1 to 99, and one to six tides. A name or a budget outside those limits isn't taken.
+- Each stroke or changed setting is kept at once, and is one step of Undo until you leave the editor, or another tab edits the chart.
+- A chart can be played once it has some sea, the pod starts in open water short of the sea, the tide changes each turn, and the tides don't win it with no crack. Until then, the editor says which of those is the first to mend, and the chart opens in the editor.
+
+**Par**
+
+- A chart has no par, Hint or link until a win is known. Par is the least crack of any known win, yours or a link's, and following Hint from the start wins within it.
+- A win earns stars against the par once that win is counted. A lower par never takes away stars that you've earned.
+- Any edit but the name drops the chart's par, stars and kept game, and undoing the edit brings them back. A tab that's still playing the chart as it was says so, and can't give the edited one a win or a game.
+
+**Links**
+
+- "Copy link" gives this page's address with the chart and its best win, in at most 2,000 characters. There's no server. If the browser won't copy, the link is shown for you to select.
+- Opening a link adds the chart to yours, and opens it fresh, with its par and no stars. If you already have that chart, with the same name and settings, yours opens instead, with its game and stars, and the better of the two wins. A reload doesn't open the link again.
+- A link that can't be read, breaks a rule above, or has a win that legal play doesn't bear out, is refused, and nothing kept changes.
+
 ## The rules
 
 These are proved, for any level and any play:
