@@ -2,20 +2,20 @@
 import ./board { note_press_on_cover }
 import ./play
 import ./rules/game { Game }
-import ./rules/level { Level }
 import ./rules/levels { levels }
+import ./rules/target { Target }
 import ./saved
 import ./stars { Stars }
 
 pub view Ending(game: Game, on.browse) {
   match game.outcome() {
     :playing => {}
-    :escaped => <Escaped level={game.level} used={game.drawn.size} on.browse={on.browse()}/>
+    :escaped => <Escaped target={play.target} used={game.drawn.size} on.browse={on.browse()}/>
     :frozen_in => <FrozenIn/>
   }
 }
 
-view Escaped(level: Level, used: Int, on.browse) {
+view Escaped(target: Target, used: Int, on.browse) {
   live rescued = levels.count(other => saved.progress.stars(other) > 0)
 
   <section
@@ -23,11 +23,11 @@ view Escaped(level: Level, used: Int, on.browse) {
     aria-labelledby="ending-title"
     on.pointerdown={note_press_on_cover(event)}
   >
-    <Stars count={level.stars(used)}/>
+    <Stars count={target.stars(used)}/>
     <h2 id="ending-title">
       if @rescued == levels.size { "Every pod is free" } else { "Open water!" }
     </h2>
-    <p>"You used {used} of your {level.budget} lengths of crack. {verdict(level, used)}"</p>
+    <p>"You used {used} of your {target.budget} lengths of crack. {verdict(target, used)}"</p>
     <footer>
       if play.index + 1 < levels.size {
         <button class="primary" autofocus on.click={play.open(play.index + 1)}>"Next level"</button>
@@ -39,10 +39,10 @@ view Escaped(level: Level, used: Int, on.browse) {
   </section>
 }
 
-fn verdict(level: Level, used: Int) -> Text {
-  if used < level.par() { return "That beats the best way that we knew!" }
-  if used == level.par() { return "We know of no better way." }
-  "It can be done with {level.par()}."
+fn verdict(target: Target, used: Int) -> Text {
+  if used < target.par { return "That beats the best way that we knew!" }
+  if used == target.par { return "We know of no better way." }
+  "It can be done with {target.par}."
 }
 
 view FrozenIn() {

@@ -1,7 +1,7 @@
 import json
 import test_tabs { BrowserTab, becomes_true, css }
 import ./rules/progress { Progress }
-import ./rules/level { cuts_to_free }
+import ./rules/level { Level, cuts_to_free }
 import ./player {
   chart, choose_level, pixels, draw, first_notch, open_game, run_tide, stars_in, start_tide,
   text_of,
@@ -93,4 +93,4 @@ test "winning the last of the levels frees every pod" {
   expect text_of(tab, "#total-stars") == "14 of 36 stars"
 }
 
-expect verdict(levels[0], 2) == "That beats the best way that we knew!"
+expect verdict(levels[0].target(), 2) == "That beats the best way that we knew!"

@@ -16,7 +16,7 @@ pub view Figures(game: Game) {
       <dd class="spread">
         <span id="crack-left"><b>"{game.crack_left()}"</b>" of {game.level.budget}"</span>
         <small id="par">
-          "Use {game.level.par()} for three stars, {game.level.two_star_length()} for two"
+          "Use {play.target.par} for three stars, {play.target.two_star_length()} for two"
         </small>
       </dd>
       <dd class="gauge" aria-hidden="true">

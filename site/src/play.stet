@@ -30,7 +30,8 @@ var hovered: Corner? = none
 pub live shown = if @playback is some(playback) { playback.before } else { @game }
 pub live forecast = if @playback is none { Forecast.of(@game) } else { Forecast {} }
 pub live can_act = @playback is none and @game.outcome() == :playing
-pub live hint = if @shows_hint and @can_act { hint_for(@game) } else { none }
+pub live target = levels[@index].target()
+pub live hint = if @shows_hint and @can_act { hint_for(@game, @target.plan) } else { none }
 pub live can_undo = @attempt.can_undo()
 pub live is_untouched = @game.is_untouched()
 

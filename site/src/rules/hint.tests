@@ -3,8 +3,10 @@ import ./helpers { at, cove, random_turns }
 import ./level { Level }
 import ./levels { levels }
 
+fn level_hint(game: Game) -> Hint? { hint_for(game, game.level.plan) }
+
 fn follow_hints(edit game: Game) {
-  while hint_for(game) is some(hint) {
+  while level_hint(game) is some(hint) {
     match hint {
       :cut(seams) => game.crack(seams[0])
       :run_tide => _ = game.run_tide()
@@ -24,21 +26,21 @@ test "following the hints wins every level at par" {
 test "there's no hint once the plan can't be paid for" {
   var game = Game(cove(budget: 4))
   game.crack(seam_between(at(2, 1), at(3, 1)))
-  expect hint_for(game) is some(:cut(_))
+  expect level_hint(game) is some(:cut(_))
   game.crack(seam_between(at(2, 2), at(3, 2)))
-  expect hint_for(game) == :off_course
+  expect level_hint(game) == :off_course
 }
 
 test "there's no hint once the plan's tide has been missed" {
   var game = Game(cove())
   _ = game.run_tide()
-  expect hint_for(game) == :off_course
+  expect level_hint(game) == :off_course
 }
 
 test "wherever a careless player is given a hint, following the hints wins" (seed: Int) {
   var turns = random_turns(seed)
   for edit game in turns {
-    if hint_for(game) == :off_course { continue }
+    if level_hint(game) == :off_course { continue }
     follow_hints(edit game)
     expect game.outcome() == :escaped
   }
@@ -67,7 +69,7 @@ test "a player whose cracks already win is never told to cut more, or to go back
       for extra in Set.of(cells.flat_map(cell => cell.neighbors())).difference(Set.of(cells)) {
         if not level.chart.ice.has(extra) { continue }
         var game = with_larger_slab(level, turn, extra), hints = List<Hint>()
-        while hint_for(game) is some(hint) {
+        while level_hint(game) is some(hint) {
           hints.push(hint)
           _ = game.run_tide()
         }

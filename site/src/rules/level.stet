@@ -1,6 +1,7 @@
 // A level is a chart, with the limits that make it a puzzle.
 import ./chart { Chart, marked }
 import ./grid { Cell, Corner, Seam, Tide, seam_along, seam_between }
+import ./target { Target }
 
 pub type Level {
   pub readonly name: Text,
@@ -72,17 +73,4 @@ pub fn Level.par(self) -> Int {
   length
 }
 
-// Three stars for matching par, two for saving half of the slack, and one for getting there.
-pub fn Level.stars(self, used: Int) -> Int {
-  claim 1 <= result <= 3 and (result == 3) == (used <= @par())
-
-  if used <= @par() { 3 } else if used <= @two_star_length() { 2 } else { 1 }
-}
-
-pub fn Level.two_star_length(self) -> Int { (@par() + @budget) / 2 }
-
-// So a level's shortest win is also its best.
-pub proof fn less_crack_never_loses_stars(level: Level, less: Int, more: Int) {
-  require less <= more
-  claim level.stars(less) >= level.stars(more)
-}
+pub fn Level.target(self) -> Target { Target { par: @par(), budget: @budget, plan: @plan } }

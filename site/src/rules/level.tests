@@ -20,5 +20,5 @@ test "only the seams that hold a slab have to be cut" {
 
 test "less crack earns more stars" {
   expect cove().par() == 3
-  expect [1, 3, 4, 5, 6, 7].map(used => cove().stars(used)) == [3, 3, 2, 2, 1, 1]
+  expect [1, 3, 4, 5, 6, 7].map(used => cove().target().stars(used)) == [3, 3, 2, 2, 1, 1]
 }

@@ -24,7 +24,7 @@ pub fn Progress.record_win(edit self, name: Str, used: Int) {
 }
 
 pub fn Progress.stars(self, level: Level) -> Int {
-  @shortest.get(level.name).map(used => level.stars(used)) else 0
+  @shortest.get(level.name).map(used => level.target().stars(used)) else 0
 }
 
 pub fn Progress.total_stars(self) -> Int { levels.sum(level => @stars(level)) }
