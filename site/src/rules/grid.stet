@@ -30,6 +30,9 @@ pub fn all_cells() -> List<Cell> {
   List.filled_by(columns * rows, i => Cell { x: i % columns, y: i / columns })
 }
 
+// Its place in `all_cells`.
+pub fn Cell.number(self) -> Int { @y * columns + @x }
+
 // Cells that only meet at a corner don't touch.
 pub fn Cell.touches(self, other: Cell) -> Bool {
   claim result
@@ -68,6 +71,30 @@ pub fn seam_between(a: Cell, b: Cell) -> Seam {
   }
 
   if a.x + a.y < b.x + b.y { Seam { first: a, second: b } } else { Seam { first: b, second: a } }
+}
+
+// The seams are numbered too: first those that run north and south, and then the rest.
+const upright_seams = (columns - 1) * rows
+pub const seam_count = upright_seams + columns * (rows - 1)
+pub type SeamNumber = Int where 0 <= it < seam_count
+
+pub fn numbered_seam(number: SeamNumber) -> Seam {
+  claim result.first.next(:east) == result.second or result.first.next(:south) == result.second
+
+  if number < upright_seams {
+    (x, y) = (number % (columns - 1), number / (columns - 1))
+    return Seam { first: Cell { x, y }, second: Cell { x: x + 1, y } }
+  }
+
+  (x, y) = ((number - upright_seams) % columns, (number - upright_seams) / columns)
+  Seam { first: Cell { x, y }, second: Cell { x, y: y + 1 } }
+}
+
+pub fn Seam.number(self) -> SeamNumber {
+  require @first.next(:east) == @second or @first.next(:south) == @second
+  claim numbered_seam(result) == self
+
+  if @first.y == @second.y { @first.number() - @first.y } else { upright_seams + @first.number() }
 }
 
 // A point where cells meet. It's the northwest corner of the cell that has the same numbers.

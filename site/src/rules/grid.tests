@@ -36,3 +36,9 @@ test "the steps between two corners are joined up, and as few as can be" (a: Cel
     expect (path[i].x - path[i - 1].x).abs() + (path[i].y - path[i - 1].y).abs() == 1
   }
 }
+
+test "each cell and each seam has a number of its own" {
+  for number, cell in all_cells() { expect cell.number() == number }
+  for number in 0..seam_count { expect numbered_seam(number).number() == number }
+  expect all_cells().sum(cell => cell.neighbors().size) == 2 * seam_count
+}

@@ -8,14 +8,15 @@ pub type Hint = cut(List<Seam>) | run_tide | off_course
 
 pub fn hint_for(game: Game, plan: [List<Cell>]) -> Hint? {
   if game.outcome() != :playing { return none }
+
+  // The player may have found a way of their own, and more crack would only cost them stars.
   if tides_alone_win(game) { return :run_tide }
   if not plan_wins(game, plan) { return :off_course }
   cuts = planned_cuts(game, plan)
   if cuts.is_empty() { :run_tide } else { :cut(cuts) }
 }
 
-// The player may have found a way of their own, and more crack would only cost them stars.
-fn tides_alone_win(take game: Game) -> Bool {
+pub fn tides_alone_win(take game: Game) -> Bool {
   while game.outcome() == :playing { _ = game.run_tide() }
   game.outcome() == :escaped
 }

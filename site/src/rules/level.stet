@@ -40,6 +40,15 @@ pub fn Level.new(
   Level { name, story, chart, start, breath, budget, tides, plan }
 }
 
+// A level that a player drew. Its name and its best win can change during a game, so they're kept
+// apart from it, and it has no name, story or plan of its own.
+pub fn Level.drawn(take chart: Chart, start: Cell, breath: Size, budget: Size, tides: [Tide]) -> Level {
+  require chart.is_open(start) and not chart.ice.has_any(chart.land)
+  require every turn in 1..tides.size { tides[turn] != tides[turn - 1] }
+
+  Level { name: "", story: "", chart, start, breath, budget, tides, plan: [] }
+}
+
 const plan_symbols: List<Text> = ["1a", "2b", "3c", "4d", "5e", "6f"]
 
 fn seams_through(turns: [(Int, Int)]) -> List<Seam> {

@@ -301,3 +301,26 @@ const the_last_lead = Level(
     """,
   old_cracks: [[(6, 1), (6, 3), (7, 3), (7, 4)], [(8, 9), (10, 9), (10, 11)]],
 )
+
+// This isn't one of the levels. It's what a player's new chart starts from.
+pub const simple_coast = Level(
+  name: "My Chart",
+  story: "",
+  breath: 3,
+  budget: 12,
+  tides: [:north, :south],
+  map: """
+    # # # # : : : : : : : # # # ~ ~
+    # # # # : : : : : : : # # ~ ~ ~
+    # # # # : : : : : : : # # ~ ~ ~
+    # # # # o o o 1 o o o # ~ ~ ~ ~
+    # # . . o o o 1 o o o ~ ~ ~ ~ ~
+    # . B . o o o o o o o ~ ~ ~ ~ ~
+    # . . . o o o o o o o ~ ~ ~ ~ ~
+    # # . . o o o o o o o ~ ~ ~ ~ ~
+    # # # # o o o o o o o # ~ ~ ~ ~
+    # # # # : : : : : : : # # ~ ~ ~
+    # # # # : : : : : : : # # ~ ~ ~
+    # # # # : : : : : : : # # # ~ ~
+    """,
+)
