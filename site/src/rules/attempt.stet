@@ -58,6 +58,23 @@ fn with_cracks(take game: Game, seams: [Seam]) -> Game? {
   game
 }
 
+// Whether legal play can get the pod to the sea with no more crack than this.
+pub spec fn can_be_won(level: Level, length: Int) -> Bool {
+  any moves: List<Move> {
+    played(level, moves) is some(game)
+      and game.chart.sea.has(game.pod)
+      and game.drawn.size <= length
+  }
+}
+
+// The crack that these moves use, if they're legal and they win.
+pub fn winning_length(level: Level, moves: [Move]) -> Int? {
+  claim if result is some(length) { can_be_won(level, length) and length <= level.budget }
+
+  game = try replay(level, moves)
+  if game.outcome() == :escaped { game.drawn.size } else { none }
+}
+
 fn replay(level: Level, moves: [Move]) -> Game? {
   claim identical(result, played(level, moves))
 
@@ -104,6 +121,22 @@ pub fn Attempt.run_tide(edit self) -> Passage? {
   @moves.push(:tide)
   prove identical(@moves[..@moves.size - 1], (old @moves)[..])
   passage
+}
+
+// The cracks that were made before each tide so far. Those that were mended are left out, since
+// they let no ice go.
+pub fn Attempt.cuts(self) -> List<List<Seam>> {
+  var cuts: List<List<Seam>> = [[]]
+  for move in @moves[last_start(@moves)..] {
+    match move {
+      :crack(seams) => cuts[cuts.size - 1].extend(seams)
+      :mend(mended) => for edit seams in cuts { seams.retain(seam => seam != mended) }
+      :tide => cuts.push([])
+      :start_over => panic("that was the last start")
+    }
+  }
+
+  cuts[..cuts.size - 1]
 }
 
 pub fn Attempt.can_undo(self) -> Bool { not @moves.is_empty() }

@@ -9,7 +9,7 @@ test "an attempt agrees with a list of games, through any moves and Undo" (seed:
   var attempt = Attempt(level), games: List<Game> = [Game(level)]
   for _ in 0..40 {
     var game = copy games[games.size - 1]
-    move = random_move(edit rng, game)
+    move = random_move(edit rng, game, level.plan)
     if rng.chance(0.25) {
       expect attempt.undo() == (games.size > 1)
       games.truncate(max(games.size - 1, 1))
@@ -50,7 +50,10 @@ test "a move that's illegal, or changes nothing, isn't made" {
 fn random_attempt(seed: Int, steps: Int) -> Attempt {
   var rng = random.new(seed)
   var attempt = Attempt(levels[rng.below(levels.size)])
-  for _ in 0..steps { expect attempt.make(random_move(edit rng, attempt.game)) }
+  for _ in 0..steps {
+    expect attempt.make(random_move(edit rng, attempt.game, attempt.game.level.plan))
+  }
+
   attempt
 }
 

@@ -4,8 +4,9 @@ import ./attempt { Move }
 import ./chart { Chart, marked }
 import ./game { Game }
 import ./grid { Cell, Seam, Tide, all_cells, cell_at, seam_between }
-import ./level { Level, cuts_to_free }
+import ./level { Level, cuts_to_free, seams_through }
 import ./levels { levels }
+import ./win { Win }
 
 pub fn at(x: Int, y: Int) -> Cell { cell_at(x, y) else panic("that's off the chart") }
 
@@ -103,8 +104,8 @@ pub fn cut_loose(edit game: Game, cells: [Cell]) {
   }
 }
 
-// A legal move, which is often the next part of the level's plan.
-pub fn random_move(edit rng: random.Rng, game: Game) -> Move {
+// A legal move, which is often the next part of the plan.
+pub fn random_move(edit rng: random.Rng, game: Game, plan: [List<Cell>]) -> Move {
   if game.outcome() != :playing or (rng.chance(0.05) and not game.is_untouched()) {
     return :start_over
   }
@@ -115,8 +116,18 @@ pub fn random_move(edit rng: random.Rng, game: Game) -> Move {
   }
 
   stray: List<Cell> = [at(rng.below(16), rng.below(12))]
-  cuts = cuts_to_free(game.chart, if rng.chance(0.7) { game.level.plan[game.turn] } else { stray })
+  cuts = cuts_to_free(game.chart, if rng.chance(0.7) { plan[game.turn] } else { stray })
   var seams = cuts.filter(seam => game.refusal(seam) is none)
   seams.truncate(game.crack_left())
   if seams.is_empty() { :tide } else { :crack(seams) }
 }
+
+// A drag through some corners before each tide.
+pub fn win_by(drags: [List<(Int, Int)>]) -> Win {
+  Win { cuts: drags.map(corners => Set.of(seams_through(corners)).map(seam => seam.number())) }
+}
+
+// Wins of the first level, for lengths of 3, 4 and 6.
+pub const notch_win = win_by([[(7, 4), (7, 5), (8, 5), (8, 4)]])
+pub const wide_win = win_by([[(7, 4), (7, 5), (9, 5), (9, 4)]])
+pub const deep_win = win_by([[(6, 4), (6, 6), (8, 6), (8, 4)]])

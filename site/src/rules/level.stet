@@ -51,7 +51,7 @@ pub fn Level.drawn(take chart: Chart, start: Cell, breath: Size, budget: Size, t
 
 const plan_symbols: List<Text> = ["1a", "2b", "3c", "4d", "5e", "6f"]
 
-fn seams_through(turns: [(Int, Int)]) -> List<Seam> {
+pub fn seams_through(turns: [(Int, Int)]) -> List<Seam> {
   var seams = List<Seam>(), corner = Corner { x: turns[0].0, y: turns[0].1 }
   for (x, y) in turns {
     for next in corner.steps_to(Corner { x, y }) {
