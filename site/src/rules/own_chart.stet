@@ -1,0 +1,122 @@
+// One of the player's own charts, with all that's kept of it.
+import json { Json }
+import ./design { Design }
+import ./target { Target }
+import ./win { Win, is_winnable }
+
+pub const longest_name = 30
+
+pub type Name = Text where 1 <= it.char_count() <= longest_name
+type StarCount = Int where 0 <= it <= 3
+
+pub data Best { win: Win, par: Int }
+
+pub type OwnChart {
+  pub name: Name,
+  pub readonly design: Design,
+  pub readonly best: Best?,
+  pub readonly stars: StarCount,
+  pub readonly game: Text,  // What `Attempt.to_text` wrote.
+}
+  // Par is the length of a win of this very design, and there are no stars without one.
+  claim if @best is some(best) { best.win.length_on(@design) == best.par } else { @stars == 0 }
+
+pub fn OwnChart.new(name: Name, design: Design) -> OwnChart {
+  OwnChart { name, design, best: none, stars: 0, game: "" }
+}
+
+pub fn OwnChart.target(self) -> Target? {
+  claim result?.par == @best?.par
+
+  (try @best).win.target_on(@design)
+}
+
+// Counts a win toward par, if legal play bears it out. It needn't be the player's.
+pub fn OwnChart.learn(edit self, win: Win) {
+  claim identical(self, OwnChart { ..old self, best: @best })
+  claim if win.length_on(@design) is some(length) {
+    @best?.par == min(length, old @best?.par else length)
+  } else {
+    identical(self, old self)
+  }
+
+  length = win.length_on(@design) else return
+  if @best is some(best) and best.par <= length { return }
+  @best = Best { win, par: length }
+}
+
+// `played` is the design that the game was on, which another tab may have edited since.
+pub fn OwnChart.record_win(edit self, played: Design, win: Win) {
+  claim if played != old @design { identical(self, old self) }
+  claim @stars >= old @stars and @design == old @design and @name == old @name
+  claim if played == @design and win.length_on(played) is some(used) {
+    @target() is some(target)
+      and target.par == min(used, old @best?.par else used)
+      and @stars == max(old @stars, target.stars(used))
+  }
+
+  if played != @design { return }
+  used = win.length_on(@design) else return
+  @learn(win)
+  @stars = max(@stars, (@target() else panic("it has a win now")).stars(used))
+}
+
+pub fn OwnChart.keep_game(edit self, played: Design, game: Str) {
+  claim identical(
+    self,
+    if played == old @design { OwnChart { ..old self, game } } else { old self },
+  )
+
+  if played == @design { @game = game }
+}
+
+pub fn OwnChart.redraw(edit self, design: Design) {
+  claim @design == design and @name == old @name
+  claim if design == old @design {
+    identical(self, old self)
+  } else {
+    @best is none and @stars == 0 and @game == ""
+  }
+
+  if design != @design { self = OwnChart(copy @name, design) }
+}
+
+// Takes back one edit. Taking back a new name costs nothing that has been played since.
+pub fn OwnChart.revert(edit self, before: OwnChart) {
+  claim if before.design == old @design {
+    identical(self, OwnChart { ..old self, name: before.name })
+  } else {
+    identical(self, before)
+  }
+
+  if before.design == @design { @name = before.name } else { self = before }
+}
+
+pub fn OwnChart.is_same_chart(self, other: OwnChart) -> Bool {
+  @name == other.name and @design == other.design
+}
+
+// Par isn't saved, so no text can give a chart one that its win doesn't bear out.
+data Entry { name: Name, design: Design, win: Win?, stars: StarCount, game: Text }
+Entry is Json { is_saved = true }
+
+pub fn OwnChart.to_text(self) -> Text {
+  claim OwnChart.from_text(result) == self
+
+  json.encode(Entry { name: @name, design: @design, win: @best?.win, stars: @stars, game: @game })
+}
+
+// A false win costs only itself and its stars.
+pub fn OwnChart.from_text(text: Str) -> OwnChart? {
+  entry = try json.try_decode<Entry>(text)
+  var chart = OwnChart(entry.name, entry.design)
+  if entry.win is some(win) { chart.learn(win) }
+  if chart.best is not none { chart.stars = entry.stars }
+  chart.game = entry.game
+  chart
+}
+
+// This is only here to be proved.
+pub proof fn par_can_be_reached(chart: OwnChart) {
+  claim if chart.best is some(best) { is_winnable(chart.design, best.par) }
+}
