@@ -133,11 +133,19 @@ dialog > header h2 { margin-inline-end: auto; font-size: 1.5rem }
 
 .atlas { width: min(52rem, 100% - 1.5rem); max-width: none }
 .atlas ol { display: grid; grid-template-columns: repeat(auto-fill, minmax(min(10.5rem, 45%), 1fr)); gap: 0.5rem; margin: 0; padding: 0; list-style: none }
-.atlas li { margin: 0 }
-.atlas li button { display: grid; gap: 0.25rem; width: 100%; padding: 0.4rem; border-radius: 12px; font-size: 0.875rem; text-align: start }
-.atlas li button:hover, .atlas [aria-current=true] { background: #ffffff17 }
+.atlas li { position: relative; min-width: 0; margin: 0 }
+.tile { display: grid; gap: 0.25rem; width: 100%; padding: 0.4rem; border-radius: 12px; font-size: 0.875rem; text-align: start }
+.tile:hover, .atlas [aria-current=true] { background: #ffffff17 }
 .atlas .standing { display: flex; align-items: center; justify-content: space-between; height: 1.4rem }
 .atlas canvas { width: 100%; border-radius: 8px }
+.atlas .copy { position: absolute; top: 0.6rem; left: 0.6rem; background: #071522c8 }
+.atlas .actions { display: flex }
+.atlas .actions button { flex: auto; padding-inline: 0.25rem }
+.atlas ol + header { margin-block: 0.5rem }
+.atlas h3 { margin: 0 auto 0 0; font: 500 1.3rem var(--font-heading) }
+
+/* A chart's name can be any 30 characters, and shows as it was typed. */
+.tile .name, .story h2, .confirm h2 { overflow-wrap: anywhere; white-space: pre-wrap }
 
 .help { width: min(38rem, 100% - 1.5rem); max-width: none }
 .help ol { display: grid; gap: 0.4rem; margin: 0 0 1.25rem; padding-inline-start: 1.25rem }

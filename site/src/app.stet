@@ -1,4 +1,5 @@
 import icons { Icon }
+import widgets/dialog { ConfirmDialog }
 import widgets/shortcuts
 import widgets/tooltips { Tooltips }
 import ./atlas { Atlas }
@@ -10,6 +11,9 @@ import ./panel { Controls, Figures, Status }
 import ./play
 import ./rules/levels { levels }
 import ./saved
+import ./shelf
+
+claim before shelf.remove(_) { dialog.confirm returned true }
 
 type Popup = atlas | help
 
@@ -55,8 +59,10 @@ view Page() {
     </header>
     <main>
       <hgroup class="story">
-        <p class="eyebrow">"Level {play.index + 1} of {levels.size}"</p>
-        <h2>{play.game.level.name}</h2>
+        <p class="eyebrow">
+          if play.level_index is some(index) { "Level {index + 1} of {levels.size}" } else { "Your chart" }
+        </p>
+        <h2>{play.name}</h2>
         <p>{play.game.level.story}</p>
       </hgroup>
       <div class="board"><Board/></div>
@@ -66,6 +72,7 @@ view Page() {
       <Controls/>
     </main>
     <Tooltips/>
+    <ConfirmDialog/>
     if @popup == :atlas { <Atlas on.close={@popup = none}/> }
     if @popup == :help { <Help on.close={@popup = none}/> }
   </div>

@@ -33,7 +33,7 @@ test "a double click on a level opens it with its ice whole" {
   set_time_limit(2m)
   tab = open_game()
   tab.click("Levels")
-  tab.double_click(css(".atlas li:nth-child(6) button"))
+  tab.double_click(css(".levels li:nth-child(6) .tile"))
   expect text_of(tab, ".story h2") == "The Newborn" and text_of(tab, "#crack-left") == "21 of 21"
 }
 

@@ -95,7 +95,7 @@ fn current_scene() -> Scene {
 }
 
 fn animate(canvas: HTMLCanvasElement) {
-  var painter = Painter(canvas, pixel_width(canvas), play.game)
+  var painter = Painter(canvas, pixel_width(canvas), play.game.level.chart)
   var last_frame = await Window.next_frame()
   loop {
     now = await Window.next_frame()
@@ -104,8 +104,8 @@ fn animate(canvas: HTMLCanvasElement) {
     seconds = min(now - last_frame, 250.0) / 1000.0
     last_frame = now
     width = pixel_width(canvas)
-    if painter.width != width or painter.level_name != play.game.level.name {
-      painter = Painter(canvas, width, play.game)
+    if painter.width != width or painter.chart != play.game.level.chart {
+      painter = Painter(canvas, width, play.game.level.chart)
     }
 
     play.pass_time(seconds)

@@ -10,12 +10,13 @@ import ./stars { Stars }
 pub view Ending(game: Game, on.browse) {
   match game.outcome() {
     :playing => {}
-    :escaped => <Escaped target={play.target} used={game.drawn.size} on.browse={on.browse()}/>
+    :escaped => <Escaped target={play.target} budget={game.level.budget} used={game.drawn.size} on.browse={on.browse()}/>
     :frozen_in => <FrozenIn/>
   }
 }
 
-view Escaped(target: Target, used: Int, on.browse) {
+// A chart that another tab has changed has no target any more.
+view Escaped(target: Target?, budget: Int, used: Int, on.browse) {
   live rescued = levels.count(other => saved.progress.stars(other) > 0)
 
   <section
@@ -23,14 +24,17 @@ view Escaped(target: Target, used: Int, on.browse) {
     aria-labelledby="ending-title"
     on.pointerdown={note_press_on_cover(event)}
   >
-    <Stars count={target.stars(used)}/>
+    if target is some(known) { <Stars count={known.stars(used)}/> }
     <h2 id="ending-title">
-      if @rescued == levels.size { "Every pod is free" } else { "Open water!" }
+      if play.chart_id is none and @rescued == levels.size { "Every pod is free" } else { "Open water!" }
     </h2>
-    <p>"You used {used} of your {target.budget} lengths of crack. {verdict(target, used)}"</p>
+    <p>
+      "You used {used} of your {budget} lengths of crack."
+      if target is some(known) { " {verdict(known, used)}" }
+    </p>
     <footer>
-      if play.index + 1 < levels.size {
-        <button class="primary" autofocus on.click={play.open(play.index + 1)}>"Next level"</button>
+      if play.level_index is some(index) and index + 1 < levels.size {
+        <button class="primary" autofocus on.click={play.open_level(index + 1)}>"Next level"</button>
       } else {
         <button class="primary" autofocus on.click={on.browse()}>"See all levels"</button>
       }

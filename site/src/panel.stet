@@ -4,6 +4,7 @@ import ./advice { Advice, advise }
 import ./play
 import ./rules/game { Game }
 import ./saved
+import ./shelf
 
 pub view Figures(game: Game) {
   <dl class="figures">
@@ -16,7 +17,11 @@ pub view Figures(game: Game) {
       <dd class="spread">
         <span id="crack-left"><b>"{game.crack_left()}"</b>" of {game.level.budget}"</span>
         <small id="par">
-          "Use {play.target.par} for three stars, {play.target.two_star_length()} for two"
+          if play.target is some(target) {
+            "Use {target.par} for three stars, {target.two_star_length()} for two"
+          } else if not play.is_outdated {
+            "Win this chart to share it."
+          }
         </small>
       </dd>
       <dd class="gauge" aria-hidden="true">
@@ -75,13 +80,22 @@ pub view Controls() {
     <button disabled={play.is_untouched} on.click={play.start_over()}>
       <Icon name={icons.rotate_ccw}/>"Start over"
     </button>
-    <button aria-pressed={play.shows_hint} on.click={play.toggle_hint()}>
+    <button disabled={play.target is none} aria-pressed={play.shows_hint and play.target is not none} on.click={play.toggle_hint()}>
       <Icon name={icons.lightbulb}/>"Hint"
     </button>
-    if saved.has_unstored_game {
+    if play.is_outdated {
       <small class="warning" role="alert">
-        "The browser won't save, so a reload would lose moves."
+        "Another tab has changed or deleted this chart, so this game won't be kept."
       </small>
     }
+    <SaveWarning/>
   </div>
+}
+
+pub view SaveWarning() {
+  if saved.has_unstored_game or shelf.has_unstored_chart {
+    <small class="warning" role="alert">
+      "The browser won't save, so a reload would lose moves."
+    </small>
+  }
 }

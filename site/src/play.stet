@@ -2,36 +2,78 @@
 import ./art/point { Point }
 import ./playback { Playback }
 import ./pointing { Gesture, nearest_corner }
-import ./rules/attempt { Move }
+import ./rules/attempt { Attempt, Move }
+import ./rules/design { Design }
 import ./rules/forecast { Forecast }
 import ./rules/game { Game, Refusal }
 import ./rules/grid { Corner, Seam, Tide, columns, rows, seam_along }
 import ./rules/hint { hint_for }
 import ./rules/levels { levels }
+import ./rules/own_chart { OwnChart }
 import ./rules/stroke { toggle }
+import ./rules/target { Target }
+import ./rules/win { Win }
 import ./saved
+import ./shelf
 import ./sound
 
 pub const reduced_motion = "(prefers-reduced-motion: reduce)"
 
 data Drag { pointer: Int, gesture: Gesture }
 
-pub var index = saved.progress.last_index()  // Which of the levels is open.
-var attempt = saved.resume(levels[@index])  // Its finished moves.
+// One of the levels, or one of the player's charts as it was when it was opened.
+type Puzzle = level(index: Int) | chart(id: Text, opened: OwnChart)
+
+var puzzle = last_puzzle()
+var attempt = resume(@puzzle)  // Its finished moves.
 pub var game = @attempt.game  // That game, plus the cracks of a drag that's under way.
 pub var refusal: Refusal? = none  // Why the last gesture left some ice whole.
 pub var playback: Playback? = none  // The turn that's being shown. `game` is already past it.
 pub var elapsed = 0.0  // Seconds of that playback.
-pub var shows_hint = @index == 0  // The first level is the tutorial.
+pub var shows_hint = @puzzle == :level(0)  // The first level is the tutorial.
+var target_before: Target? = none  // As it was when that playback began.
 var drag: Drag? = none
 var hovered: Corner? = none
+
+pub live level_index = if @puzzle is :level(index) { some(index) } else { none }
+pub live chart_id = if @puzzle is :chart(id, _) { some(id) } else { none }
+
+// The chart that's being played, as it's kept now, unless another tab has redrawn or deleted it.
+pub live own_chart = if @puzzle is :chart(id, opened)
+    and shelf.get(id) is some(kept)
+    and kept.design == opened.design {
+  some(kept)
+} else {
+  none
+}
+
+pub live is_outdated = @chart_id is not none and @own_chart is none
+
+pub live name = match @puzzle {
+  :level(index) => levels[index].name
+  :chart(_, opened) => @own_chart?.name else opened.name
+}
+
+// This is a step of its own so that the win isn't played out again after every move.
+live best_win = @own_chart?.best?.win
+
+live known_target = match @puzzle {
+  :level(index) => some(levels[index].target())
+  :chart(_, opened) => @best_win?.target_on(opened.design)
+}
 
 // The figures wait for the picture, so that they don't give away how a turn ends.
 pub live shown = if @playback is some(playback) { playback.before } else { @game }
 pub live forecast = if @playback is none { Forecast.of(@game) } else { Forecast {} }
 pub live can_act = @playback is none and @game.outcome() == :playing
-pub live target = levels[@index].target()
-pub live hint = if @shows_hint and @can_act { hint_for(@game, @target.plan) } else { none }
+pub live target = if @playback is none { @known_target } else { @target_before }
+
+pub live hint = if @shows_hint and @can_act and @target is some(target) {
+  hint_for(@game, target.plan)
+} else {
+  none
+}
+
 pub live can_undo = @attempt.can_undo()
 pub live is_untouched = @game.is_untouched()
 
@@ -44,7 +86,10 @@ pub live tip = if not @can_act {
 }
 
 // A Game keeps its own rules, but this file could put the wrong one on show.
-tested claim @game.level.name == levels[@index].name
+tested claim match @puzzle {
+  :level(index) => @game.level.name == levels[index].name
+  :chart(_, opened) => Design.of(@game.level) == opened.design
+}
 
 tested claim if @playback is some(playback) {
   playback.before.turn + 1 == @game.turn
@@ -129,7 +174,17 @@ fn make(move: Move) {
 // Only a move may save, or a tab that had been idle would replace another tab's newer game.
 fn show_and_keep() {
   @game = @attempt.game
-  saved.keep(@attempt)
+  match @puzzle {
+    :level(_) => saved.keep(@attempt)
+    :chart(id, opened) => shelf.change(id, chart => chart.keep_game(opened.design, @attempt.to_text()))
+  }
+}
+
+fn record_win() {
+  match @puzzle {
+    :level(index) => saved.record_win(levels[index].name, @attempt.game.drawn.size)
+    :chart(id, opened) => shelf.change(id, chart => chart.record_win(opened.design, Win.of(@attempt)))
+  }
 }
 
 // Brings whatever is under way to an end, before something else starts.
@@ -143,10 +198,11 @@ pub fn run_tide() {
   if not @can_act { return }
   settle()
   before = copy @game
+  @target_before = @known_target
   passage = @attempt.run_tide() else return
 
   // The stars are saved first, since a won game can't be resumed to earn them again.
-  if @attempt.game.outcome() == :escaped { saved.record_win(@game.level.name, @game.drawn.size) }
+  if @attempt.game.outcome() == :escaped { record_win() }
   show_and_keep()
   sound.tide()
   @playback = Playback { before, passage }
@@ -179,13 +235,38 @@ pub fn start_over() {
   make(:start_over)
 }
 
-pub fn toggle_hint() { @shows_hint = not @shows_hint }
+pub fn toggle_hint() {
+  if @target is not none { @shows_hint = not @shows_hint }
+}
 
-pub fn open(level_index: Int) {
+pub fn open_level(index: Int) {
+  open(:level(index))
+  saved.record_visit(levels[index].name)
+}
+
+// The chart has to be one that can be played.
+pub fn open_chart(id: Str, chart: OwnChart) {
+  open(:chart(id, chart))
+  saved.record_chart_visit(id)
+}
+
+fn open(next: Puzzle) {
   settle()
-  @index = level_index
-  @attempt = saved.resume(levels[level_index])
+  @puzzle = next
+  @attempt = resume(next)
   @game = @attempt.game
-  @shows_hint = level_index == 0
-  saved.record_visit(@game.level.name)
+  @shows_hint = next == :level(0)
+}
+
+fn resume(chosen: Puzzle) -> Attempt {
+  match chosen {
+    :level(index) => saved.resume(levels[index])
+    :chart(_, opened) => opened.resume() catch _ { panic("that chart can't be played") }
+  }
+}
+
+fn last_puzzle() -> Puzzle {
+  id = saved.progress.last_chart
+  if shelf.get(id) is some(chart) and chart.design.problem() is none { return :chart(id, chart) }
+  :level(saved.progress.last_index())
 }

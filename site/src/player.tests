@@ -59,7 +59,63 @@ pub const first_notch: List<(Int, Int)> = [(7, 4), (7, 5), (8, 5), (8, 4)]
 
 pub fn choose_level(tab: BrowserTab, number: Int) {
   tab.click("Levels")
-  tab.click(css(".atlas li:nth-child({number}) button"))
+  tab.click(css(".levels li:nth-child({number}) .tile"))
 }
 
 pub fn stars_in(tab: BrowserTab, selector: Str) -> Int { tab.count(css("{selector} .earned")) }
+
+// With reduced motion, a tide is over at once. Another `browser` has nothing of this one's.
+pub fn open_still(address: Str = "/", browser: Str = "tab") -> BrowserTab {
+  tab = open_blank_tab(browser: browser)
+  tab.set_frame_rate(4)
+  tab.set_reduced_motion(true)
+  tab.visit(address)
+  tab
+}
+
+// Presses a button in the list of levels, and waits until a tap on the chart isn't a double click.
+pub fn choose(tab: BrowserTab, target: Str) {
+  tab.click("Levels")
+  tab.click(target)
+  wait(600ms)
+}
+
+pub fn own_chart(number: Int) -> Text { ".own-charts li:nth-child({number})" }
+pub fn choose_chart(tab: BrowserTab, number: Int) { choose(tab, css("{own_chart(number)} .tile")) }
+
+pub fn play_copy(tab: BrowserTab, level: Int = 1) { choose(tab, "Copy level {level}") }
+
+pub fn win(tab: BrowserTab, corners: [(Int, Int)]) {
+  draw(tab, corners)
+  run_tide(tab)
+  expect text_of(tab, ".ending h2") == "Open water!"
+}
+
+pub fn play_again(tab: BrowserTab) {
+  tab.click("Play again")
+  wait(600ms)
+}
+
+// The crack that's left, and the par.
+pub fn standing(tab: BrowserTab) -> Text { text_of(tab, "#crack-left, #par") }
+
+// Each of the player's charts in the list, with a * for each star.
+pub fn listed_charts(tab: BrowserTab) -> List<Text> {
+  tab.click("Levels")
+  charts = List.filled_by(tab.count(css(".own-charts li")), i => {
+    item = own_chart(i + 1)
+    text_of(tab, "{item} .name, {item} .badge") + "*".repeat(stars_in(tab, item))
+  })
+
+  tab.press("escape")
+  wait(600ms)
+  charts
+}
+
+pub fn delete_chart(tab: BrowserTab, number: Int, answer: Str = "Delete") {
+  tab.click("Levels")
+  tab.click(css("{own_chart(number)} button", text: "Delete"))
+  tab.click(css(".confirm button", text: answer))
+  tab.press("escape")
+  wait(600ms)
+}

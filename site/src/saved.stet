@@ -10,7 +10,15 @@ pub live progress = @slot.value
 pub live is_muted = @muting.value
 
 pub fn record_win(name: Str, used: Int) { @slot.change(it => it.record_win(name, used)) }
-pub fn record_visit(name: Str) { @slot.change(it => it.last_played = name) }
+
+pub fn record_visit(name: Str) {
+  @slot.change(it => {
+    it.last_played = name
+    it.last_chart = ""
+  })
+}
+
+pub fn record_chart_visit(id: Str) { @slot.change(it => it.last_chart = id) }
 pub fn toggle_sound() { @muting.set(not @is_muted) }
 
 // The games that the browser wouldn't store, by key. They last until the page is closed.

@@ -141,7 +141,7 @@ test "no control that covers the chart lets a second click through to the ice" {
   tab = open_game()
   tab.set_reduced_motion(true)
   tab.click("Levels")
-  click_twice(tab, css(".atlas li:nth-child(6) button"), is_touch)
+  click_twice(tab, css(".levels li:nth-child(6) .tile"), is_touch)
   expect text_of(tab, "#crack-left") == "21 of 21"
 
   // In a window of this shape, the chart grows back into the card's place.
@@ -175,7 +175,7 @@ test "a tap where a control has just been does crack the ice, after a moment" {
   set_time_limit(2m)
   tab = open_game()
   tab.click("Levels")
-  sixth_level = css(".atlas li:nth-child(6) button")
+  sixth_level = css(".levels li:nth-child(6) .tile")
   (x, y) = place_under(tab, tab.bounding_box(sixth_level))
   tab.click(sixth_level)
   wait(600ms)

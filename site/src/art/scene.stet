@@ -6,7 +6,6 @@ import ../rules/chart { Chart }
 import ../rules/forecast { Forecast }
 import ../rules/game { Game }
 import ../rules/grid { Cell, Corner, Seam, columns, rows }
-import ../rules/level { Level }
 import ./brush { Pen, apart, fitted_pen }
 import ./ice { paint_ice }
 import ./land { paint_land }
@@ -28,9 +27,9 @@ pub data Scene {
   tip: Corner?,
 }
 
-// A painter suits one level at one size.
+// A painter suits one chart at one size.
 pub type Painter {
-  pub readonly level_name: Text,
+  pub readonly chart: Chart,
   pub readonly width: Int,
   pen: Pen,
   mesh: Mesh,
@@ -46,13 +45,13 @@ pub type Painter {
 
 data IceLayer { pen: Pen, area: Path2D, cells: Set<Cell> = Set() }
 
-pub fn Painter.new(canvas: HTMLCanvasElement, width: Int, game: Game) -> Painter {
-  (chart, mesh) = (game.level.chart, Mesh(game.level.chart))
+pub fn Painter.new(canvas: HTMLCanvasElement, width: Int, chart: Chart) -> Painter {
+  mesh = Mesh(chart)
   (water, land) = (new_layer(width), new_layer(width))
   paint_water(water, mesh, chart)
   paint_land(land, mesh, chart.land)
   Painter {
-    level_name: game.level.name,
+    chart,
     width,
     pen: fitted_pen(canvas, width),
     mesh,
@@ -140,9 +139,9 @@ fn empty_bubbles(scene: Scene, calf: Whale) -> Int {
   dive_along(course.route, scene.game.chart.ice, reached)
 }
 
-// A small picture of a level as it begins.
-pub fn paint_thumbnail(canvas: HTMLCanvasElement, level: Level) {
-  (pen, mesh, chart) = (fitted_pen(canvas, 320), Mesh(level.chart), level.chart)
+// A small picture of a chart.
+pub fn paint_thumbnail(canvas: HTMLCanvasElement, chart: Chart) {
+  (pen, mesh) = (fitted_pen(canvas, 320), Mesh(chart))
   paint_water(pen, mesh, chart)
   paint_ice(pen, mesh, chart, chart.ice)
   paint_land(pen, mesh, chart.land)

@@ -2,6 +2,7 @@
 import random
 import ../rules/grid { Tide, cell_at }
 import ../rules/helpers { at, cut_loose, random_turns }
+import ../rules/level { Level }
 import ../rules/levels { levels }
 
 // The pod, and the cells that the middle of each whale has been in, in order.

@@ -1,5 +1,6 @@
 // One of the player's own charts, with all that's kept of it.
 import json { Json }
+import ./attempt { Attempt }
 import ./design { Design }
 import ./target { Target }
 import ./win { Win, is_winnable }
@@ -68,6 +69,13 @@ pub fn OwnChart.keep_game(edit self, played: Design, game: Str) {
   )
 
   if played == @design { @game = game }
+}
+
+// Its kept game. This fails if the design can't be played.
+pub fn OwnChart.resume(self) -> Attempt { Attempt.resume(@design.level(), @game) }
+
+pub fn OwnChart.is_in_progress(self) -> Bool {
+  not @game.is_empty() and (@resume().game.is_in_progress() catch _ { false })
 }
 
 pub fn OwnChart.redraw(edit self, design: Design) {
