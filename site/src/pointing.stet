@@ -1,6 +1,6 @@
 // What a pointer at some place on the chart is pointing at.
 import ./art/point { Point }
-import ./rules/grid { Corner, Seam, columns, rows, seam_along }
+import ./rules/grid { Cell, Corner, Seam, cell_at, columns, rows, seam_along }
 import ./rules/stroke { Stroke }
 
 // A stroke waits until the pointer is this near to a corner, so a shaky hand doesn't zigzag.
@@ -32,6 +32,10 @@ pub fn Gesture.next_corner(self, place: Point) -> Corner? {
 // A press that never reached a second corner is a tap on the seam that's nearest its middle.
 pub fn Gesture.tapped_seam(self, released_at: Point) -> Seam? {
   if @stroke.has_moved { none } else { nearest_seam(@start.toward(released_at, 0.5)) }
+}
+
+pub fn cell_under(place: Point) -> Cell? {
+  cell_at(place.x.floor().to_int_clamped(), place.y.floor().to_int_clamped())
 }
 
 pub fn nearest_corner(place: Point) -> Corner {

@@ -38,6 +38,18 @@ pub fn Stroke.move_to(edit self, target: Corner, edit game: Game) -> Refusal? {
   refusal
 }
 
+// For the editor, which has no game. Returns the seams that the stroke passes along.
+pub fn Stroke.trace_to(edit self, target: Corner) -> List<Seam> {
+  var seams = List<Seam>()
+  for next in @tip.steps_to(target) {
+    if seam_along(@tip, next) is some(seam) { seams.push(seam) }
+    @tip = next
+    @has_moved = true
+  }
+
+  seams
+}
+
 fn try_crack(edit game: Game, seam: Seam) -> Refusal? {
   game.crack(seam) catch refusal { return refusal }
   none
