@@ -127,6 +127,22 @@ main:has(.ending) .story h2 + p { display: none }
 @keyframes surface { from { opacity: 0; scale: 0.94 } }
 @media (prefers-reduced-motion: reduce) { .ending { animation: none } }
 
+/* The editor has the game's layout, with brushes and settings in place of the figures. */
+.editor { grid-template: "board story" auto "board brushes" auto "board settings" 1fr "board advice" auto "board controls" auto / var(--columns) }
+.editor .advice { gap: 0.6rem; min-height: 3.6rem }
+.editor .advice .stars { flex: none }
+.editor .controls button { width: auto; min-height: 2.8rem }
+.editor .controls .primary { flex-grow: 3 }
+.controls .warning { width: 100% }
+
+.brushes { grid-area: brushes; display: grid; grid-template-columns: repeat(3, auto); gap: 0.35rem }
+.brushes button { justify-content: start; gap: 0.35rem; min-height: 2.4rem; padding-inline: 0.5rem 0.25rem; font-size: 0.85rem }
+.brushes [aria-pressed=true] { background: #6fd6f226; box-shadow: inset 0 0 0 2px #6fd6f2 }
+.swatch { flex: none; width: 1rem; height: 1rem; border-radius: 4px; box-shadow: 0 0 0 1px #ffffff40 }
+.land { background: #8d6d70 }
+.water { background: #0b3550 }
+.ice { background: #eaf3f9 }
+
 dialog > header { display: flex; align-items: center; gap: 1rem }
 dialog > header h2 { margin-inline-end: auto; font-size: 1.5rem }
 #total-stars { margin: 0; color: var(--gold) }
@@ -192,6 +208,9 @@ dialog > header h2 { margin-inline-end: auto; font-size: 1.5rem }
   /* The chart shrinks if the card wouldn't fit under it. */
   main:has(.ending) { grid-template: "title title" "board board" "ending ending" "crack crack" "advice advice" "controls controls" "tides tides" ". ." / var(--columns) }
   main:has(.ending) .board { --hint-row: 0.5rem; max-width: max((100svh - 17.5rem) * 4 / 3, 7rem) }
+
+  .editor { grid-template: "title" "board" "brushes" "advice" "controls" "settings" / minmax(0, 1fr); padding-bottom: 1rem }
+  .editor .board { --hint-row: 0.5rem }
 }
 
 /* On a sideways phone, the panel is packed tightly enough to fit beside the chart. */
@@ -218,4 +237,7 @@ dialog > header h2 { margin-inline-end: auto; font-size: 1.5rem }
   .controls { gap: 0.35rem }
   .controls button { min-height: 2.3rem; padding-inline: 0.4rem }
   .controls .primary { min-height: 2.5rem; font-size: 1rem }
+
+  .editor { grid-template: "title brushes" auto "board brushes" 1fr "board advice" auto "board controls" auto "settings settings" auto / var(--columns) }
+  .brushes button { padding-inline: 0.35rem 0.1rem; font-size: 0.8rem }
 }

@@ -4,7 +4,9 @@ import widgets/shortcuts
 import widgets/tooltips { Tooltips }
 import ./atlas { Atlas }
 import ./board { Board }
-import ./commands { Action, commands }
+import ./commands { Action, commands, editor_commands }
+import ./editing
+import ./editor { Editor }
 import ./ending { Ending }
 import ./help { Help }
 import ./panel { Controls, Figures, Status }
@@ -19,23 +21,22 @@ type Popup = atlas | help
 
 var popup: Popup? = none
 var listener = shortcuts.Listener()
+live keys = if editing.chart is none { commands } else { editor_commands }
 
 fn run(action: Action) {
   match action {
     :run_tide => play.run_tide()
-    :undo => play.undo_last()
+    :undo => if editing.chart is none { play.undo_last() } else { editing.undo_last() }
     :start_over => play.start_over()
     :hint => play.toggle_hint()
     :levels => @popup = :atlas
     :help => @popup = :help
+    :brush(brush) => editing.choose_brush(brush)
   }
 }
 
 view Page() {
-  <div
-    class="page"
-    on.keydown={if @listener.press(event, commands) is some(chosen) { run(chosen) }}
-  >
+  <div class="page" on.keydown={if @listener.press(event, @keys) is some(chosen) { run(chosen) }}>
     <header>
       <h1>"Open Water " <span>"for Belugas"</span></h1>
       <button class="ghost" on.click={@popup = :atlas}><Icon name={icons.map}/>"Levels"</button>
@@ -57,23 +58,31 @@ view Page() {
         <Icon name={if saved.is_muted { icons.volume_x } else { icons.volume_2 }}/>
       </button>
     </header>
-    <main>
-      <hgroup class="story">
-        <p class="eyebrow">
-          if play.level_index is some(index) { "Level {index + 1} of {levels.size}" } else { "Your chart" }
-        </p>
-        <h2>{play.name}</h2>
-        <p>{play.game.level.story}</p>
-      </hgroup>
-      <div class="board"><Board/></div>
-      <Ending game={play.shown} on.browse={@popup = :atlas}/>
-      <Figures game={play.shown}/>
-      <Status/>
-      <Controls/>
-    </main>
+    if editing.chart is some(chart) { <Editor chart={chart}/> } else { <Playing/> }
     <Tooltips/>
     <ConfirmDialog/>
     if @popup == :atlas { <Atlas on.close={@popup = none}/> }
     if @popup == :help { <Help on.close={@popup = none}/> }
   </div>
+}
+
+view Playing() {
+  <main>
+    <hgroup class="story">
+      <p class="eyebrow">
+        if play.level_index is some(index) {
+          "Level {index + 1} of {levels.size}"
+        } else {
+          "Your chart"
+        }
+      </p>
+      <h2>{play.name}</h2>
+      <p>{play.game.level.story}</p>
+    </hgroup>
+    <div class="board"><Board/></div>
+    <Ending game={play.shown} on.browse={@popup = :atlas}/>
+    <Figures game={play.shown}/>
+    <Status/>
+    <Controls/>
+  </main>
 }

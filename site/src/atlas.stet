@@ -4,6 +4,7 @@ import icons { Icon }
 import widgets/dialog { Dialog }
 import ./art/scene { paint_thumbnail }
 import ./board { note_press_on_cover }
+import ./editing
 import ./play
 import ./rules/chart { Chart }
 import ./rules/design { Design }
@@ -73,7 +74,7 @@ pub view Atlas(on.close) {
 view LevelTile(index: Int, on.choose) {
   var kept = saved.resume(levels[index])
 
-  (level, is_open) = (levels[index], index == play.level_index)
+  (level, is_open) = (levels[index], index == travel.level_in_play)
 
   <Tile
     name="{index + 1}. {level.name}"
@@ -86,8 +87,7 @@ view LevelTile(index: Int, on.choose) {
 }
 
 view OwnItem(id: Str, chart: OwnChart, on.leave) {
-  live is_open = id == play.chart_id
-  live is_in_progress = if @is_open and not play.is_outdated {
+  live is_in_progress = if id == travel.chart_in_play {
     play.game.is_in_progress()
   } else {
     chart.is_in_progress()
@@ -98,7 +98,7 @@ view OwnItem(id: Str, chart: OwnChart, on.leave) {
       name={chart.name}
       chart={chart.design.chart()}
       stars={chart.stars}
-      is_open={@is_open}
+      is_open={id == travel.chart_in_play or id == editing.chart_id}
       is_in_progress={@is_in_progress}
       on.choose={
         travel.open_chart(id)
@@ -106,6 +106,16 @@ view OwnItem(id: Str, chart: OwnChart, on.leave) {
       }
     />
     <div class="actions">
+      <button
+        class="small ghost"
+        aria-label="Edit {chart.name}"
+        on.click={
+          travel.edit_chart(id)
+          on.leave()
+        }
+      >
+        "Edit"
+      </button>
       <button
         class="small ghost"
         aria-label="Copy {chart.name}"

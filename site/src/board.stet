@@ -22,7 +22,7 @@ pub fn note_press_on_cover(event: PointerEvent) {
   @press_on_cover = Press { place: place_in_window(event), time_stamp: event.time_stamp }
 }
 
-fn is_second_click(event: PointerEvent) -> Bool {
+pub fn is_second_click(event: PointerEvent) -> Bool {
   first = @press_on_cover else return false
   event.time_stamp - first.time_stamp < double_click_ms
     and (place_in_window(event) - first.place).length() < double_click_pixels
@@ -52,7 +52,7 @@ fn press_pointer(event: PointerEvent) {
   if event.button == 0 and not is_second_click(event) { play.press(event.id, place_of(event)) }
 }
 
-table arrow(key: Str) -> Tide? {
+pub table arrow(key: Str) -> Tide? {
   "ArrowUp"    => :north
   "ArrowRight" => :east
   "ArrowDown"  => :south
@@ -75,11 +75,11 @@ fn describe(hint: Hint) -> Text {
   }
 }
 
-fn place_of(event: PointerEvent) -> Point {
+pub fn place_of(event: PointerEvent) -> Point {
   Point { x: event.x / event.width * F64(columns), y: event.y / event.height * F64(rows) }
 }
 
-fn pixel_width(canvas: HTMLCanvasElement) -> Int {
+pub fn pixel_width(canvas: HTMLCanvasElement) -> Int {
   (F64(canvas.client_width) * window.device_pixel_ratio).to_int_clamped(columns, widest_canvas)
 }
 
@@ -94,14 +94,15 @@ fn current_scene() -> Scene {
   }
 }
 
+// A hidden tab gets no frames, so the gap is limited.
+pub fn frame_seconds(last_frame: F64, now: F64) -> F64 { min(now - last_frame, 250.0) / 1000.0 }
+
 fn animate(canvas: HTMLCanvasElement) {
   var painter = Painter(canvas, pixel_width(canvas), play.game.level.chart)
   var last_frame = await Window.next_frame()
   loop {
     now = await Window.next_frame()
-
-    // A hidden tab gets no frames, so the gap is limited.
-    seconds = min(now - last_frame, 250.0) / 1000.0
+    seconds = frame_seconds(last_frame, now)
     last_frame = now
     width = pixel_width(canvas)
     if painter.width != width or painter.chart != play.game.level.chart {

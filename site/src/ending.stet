@@ -10,7 +10,12 @@ import ./stars { Stars }
 pub view Ending(game: Game, on.browse) {
   match game.outcome() {
     :playing => {}
-    :escaped => <Escaped target={play.target} budget={game.level.budget} used={game.drawn.size} on.browse={on.browse()}/>
+    :escaped => <Escaped
+      target={play.target}
+      budget={game.level.budget}
+      used={game.drawn.size}
+      on.browse={on.browse()}
+    />
     :frozen_in => <FrozenIn/>
   }
 }
@@ -26,7 +31,11 @@ view Escaped(target: Target?, budget: Int, used: Int, on.browse) {
   >
     if target is some(known) { <Stars count={known.stars(used)}/> }
     <h2 id="ending-title">
-      if play.chart_id is none and @rescued == levels.size { "Every pod is free" } else { "Open water!" }
+      if play.chart_id is none and @rescued == levels.size {
+        "Every pod is free"
+      } else {
+        "Open water!"
+      }
     </h2>
     <p>
       "You used {used} of your {budget} lengths of crack."
@@ -34,7 +43,9 @@ view Escaped(target: Target?, budget: Int, used: Int, on.browse) {
     </p>
     <footer>
       if play.level_index is some(index) and index + 1 < levels.size {
-        <button class="primary" autofocus on.click={play.open_level(index + 1)}>"Next level"</button>
+        <button class="primary" autofocus on.click={play.open_level(index + 1)}>
+          "Next level"
+        </button>
       } else {
         <button class="primary" autofocus on.click={on.browse()}>"See all levels"</button>
       }

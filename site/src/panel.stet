@@ -5,6 +5,7 @@ import ./play
 import ./rules/game { Game }
 import ./saved
 import ./shelf
+import ./travel
 
 pub view Figures(game: Game) {
   <dl class="figures">
@@ -80,9 +81,18 @@ pub view Controls() {
     <button disabled={play.is_untouched} on.click={play.start_over()}>
       <Icon name={icons.rotate_ccw}/>"Start over"
     </button>
-    <button disabled={play.target is none} aria-pressed={play.shows_hint and play.target is not none} on.click={play.toggle_hint()}>
+    <button
+      disabled={play.target is none}
+      aria-pressed={play.shows_hint and play.target is not none}
+      on.click={play.toggle_hint()}
+    >
       <Icon name={icons.lightbulb}/>"Hint"
     </button>
+    if play.chart_id is some(id) {
+      <button class="for-chart" disabled={shelf.get(id) is none} on.click={travel.edit_chart(id)}>
+        <Icon name={icons.pencil}/><span>"Edit"</span>
+      </button>
+    }
     if play.is_outdated {
       <small class="warning" role="alert">
         "Another tab has changed or deleted this chart, so this game won't be kept."

@@ -176,19 +176,21 @@ fn show_and_keep() {
   @game = @attempt.game
   match @puzzle {
     :level(_) => saved.keep(@attempt)
-    :chart(id, opened) => shelf.change(id, chart => chart.keep_game(opened.design, @attempt.to_text()))
+    :chart(id, opened) =>
+      shelf.change(id, chart => chart.keep_game(opened.design, @attempt.to_text()))
   }
 }
 
 fn record_win() {
   match @puzzle {
     :level(index) => saved.record_win(levels[index].name, @attempt.game.drawn.size)
-    :chart(id, opened) => shelf.change(id, chart => chart.record_win(opened.design, Win.of(@attempt)))
+    :chart(id, opened) =>
+      shelf.change(id, chart => chart.record_win(opened.design, Win.of(@attempt)))
   }
 }
 
 // Brings whatever is under way to an end, before something else starts.
-fn settle() {
+pub fn settle() {
   end_drag()
   @refusal = none
   @playback = none

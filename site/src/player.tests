@@ -83,7 +83,22 @@ pub fn choose(tab: BrowserTab, target: Str) {
 pub fn own_chart(number: Int) -> Text { ".own-charts li:nth-child({number})" }
 pub fn choose_chart(tab: BrowserTab, number: Int) { choose(tab, css("{own_chart(number)} .tile")) }
 
-pub fn play_copy(tab: BrowserTab, level: Int = 1) { choose(tab, "Copy level {level}") }
+pub fn edit_copy(tab: BrowserTab, level: Int = 1) { choose(tab, "Copy level {level}") }
+
+pub fn play_copy(tab: BrowserTab, level: Int = 1) {
+  edit_copy(tab, level: level)
+  tab.click("Play")
+}
+
+pub fn paint(tab: BrowserTab, brush: Str, cells: [(Int, Int)]) {
+  tab.click(brush)
+  for i, (x, y) in cells {
+    point(tab, F64(x) + 0.5, F64(y) + 0.5)
+    if i == 0 { tab.pointer_down() }
+  }
+
+  tab.pointer_up()
+}
 
 pub fn win(tab: BrowserTab, corners: [(Int, Int)]) {
   draw(tab, corners)

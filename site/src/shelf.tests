@@ -82,6 +82,7 @@ test "a copy of a chart has neither its win nor its game" {
   play_again(tab)
   draw(tab, [(5, 6), (6, 6)])
   choose(tab, "Copy First Breath")
+  tab.click("Play")
   expect standing(tab) == "8 of 8|Win this chart to share it."
   expect listed_charts(tab) == ["First Breath|In progress***", "First Breath"]
 }

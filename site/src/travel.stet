@@ -1,29 +1,58 @@
-// Going from one level or chart to another.
+// Going from one level or chart to another, and in and out of the editor.
 import widgets/dialog
+import ./editing
 import ./play
 import ./rules/design { Design }
 import ./rules/own_chart { Name, OwnChart }
 import ./saved
 import ./shelf
 
+// What's being played, which is nothing while the editor is open.
+pub live level_in_play = if editing.chart_id is none { play.level_index } else { none }
+
+pub live chart_in_play = if editing.chart_id is none and not play.is_outdated {
+  play.chart_id
+} else {
+  none
+}
+
 // Choosing the level or the chart that's under way just goes back to it.
 pub fn open_level(index: Int) {
-  if index != play.level_index { play.open_level(index) }
+  is_under_way = index == @level_in_play
+  editing.close()
+  if not is_under_way { play.open_level(index) }
 }
 
+// One that can't be played opens in the editor.
 pub fn open_chart(id: Str) {
+  _ = shelf.fetch(id)
+  if id == @chart_in_play { return }
+  editing.close()
   chart = shelf.fetch(id) else return
-  if id != play.chart_id or play.is_outdated { play.open_chart(id, chart) }
+  if chart.design.problem() is none { play.open_chart(id, chart) } else { edit_chart(id) }
 }
 
-pub fn start_chart(name: Name, design: Design) { open_chart(shelf.add(OwnChart(name, design))) }
+pub fn edit_chart(id: Str) {
+  play.settle()
+  editing.open(id)
+}
+
+pub fn play_edited_chart() { open_chart(editing.chart_id else return) }
+
+pub fn start_chart(name: Name, design: Design) { edit_chart(shelf.add(OwnChart(name, design))) }
 
 pub action ask_to_delete(id: Text, name: Text) {
   skip if running
 
   detail = "Its map, its stars and its game will be gone for good."
-  if await dialog.confirm("Delete “{name}”?", detail: detail, accept: "Delete", is_destructive: true) {
+  if await dialog.confirm(
+    "Delete “{name}”?",
+    detail: detail,
+    accept: "Delete",
+    is_destructive: true,
+  ) {
+    is_open = id == (editing.chart_id else play.chart_id)
     shelf.remove(id)
-    if id == play.chart_id { open_level(saved.progress.last_index()) }
+    if is_open { play.open_level(saved.progress.last_index()) }
   }
 }

@@ -1,7 +1,7 @@
 // What the player draws on the chart, and what the chart draws back.
 import browser
 import ../rules/game { Game }
-import ../rules/grid { Seam }
+import ../rules/grid { Cell, Seam }
 import ./brush { Pen, apart, circle, fill, stroke }
 import ./mesh { Mesh }
 import ./point { Point }
@@ -28,6 +28,12 @@ pub fn paint_hint(pen: Pen, mesh: Mesh, seams: [Seam], time: F64) {
     pen.set_line_dash([0.12, 0.14])
     stroke(pen, lines, "#a8480a", 0.065)
   })
+}
+
+pub fn paint_frame(pen: Pen, mesh: Mesh, cell: Cell, color: Str) {
+  edge = mesh.outline(Set.of([cell]))
+  stroke(pen, edge, ink, 0.13)
+  stroke(pen, edge, color, 0.06)
 }
 
 // The corner that the next crack would start from.

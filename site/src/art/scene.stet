@@ -5,17 +5,19 @@ import ../playback { Playback, distance_reached, dive_along }
 import ../rules/chart { Chart }
 import ../rules/forecast { Forecast }
 import ../rules/game { Game }
-import ../rules/grid { Cell, Corner, Seam, columns, rows }
+import ../rules/grid { Cell, Corner, Seam, Tide, columns, rows }
 import ./brush { Pen, apart, fitted_pen }
 import ./ice { paint_ice }
 import ./land { paint_land }
-import ./marks { paint_game_cracks, paint_hairlines, paint_hint, paint_tip }
+import ./marks { paint_frame, paint_game_cracks, paint_hairlines, paint_hint, paint_tip }
 import ./mesh { Mesh }
 import ./overlay { paint_forecast, paint_route, paint_snags }
 import ./pod { Course, Pod, Whale }
 import ./point { Point, flow }
 import ./water { paint_current, paint_water }
 import ./whales { paint_blow, paint_breath, paint_shadows, paint_whales }
+
+const slack_current = 0.5
 
 // All that a frame shows.
 pub data Scene {
@@ -24,6 +26,17 @@ pub data Scene {
   playback: Playback?,
   elapsed: F64,
   hint: List<Seam>,
+  tip: Corner?,
+}
+
+// All that a frame of the editor shows. The pod may be anywhere, even on land.
+pub data Draft {
+  chart: Chart,
+  pod: Cell,
+  tide: Tide,
+  forecast: Forecast,
+  shows_start: Bool,
+  cell: Cell?,  // The cursor is this or the tip, as the brush needs.
   tip: Corner?,
 }
 
@@ -65,7 +78,10 @@ pub fn Painter.new(canvas: HTMLCanvasElement, width: Int, chart: Chart) -> Paint
 fn new_layer(width: Int) -> Pen { fitted_pen(document.create_element("canvas"), width) }
 
 fn IceLayer.update(edit self, mesh: Mesh, chart: Chart, cells: Set<Cell>) {
-  if @cells.same_as(cells) { return }
+  if not @cells.same_as(cells) { @repaint(mesh, chart, cells) }
+}
+
+fn IceLayer.repaint(edit self, mesh: Mesh, chart: Chart, cells: Set<Cell>) {
   @cells = cells
   @area = mesh.area(cells)
   @pen.clear_rect(0, 0, columns, rows)
@@ -79,7 +95,7 @@ fn current_in(scene: Scene) -> Point {
     return flow(playback.passage.tide) * 2.2
   }
 
-  scene.game.tide().map(tide => flow(tide) * 0.5) else Point {}
+  scene.game.tide().map(tide => flow(tide) * slack_current) else Point {}
 }
 
 fn course_in(scene: Scene) -> Course {
@@ -89,20 +105,27 @@ fn course_in(scene: Scene) -> Course {
 
 // Moves the whales and the water on. The water takes a moment to swing round when the tide turns.
 pub fn Painter.advance(edit self, scene: Scene, seconds: F64) {
-  @time += seconds
-  @current = @current.toward(current_in(scene), 1.0 - (-3.0 * seconds).exp())
-  @drift += @current * seconds
+  @stir(current_in(scene), seconds)
   @pod.advance(scene.game.chart, course_in(scene), seconds)
 }
 
-pub fn Painter.paint(edit self, scene: Scene) {
-  chart = scene.game.chart
+fn Painter.stir(edit self, current: Point, seconds: F64) {
+  @time += seconds
+  @current = @current.toward(current, 1.0 - (-3.0 * seconds).exp())
+  @drift += @current * seconds
+}
+
+fn Painter.paint_bay(edit self, chart: Chart) {
   @sheet.update(@mesh, chart, chart.ice)
   @show(@water)
   paint_current(@pen, @drift, @current, @time)
   paint_whales(@pen, @pod)
   @show(@sheet.pen)
   paint_shadows(@pen, @pod, @sheet.area)
+}
+
+pub fn Painter.paint(edit self, scene: Scene) {
+  @paint_bay(scene.game.chart)
   if scene.playback is some(playback) { @paint_drift(playback, scene.elapsed) }
   if scene.game.tide() is some(tide) { paint_forecast(@pen, @mesh, scene.forecast, tide, @time) }
   @show(@land)
@@ -137,6 +160,38 @@ fn empty_bubbles(scene: Scene, calf: Whale) -> Int {
   course = course_in(scene)
   reached = distance_reached(course.route, calf.place, course.swum - calf.lag)
   dive_along(course.route, scene.game.chart.ice, reached)
+}
+
+// The editor changes the chart at each step of a stroke, so the layers are used again.
+fn Painter.change_chart(edit self, chart: Chart) {
+  @chart = chart
+  @mesh = Mesh(chart)
+  paint_water(@water, @mesh, chart)
+  @land.clear_rect(0, 0, columns, rows)
+  paint_land(@land, @mesh, chart.land)
+  @sheet.repaint(@mesh, chart, chart.ice)
+}
+
+// Moves on by some seconds, and paints the draft as its game would begin.
+pub fn Painter.paint_draft(edit self, draft: Draft, seconds: F64) {
+  (chart, forecast) = (draft.chart, draft.forecast)
+  if chart != @chart { @change_chart(chart) }
+  @stir(flow(draft.tide) * slack_current, seconds)
+  @pod.advance(chart, Course { route: [draft.pod], swum: 0.0 }, seconds)
+  @paint_bay(chart)
+  paint_forecast(@pen, @mesh, forecast, draft.tide, @time)
+  @show(@land)
+  paint_hairlines(@pen, @mesh, chart.cracks)
+  if forecast.is_advance { paint_route(@pen, forecast.route, @time) }
+  paint_snags(@pen, forecast.snags)
+
+  // The whales roam their pool, and land would hide them, so their own cell may need a mark.
+  if draft.shows_start or not chart.is_open(draft.pod) or chart.sea.has(draft.pod) {
+    paint_frame(@pen, @mesh, draft.pod, "#ffd27a")
+  }
+
+  if draft.cell is some(cell) { paint_frame(@pen, @mesh, cell, "#ffffff") }
+  if draft.tip is some(tip) { paint_tip(@pen, @mesh.at(tip)) }
 }
 
 // A small picture of a chart.

@@ -42,7 +42,13 @@ pub fn Level.new(
 
 // A level that a player drew. Its name and its best win can change during a game, so they're kept
 // apart from it, and it has no name, story or plan of its own.
-pub fn Level.drawn(take chart: Chart, start: Cell, breath: Size, budget: Size, tides: [Tide]) -> Level {
+pub fn Level.drawn(
+  take chart: Chart,
+  start: Cell,
+  breath: Size,
+  budget: Size,
+  tides: [Tide],
+) -> Level {
   require chart.is_open(start) and not chart.ice.has_any(chart.land)
   require every turn in 1..tides.size { tides[turn] != tides[turn - 1] }
 

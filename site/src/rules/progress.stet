@@ -6,7 +6,8 @@ import ./levels { levels }
 pub data Progress {
   shortest: Map<Text, Int> = Map(),  // The least crack that each level has been won with.
   last_played: Text = "",
-  last_chart: Text = "",  // The id of the player's own chart, if one has been opened since that level.
+  // The id of the player's own chart, if one has been opened since that level.
+  last_chart: Text = "",
 }
 
 pub Progress is Json

@@ -1,0 +1,142 @@
+// The chart that's in the editor, and everything that the player can do to it.
+import extra/undo
+import ./art/point { Point, center }
+import ./brushes { Brush, Sweep }
+import ./pointing { nearest_corner }
+import ./rules/grid { Corner, Tide, columns, rows }
+import ./rules/own_chart { OwnChart }
+import ./saved
+import ./shelf
+
+data Drag { pointer: Int, sweep: Sweep }
+
+var opened = unfinished_chart()
+pub var brush = Brush.ice
+pub var cursor: Point? = none
+var drag: Drag? = none
+
+// A step is the whole chart, so it brings back the par, the stars and the game too.
+var history = undo.History<OwnChart>.new(max_steps: Size.largest())
+var last_seen: OwnChart? = none  // As the last of those steps left it.
+
+// There's none while the editor is closed. It closes if another tab deletes the chart.
+pub live chart = if @opened is some(id) { shelf.get(id) } else { none }
+pub live chart_id = if @chart is none { none } else { @opened }
+
+// What's kept, plus a stroke that's under way.
+pub live design = if @drag is some(drag) { some(drag.sweep.design) } else { @chart?.design }
+pub live problem = @design?.problem()
+pub live can_undo = @history.can_undo() and @chart is some(chart) and is_as_left(chart)
+
+// The page opens in the editor if it was last on a chart that can't be played.
+fn unfinished_chart() -> Text? {
+  id = saved.progress.last_chart
+  if shelf.get(id)?.design.problem() is none { none } else { id }
+}
+
+pub fn open(id: Str) {
+  close()
+  @opened = id
+  saved.record_chart_visit(id)
+}
+
+pub fn close() {
+  settle()
+  @opened = none
+  @cursor = none
+  @history.clear()
+}
+
+fn is_as_left(chart: OwnChart) -> Bool { @last_seen is some(left) and left.is_same_chart(chart) }
+
+// Another tab's edit ends the history, since Undo would erase that too.
+fn catch_up() -> (Text, OwnChart)? {
+  id = try @opened
+  kept = try shelf.fetch(id)
+  if not is_as_left(kept) { @history.clear() }
+  (id, kept)
+}
+
+// Keeps an edit as one step of Undo, unless it changes nothing.
+fn make(change: fn(edit OwnChart)) {
+  (id, before) = catch_up() else return
+  shelf.change(id, change)
+  @last_seen = shelf.get(id)
+  if not is_as_left(before) { @history.record(before) }
+}
+
+pub fn undo_last() {
+  settle()
+  (id, latest) = catch_up() else return
+  var before = latest
+  if not @history.undo(edit before) { return }
+  shelf.change(id, kept => kept.revert(before))
+  @last_seen = shelf.get(id)
+}
+
+// Brings whatever is under way to an end, before something else starts.
+fn settle() {
+  if @drag.take() is some(drag) { make(chart => chart.redraw(drag.sweep.design)) }
+}
+
+fn begin_sweep(place: Point) -> Sweep? {
+  settle()
+  (_, kept) = try catch_up()
+  Sweep(kept.design, @brush, place)
+}
+
+pub fn choose_brush(chosen: Brush) {
+  settle()
+  @brush = chosen
+}
+
+// Only one pointer draws at a time, so a stray finger does nothing.
+pub fn press(pointer: Int, place: Point) {
+  if @drag is some(drag) and drag.pointer != pointer { return }
+  @drag = Drag { pointer, sweep: begin_sweep(place) else return }
+}
+
+pub fn move(pointer: Int, place: Point) {
+  @cursor = place
+  if edit @drag is some(drag) and drag.pointer == pointer { drag.sweep.move_to(place) }
+}
+
+pub fn release(pointer: Int, place: Point) {
+  if @drag?.pointer != pointer { return }
+  if edit @drag is some(drag) { drag.sweep.release(place) }
+  settle()
+}
+
+// The browser has taken the pointer for something else, so its stroke wasn't meant.
+pub fn cancel(pointer: Int) {
+  if @drag?.pointer == pointer { @drag = none }
+}
+
+pub fn leave() { @cursor = none }
+
+// The keyboard's cursor starts at the pod. It keeps to corners or to cells, as the brush does.
+fn cursor_after(dx: Int, dy: Int) -> Point? {
+  pod = (try @design).pod
+  if @brush.is_for_seams() {
+    from = @cursor.map(nearest_corner) else Corner { x: pod.x, y: pod.y }
+    return Point { x: F64((from.x + dx).clamp(0, columns)), y: F64((from.y + dy).clamp(0, rows)) }
+  }
+
+  place = @cursor else center(pod)
+  x = (place.x.floor() + F64(dx)).clamp(0.0, F64(columns - 1))
+  y = (place.y.floor() + F64(dy)).clamp(0.0, F64(rows - 1))
+  Point { x: x + 0.5, y: y + 0.5 }
+}
+
+pub fn step_cursor(way: Tide, is_drawing: Bool) { go(way.dx, way.dy, is_drawing) }
+
+pub fn paint_at_cursor() { go(0, 0, true) }
+
+fn go(dx: Int, dy: Int, is_drawing: Bool) {
+  (from, to) = (cursor_after(0, 0) else return, cursor_after(dx, dy) else return)
+  @cursor = to
+  if not is_drawing { return }
+  var sweep = begin_sweep(from) else return
+  sweep.move_to(to)
+  make(chart => chart.redraw(sweep.design))
+}

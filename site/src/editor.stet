@@ -1,0 +1,64 @@
+// The screen on which the player draws a chart.
+import icons { Icon }
+import ./brushes { Brush }
+import ./easel { Easel }
+import ./editing
+import ./panel { SaveWarning }
+import ./rules/own_chart { OwnChart }
+import ./stars { Stars }
+import ./travel
+
+pub view Editor(chart: OwnChart) {
+  <main class="editor">
+    <hgroup class="story">
+      <p class="eyebrow">"Editing"</p>
+      <h2>{chart.name}</h2>
+    </hgroup>
+    <div class="board"><Easel design={editing.design else chart.design}/></div>
+    <Brushes/>
+    <Standing chart={chart}/>
+    <div class="controls">
+      <button disabled={not editing.can_undo} on.click={editing.undo_last()}>
+        <Icon name={icons.undo_2}/>"Undo"
+      </button>
+      <button
+        class="primary"
+        disabled={editing.problem is not none}
+        on.click={travel.play_edited_chart()}
+      >
+        <Icon name={icons.play}/>"Play"
+      </button>
+      <SaveWarning/>
+    </div>
+  </main>
+}
+
+view Brushes() {
+  <div class="brushes" role="group" aria-label="Brushes">
+    for brush in Brush.all {
+      <button aria-pressed={brush == editing.brush} on.click={editing.choose_brush(brush)}>
+        match brush {
+          :pod => <Icon name={icons.fish}/>
+          :crack => <Icon name={icons.activity}/>
+          :eraser => <Icon name={icons.eraser}/>
+          else => <i class="swatch {brush.name}"></i>
+        }
+        {brush.label}
+      </button>
+    }
+  </div>
+}
+
+// Why the chart can't be played, or else what an edit would cost.
+view Standing(chart: OwnChart) {
+  <p class="advice" class.tone-warning={editing.problem is not none} role="status">
+    if editing.problem is some(problem) {
+      {problem.message}
+    } else if chart.best is some(best) {
+      <Stars count={chart.stars}/>
+      "Par {best.par}. Any edit but the name drops the par, the stars and the game."
+    } else {
+      "Win this chart to share it."
+    }
+  </p>
+}
