@@ -143,6 +143,13 @@ main:has(.ending) .story h2 + p { display: none }
 .water { background: #0b3550 }
 .ice { background: #eaf3f9 }
 
+.settings { grid-area: settings; display: grid; grid-template-columns: minmax(0, 1fr) 4rem 4.2rem; align-content: start; align-items: start; gap: 0.6rem 0.5rem }
+.settings input, .settings select { width: 100%; min-width: 0 }
+.tide-fields { grid-column: 1 / -1; display: grid; grid-template-columns: 1fr auto auto; align-items: center; gap: 0.35rem }
+.tide-fields span { font-size: 0.875rem; font-weight: 500 }
+.tide-fields div { grid-column: 1 / -1; display: grid; grid-template-columns: repeat(auto-fill, minmax(6rem, 1fr)); gap: 0.35rem }
+.tide-fields select { text-transform: capitalize }
+
 dialog > header { display: flex; align-items: center; gap: 1rem }
 dialog > header h2 { margin-inline-end: auto; font-size: 1.5rem }
 #total-stars { margin: 0; color: var(--gold) }

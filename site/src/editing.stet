@@ -3,16 +3,23 @@ import extra/undo
 import ./art/point { Point, center }
 import ./brushes { Brush, Sweep }
 import ./pointing { nearest_corner }
+import ./rules/design { Breath, Budget, Design, most_tides }
 import ./rules/grid { Corner, Tide, columns, rows }
-import ./rules/own_chart { OwnChart }
+import ./rules/own_chart { Name, OwnChart }
 import ./saved
 import ./shelf
 
 data Drag { pointer: Int, sweep: Sweep }
 
+pub type Field = name | budget
+
+// What's being typed in a field, and whether that has made a step of Undo.
+pub data Typing { field: Field, text: Text, is_refused: Bool, is_step: Bool }
+
 var opened = unfinished_chart()
 pub var brush = Brush.ice
 pub var cursor: Point? = none
+pub var typing: Typing? = none
 var drag: Drag? = none
 
 // A step is the whole chart, so it brings back the par, the stars and the game too.
@@ -57,12 +64,14 @@ fn catch_up() -> (Text, OwnChart)? {
   (id, kept)
 }
 
-// Keeps an edit as one step of Undo, unless it changes nothing.
-fn make(change: fn(edit OwnChart)) {
-  (id, before) = catch_up() else return
+// Keeps an edit as one step of Undo, or returns false if it changes nothing.
+fn make(change: fn(edit OwnChart)) -> ignorable Bool {
+  (id, before) = catch_up() else return false
   shelf.change(id, change)
   @last_seen = shelf.get(id)
-  if not is_as_left(before) { @history.record(before) }
+  if is_as_left(before) { return false }
+  @history.record(before)
+  true
 }
 
 pub fn undo_last() {
@@ -76,7 +85,51 @@ pub fn undo_last() {
 
 // Brings whatever is under way to an end, before something else starts.
 fn settle() {
+  end_typing()
   if @drag.take() is some(drag) { make(chart => chart.redraw(drag.sweep.design)) }
+}
+
+// Each key's edit is kept at once, but replaces the one before it. So a whole name or number is one
+// step, and one that's refused or typed back as it was costs nothing.
+pub fn type_in(field: Field, text: Str) {
+  if @typing is some(earlier) and earlier.field == field and earlier.is_step { undo_last() }
+  settle()
+  is_step = match field {
+    :name => Name.of(text).map(name => make(kept => kept.name = name))
+    :budget => budget_in(text).map(budget => adjust(it => it.budget = budget))
+  }
+
+  @typing = Typing { field, text, is_refused: is_step is none, is_step: is_step else false }
+}
+
+fn budget_in(text: Str) -> Budget? { Budget.of(try text.trim().parse_digits(10)) }
+
+pub fn end_typing() { @typing = none }
+
+fn adjust(change: fn(edit Design)) -> ignorable Bool {
+  settle()
+  make(kept => {
+    var adjusted = copy kept.design
+    change(edit adjusted)
+    kept.redraw(adjusted)
+  })
+}
+
+pub fn set_breath(breath: Breath) { adjust(it => it.breath = breath) }
+
+// These three look at the tides again, since another tab may just have changed them.
+pub fn set_tide(turn: Int, tide: Tide) {
+  adjust(it => if turn < it.tides.size { it.tides[turn] = tide })
+}
+
+pub fn add_tide() {
+  adjust(it => if it.tides.size < most_tides {
+    it.tides.push(if it.tides.last() == :north { :east } else { :north })
+  })
+}
+
+pub fn remove_tide() {
+  adjust(it => if it.tides.size > 1 { it.tides.truncate(it.tides.size - 1) })
 }
 
 fn begin_sweep(place: Point) -> Sweep? {

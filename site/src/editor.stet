@@ -5,6 +5,7 @@ import ./easel { Easel }
 import ./editing
 import ./panel { SaveWarning }
 import ./rules/own_chart { OwnChart }
+import ./settings { Settings }
 import ./stars { Stars }
 import ./travel
 
@@ -16,6 +17,7 @@ pub view Editor(chart: OwnChart) {
     </hgroup>
     <div class="board"><Easel design={editing.design else chart.design}/></div>
     <Brushes/>
+    <Settings chart={chart}/>
     <Standing chart={chart}/>
     <div class="controls">
       <button disabled={not editing.can_undo} on.click={editing.undo_last()}>
