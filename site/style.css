@@ -152,6 +152,11 @@ main:has(.ending) .story h2 + p { display: none }
 
 dialog > header { display: flex; align-items: center; gap: 1rem }
 dialog > header h2 { margin-inline-end: auto; font-size: 1.5rem }
+.uncopied textarea { height: 7rem; field-sizing: fixed; word-break: break-all }
+
+/* A toast is over the page's header, where it hides neither the game's buttons nor its figures. */
+.toasts { --toasts-inset: 0.25rem 0 auto 0; margin-inline: auto }
+
 #total-stars { margin: 0; color: var(--gold) }
 
 .atlas { width: min(52rem, 100% - 1.5rem); max-width: none }

@@ -1,6 +1,8 @@
 import icons { Icon }
+import router
 import widgets/dialog { ConfirmDialog }
 import widgets/shortcuts
+import widgets/toasts { ToastList }
 import widgets/tooltips { Tooltips }
 import ./atlas { Atlas }
 import ./board { Board }
@@ -13,7 +15,10 @@ import ./panel { Controls, Figures, Status }
 import ./play
 import ./rules/levels { levels }
 import ./saved
+import ./sharing { BrowserCopier, Copier, UncopiedLink }
 import ./shelf
+
+with Copier = BrowserCopier {}
 
 claim before shelf.remove(_) { dialog.confirm returned true }
 
@@ -22,6 +27,13 @@ type Popup = atlas | help
 var popup: Popup? = none
 var listener = shortcuts.Listener()
 live keys = if editing.chart is none { commands } else { editor_commands }
+
+// A link may also be pasted into a tab that's already open.
+task follow_link {
+  restart on router.fragment()
+
+  if sharing.open_link() { @popup = none }
+}
 
 fn run(action: Action) {
   match action {
@@ -60,7 +72,9 @@ view Page() {
     </header>
     if editing.chart is some(chart) { <Editor chart={chart}/> } else { <Playing/> }
     <Tooltips/>
+    <ToastList/>
     <ConfirmDialog/>
+    <UncopiedLink/>
     if @popup == :atlas { <Atlas on.close={@popup = none}/> }
     if @popup == :help { <Help on.close={@popup = none}/> }
   </div>

@@ -5,6 +5,7 @@ import ./rules/game { Game }
 import ./rules/levels { levels }
 import ./rules/target { Target }
 import ./saved
+import ./sharing
 import ./stars { Stars }
 
 pub view Ending(game: Game, on.browse) {
@@ -46,6 +47,8 @@ view Escaped(target: Target?, budget: Int, used: Int, on.browse) {
         <button class="primary" autofocus on.click={play.open_level(index + 1)}>
           "Next level"
         </button>
+      } else if play.chart_id is not none and target is not none {
+        <button class="primary" autofocus on.click={sharing.copy_link()}>"Copy link"</button>
       } else {
         <button class="primary" autofocus on.click={on.browse()}>"See all levels"</button>
       }

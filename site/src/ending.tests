@@ -1,10 +1,8 @@
 import json
-import test_tabs { BrowserTab, becomes_true, css }
+import test_tabs { becomes_true, css }
 import ./rules/progress { Progress }
-import ./rules/level { Level, cuts_to_free }
 import ./player {
-  chart, choose_level, pixels, draw, first_notch, open_game, run_tide, stars_in, start_tide,
-  text_of,
+  choose_level, draw, first_notch, follow_plan, open_game, run_tide, stars_in, start_tide, text_of,
 }
 
 with test_tabs
@@ -60,24 +58,6 @@ test "a level of two tides is played through by hand" {
   expect text_of(tab, "#crack-left") == "6 of 17"
   run_tide(tab)
   expect stars_in(tab, ".ending") == 3 and text_of(tab, "#ice") == "45 here, 4 carried off"
-}
-
-// Taps each seam that a level's plan cuts, tide by tide.
-fn follow_plan(tab: BrowserTab, level: Level) {
-  var game = Game(level)
-  cell = pixels(tab, 1.0)
-  while game.outcome() == :playing {
-    for seam in cuts_to_free(game.chart, level.plan[game.turn]) {
-      game.crack(seam)
-      (from, to) = seam.ends()
-      tab.point_at(css(chart), F64(from.x + to.x) / 2.0 * cell, F64(from.y + to.y) / 2.0 * cell)
-      tab.pointer_down()
-      tab.pointer_up()
-    }
-
-    _ = game.run_tide()
-    run_tide(tab)
-  }
 }
 
 test "winning the last of the levels frees every pod" {

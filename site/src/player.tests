@@ -1,5 +1,7 @@
 // What a player does at the page, for its tests. Places on the chart are given in cells.
 import test_tabs { BrowserTab, TestColor, becomes_true, css, open_blank_tab, wait }
+import ./rules/game { Game }
+import ./rules/level { Level, cuts_to_free }
 
 pub const chart = "#chart"
 
@@ -42,6 +44,24 @@ pub fn start_tide(tab: BrowserTab) { tab.click(css(".controls .primary")) }
 pub fn run_tide(tab: BrowserTab) {
   start_tide(tab)
   expect becomes_true(30s, () => not tab.has_text(css(".advice"), "The tide is running"))
+}
+
+// Taps each seam that a level's plan cuts, tide by tide.
+pub fn follow_plan(tab: BrowserTab, level: Level) {
+  var game = Game(level)
+  cell = pixels(tab, 1.0)
+  while game.outcome() == :playing {
+    for seam in cuts_to_free(game.chart, level.plan[game.turn]) {
+      game.crack(seam)
+      (from, to) = seam.ends()
+      tab.point_at(css(chart), F64(from.x + to.x) / 2.0 * cell, F64(from.y + to.y) / 2.0 * cell)
+      tab.pointer_down()
+      tab.pointer_up()
+    }
+
+    _ = game.run_tide()
+    run_tide(tab)
+  }
 }
 
 pub fn text_of(tab: BrowserTab, selector: Str) -> Text { tab.texts(css(selector)).join("|") }

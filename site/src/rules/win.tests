@@ -51,7 +51,7 @@ test "a crack that was mended after a tide is no part of a win" {
   expect Win.of(attempt).length_on(design) == 3
 }
 
-fn length_by_hints(design: Design, target: Target) -> Int {
+pub fn length_by_hints(design: Design, target: Target) -> Int {
   var game = Game(design.level())
   while hint_for(game, target.plan) is some(hint) {
     match hint {
