@@ -80,7 +80,7 @@ main {
 .gauge i { flex: 1; border-radius: 2px; background: #6fd6f2; transition: background 0.2s }
 .gauge .spent { background: #ffffff1a }
 
-.tides { display: flex; gap: 0.35rem; margin: 0; padding: 0; list-style: none }
+.tides { display: flex; flex-wrap: wrap; gap: 0.35rem; margin: 0; padding: 0; list-style: none }
 .tides li { display: flex; align-items: center; gap: 0.25rem; margin: 0; padding: 0.3rem 0.55rem; border: 1px solid #ffffff26; border-radius: 99px; font-size: 0.85rem; text-transform: capitalize }
 .tides .past { border-color: transparent; color: var(--muted-foreground); text-decoration: line-through }
 .tides [aria-current] { border-color: #6fd6f2; background: #6fd6f226; font-weight: 600 }
@@ -133,6 +133,7 @@ main:has(.ending) .story h2 + p { display: none }
 .editor .advice .stars { flex: none }
 .editor .controls button { width: auto; min-height: 2.8rem }
 .editor .controls .primary { flex-grow: 3 }
+.editor .hint { display: none; color: var(--muted-foreground) }
 .controls .warning { width: 100% }
 
 .brushes { grid-area: brushes; display: grid; grid-template-columns: repeat(3, auto); gap: 0.35rem }
@@ -197,12 +198,18 @@ dialog > header h2 { margin-inline-end: auto; font-size: 1.5rem }
   .page > header { gap: 0; height: 3.25rem }
   h1 { font-size: min(1.15rem, 4.4vw) }
   .story { display: contents }
-  .story h2 { grid-area: title; font-size: 1.2rem }
+  .story h2 { grid-area: title; max-height: 1lh; margin-inline-end: 6rem; overflow: clip; overflow-clip-margin: 0.2em; font-size: 1.2rem; text-overflow: ellipsis; white-space: pre; contain: inline-size }
   .story p { grid-area: story; font-size: 0.875rem; line-height: 1.4 }
   .story .eyebrow { grid-area: title; place-self: center end }
   .hint { font-size: 0.8rem }
   .ending { gap: 0.3rem; padding: 0.6rem }
   .ending .stars, .ending h2 { font-size: 1.4rem }
+
+  /* A chart's two extra buttons are icons beside the tide's, and five or six tides lose their arrows. */
+  .controls { --icon-button: 3rem }
+  .controls:has(.for-chart) .primary { order: -2; width: calc(100% - 2 * var(--icon-button) - 1rem) }
+  .controls .for-chart { order: -1; flex: none; width: var(--icon-button); height: auto }
+  .for-chart span, .tides:has(> :nth-child(5)) svg { display: none }
 }
 
 /* On an upright phone or tablet, the panel goes below the chart. */
@@ -251,5 +258,12 @@ dialog > header h2 { margin-inline-end: auto; font-size: 1.5rem }
   .controls .primary { min-height: 2.5rem; font-size: 1rem }
 
   .editor { grid-template: "title brushes" auto "board brushes" 1fr "board advice" auto "board controls" auto "settings settings" auto / var(--columns) }
-  .brushes button { padding-inline: 0.35rem 0.1rem; font-size: 0.8rem }
+  .editor .controls button { min-height: 2.5rem }
+  .editor .hint { display: block }
+  .settings { padding-top: 0.5rem }
+  .brushes { grid-template-columns: repeat(3, 1fr) }
+  .brushes button { flex-direction: column; justify-content: center; gap: 0.15rem; height: auto; padding: 0.1rem; font-size: 0.8rem }
+  .controls { --icon-button: 2.3rem }
+  .controls .for-chart { padding: 0 }
+  .tides:has(> :nth-child(5)) li { padding-inline: 0.15rem; font-size: 0.75rem }
 }

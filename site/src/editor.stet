@@ -15,7 +15,10 @@ pub view Editor(chart: OwnChart) {
       <p class="eyebrow">"Editing"</p>
       <h2>{chart.name}</h2>
     </hgroup>
-    <div class="board"><Easel design={editing.design else chart.design}/></div>
+    <div class="board">
+      <Easel design={editing.design else chart.design}/>
+      <p class="hint">"The name, breath, budget and tides are below."</p>
+    </div>
     <Brushes/>
     <Settings chart={chart}/>
     <Standing chart={chart}/>

@@ -1,6 +1,9 @@
 // Where the parts of the page are, in windows of many sizes.
 import test_tabs { BrowserTab, css, open_blank_tab, wait }
-import ./player { chart, choose_level, draw, first_notch, open_game, run_tide, text_of }
+import ./player {
+  chart, choose_level, draw, edit_copy, first_notch, open_game, open_still, paint, play_again,
+  run_tide, text_of, win,
+}
 
 with test_tabs
 
@@ -116,5 +119,51 @@ test "a double click on the card doesn't press the control that takes its place"
     tab.double_click("Play again")
     expect text_of(tab, "#crack-left") == "8 of 8" and text_of(tab, ".tides .past") == ""
     wait(600ms)
+  }
+}
+
+fn expect_editable_on_phones(tab: BrowserTab) {
+  for (width, height) in phones {
+    tab.resize(width, height)
+    expect tab.bounding_box(css(chart)).width >= 340.0 and not covers_chart(tab, all_but_chart)
+    parts = [chart, ".brushes button", ".advice", ".controls button"]
+    expect parts.filter(part => not fits(tab, part, width, height)) == []
+    expect not tab.overflows_horizontally(css("html, .brushes button"))
+  }
+}
+
+test "the widest name, six tides and a budget of 99 fit a phone, in the editor and in play" {
+  set_time_limit(4m)
+  tab = open_blank_tab()
+  tab.add_touch_screen()
+  tab.set_frame_rate(4)
+  tab.visit("/")
+  edit_copy(tab)
+  tab.type("Name", "W".repeat(30))
+  tab.type("Budget", "99")
+  for _ in 0..4 { tab.click("Add a tide") }
+  for turn in [2, 4, 6] { tab.type("Tide {turn}", "south") }
+  paint(tab, "Ice", [(2, 6)])
+  expect_editable_on_phones(tab)
+  tab.click("Undo")
+  tab.click("Play")
+  win(tab, first_notch)
+  play_again(tab)
+  tab.click("Hint")
+  expect_playable_on_phones(tab)
+  tab.click("Edit")
+  expect_editable_on_phones(tab)
+}
+
+test "in any window, nothing covers the editor's chart, and nothing is off to the side" {
+  set_time_limit(3m)
+  tab = open_still()
+  edit_copy(tab)
+  for width in widths {
+    for height in heights {
+      tab.resize(width, height)
+      expect not covers_chart(tab, "{all_but_chart}, input, select")
+      expect (width, height, tab.overflows_horizontally(css("html"))) == (width, height, false)
+    }
   }
 }

@@ -90,10 +90,20 @@ pub view Controls() {
       <Icon name={icons.lightbulb}/>"Hint"
     </button>
     if play.chart_id is some(id) {
-      <button class="for-chart" disabled={play.target is none} on.click={sharing.copy_link()}>
+      <button
+        class="for-chart"
+        aria-label="Copy link"
+        disabled={play.target is none}
+        on.click={sharing.copy_link()}
+      >
         <Icon name={icons.link}/><span>"Copy link"</span>
       </button>
-      <button class="for-chart" disabled={shelf.get(id) is none} on.click={travel.edit_chart(id)}>
+      <button
+        class="for-chart"
+        aria-label="Edit"
+        disabled={shelf.get(id) is none}
+        on.click={travel.edit_chart(id)}
+      >
         <Icon name={icons.pencil}/><span>"Edit"</span>
       </button>
     }

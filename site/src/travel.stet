@@ -1,4 +1,5 @@
 // Going from one level or chart to another, and in and out of the editor.
+import browser
 import widgets/dialog
 import ./editing
 import ./play
@@ -35,6 +36,9 @@ pub fn open_chart(id: Str) {
 pub fn edit_chart(id: Str) {
   play.settle()
   editing.open(id)
+
+  // On a phone, Edit may be far down the page.
+  window.scroll_to(0, 0)
 }
 
 pub fn play_edited_chart() { open_chart(editing.chart_id else return) }
