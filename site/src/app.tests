@@ -44,6 +44,12 @@ test "the game's keys do nothing while the help is open" {
   expect text_of(tab, "dialog h2") == "Levels"
 }
 
+test "the help explains a player's own charts" {
+  tab = open_game()
+  tab.click("How to play")
+  expect text_of(tab, ".help h3, .help section b") == "Your charts|Draw one.|Win it.|Send it.|Keys"
+}
+
 test "on a phone, the chart, the crack that's left and the main button all fit the first screen" {
   tab = open_game()
   tab.resize(360, 740)
