@@ -70,6 +70,12 @@ pub spec fn can_be_won(level: Level, length: Int) -> Bool {
 // The crack that these moves use, if they're legal and they win.
 pub fn winning_length(level: Level, moves: [Move]) -> Int? {
   claim if result is some(length) { can_be_won(level, length) and length <= level.budget }
+  claim result
+    == if played(level, moves) is some(game) and game.chart.sea.has(game.pod) {
+      some(Int(game.drawn.size))
+    } else {
+      none
+    }
 
   game = try replay(level, moves)
   if game.outcome() == :escaped { game.drawn.size } else { none }

@@ -102,6 +102,10 @@ pub fn Design.paint(edit self, cell: Cell, ground: Ground) {
 
 // Draws an old crack, if one can lie there, or erases it.
 pub fn Design.set_crack(edit self, number: SeamNumber, is_cracked: Bool) {
+  claim @cracks
+    == (old @cracks).with_item_at(number, is_cracked and can_crack(@grounds, numbered_seam(number)))
+  claim identical(self, Design { ..old self, cracks: @cracks })
+
   @cracks[number] = is_cracked and can_crack(@grounds, numbered_seam(number))
 }
 
@@ -110,8 +114,21 @@ fn Design.cells_of(self, ground: Ground) -> Set<Cell> {
 }
 
 pub fn Design.chart(self) -> Chart {
+  claim every cell: Cell { ground_in(result, cell) == @ground(cell) }
+
+  // Whatever the table above says, no old crack is in the water, on land or through a ridge.
+  claim every seam in result.cracks { result.is_in_ice(seam) and not result.is_in_ridge(seam) }
+  claim every number in 0..seam_count {
+    result.cracks.has(numbered_seam(number)) == @cracks[number]
+  }
+
   var cracks = Set<Seam>()
   for number, is_cracked in @cracks {
+    invariant every seam in cracks { can_crack(@grounds, seam) }
+    invariant every other in 0..seam_count {
+      cracks.has(numbered_seam(other)) == (other < number and @cracks[other])
+    }
+
     if is_cracked { cracks.add(numbered_seam(number)) }
   }
 
@@ -135,6 +152,18 @@ pub table Problem | message: Str {
 
 // Fails with the first problem that applies.
 pub fn Design.level(self) -> Level {
+  spec has_sea = @grounds.has(:sea)
+  spec is_afloat = @ground(@pod) == :water
+  spec tide_turns = every turn in 1..@tides.size { @tides[turn] != @tides[turn - 1] }
+  claim (fails :no_sea) == not has_sea
+  claim (fails :misplaced_pod) == (has_sea and not is_afloat)
+  claim (fails :repeated_tide) == (has_sea and is_afloat and not tide_turns)
+  claim if succeeds {
+    identical(result.chart, @chart())
+      and (result.start, result.breath, result.budget) == (@pod, @breath, @budget)
+      and result.tides == @tides
+  }
+
   if not @grounds.has(:sea) { fail Problem.no_sea }
   if @ground(@pod) != :water { fail Problem.misplaced_pod }
   for turn in 1..@tides.size {

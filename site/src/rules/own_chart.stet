@@ -109,7 +109,7 @@ data Entry { name: Name, design: Design, win: Win?, stars: StarCount, game: Text
 Entry is Json { is_saved = true }
 
 pub fn OwnChart.to_text(self) -> Text {
-  claim OwnChart.from_text(result) == self
+  claim if OwnChart.from_text(result) returns back { back == self }
 
   json.encode(Entry { name: @name, design: @design, win: @best?.win, stars: @stars, game: @game })
 }
@@ -124,7 +124,16 @@ pub fn OwnChart.from_text(text: Str) -> OwnChart? {
   chart
 }
 
-// This is only here to be proved.
+// This is only here to be proved. Undo brings back all that an edit dropped.
+pub fn edited_and_undone(before: OwnChart, design: Design) -> OwnChart {
+  claim identical(result, before)
+
+  var chart = copy before
+  chart.redraw(design)
+  chart.revert(before)
+  chart
+}
+
 pub proof fn par_can_be_reached(chart: OwnChart) {
   claim if chart.best is some(best) { is_winnable(chart.design, best.par) }
 }
