@@ -1,7 +1,7 @@
 // Small helpers for painting. Every pen is scaled so that a cell is one unit wide.
 import browser
 import math { tau }
-import ../rules/grid { columns, rows }
+import ../rules/grid { Cell, columns, rows }
 import ./mesh { add_line }
 import ./point { Point }
 
@@ -46,6 +46,29 @@ pub fn apart(pen: Pen, paint: fn()) {
   pen.save()
   paint()
   pen.restore()
+}
+
+// Wipes and paints just the part that's within `margin` of these cells. That's cut along whole
+// pixels, so no join shows.
+pub fn repaint_near(pen: Pen, cells: [Cell], margin: Int, paint: fn()) {
+  (across, down) = (F64(pen.canvas.width) / F64(columns), F64(pen.canvas.height) / F64(rows))
+  (left, width) = whole_pixels(cells.map(cell => Int(cell.x)), margin, across)
+  (top, height) = whole_pixels(cells.map(cell => Int(cell.y)), margin, down)
+  apart(pen, () => {
+    part = Path2D()
+    part.rect(left, top, width, height)
+    pen.clip(part)
+    pen.clear_rect(0, 0, columns, rows)
+    paint()
+  })
+}
+
+// The start and the length of a span around these columns or rows. `scale` is pixels to a cell.
+fn whole_pixels(places: [Int], margin: Int, scale: F64) -> (F64, F64) {
+  sorted = places.sorted()
+  start = (F64(sorted[0] - margin) * scale).floor()
+  end = (F64(sorted[sorted.size - 1] + 1 + margin) * scale).ceil()
+  (start / scale, (end - start) / scale)
 }
 
 // Gives what's painted next a soft halo. The browser measures that in pixels, whatever the scale.

@@ -3,10 +3,11 @@
 import browser
 import ../playback { Playback, distance_reached, dive_along }
 import ../rules/chart { Chart }
+import ../rules/design { ground_in }
 import ../rules/forecast { Forecast }
 import ../rules/game { Game }
-import ../rules/grid { Cell, Corner, Seam, Tide, columns, rows }
-import ./brush { Pen, apart, fitted_pen }
+import ../rules/grid { Cell, Corner, Seam, Tide, all_cells, columns, rows }
+import ./brush { Pen, apart, fitted_pen, repaint_near }
 import ./ice { paint_ice }
 import ./land { paint_land }
 import ./marks { paint_frame, paint_game_cracks, paint_hairlines, paint_hint, paint_tip }
@@ -78,10 +79,7 @@ pub fn Painter.new(canvas: HTMLCanvasElement, width: Int, chart: Chart) -> Paint
 fn new_layer(width: Int) -> Pen { fitted_pen(document.create_element("canvas"), width) }
 
 fn IceLayer.update(edit self, mesh: Mesh, chart: Chart, cells: Set<Cell>) {
-  if not @cells.same_as(cells) { @repaint(mesh, chart, cells) }
-}
-
-fn IceLayer.repaint(edit self, mesh: Mesh, chart: Chart, cells: Set<Cell>) {
+  if @cells.same_as(cells) { return }
   @cells = cells
   @area = mesh.area(cells)
   @pen.clear_rect(0, 0, columns, rows)
@@ -162,14 +160,24 @@ fn empty_bubbles(scene: Scene, calf: Whale) -> Int {
   dive_along(course.route, scene.game.chart.ice, reached)
 }
 
-// The editor changes the chart at each step of a stroke, so the layers are used again.
+// No cell changes the picture further away than this, even by its glow or its hills.
+const reach = 3
+
+// The editor changes the chart at each step of a stroke, so only what's near is painted again.
 fn Painter.change_chart(edit self, chart: Chart) {
+  changed = all_cells().filter(cell => ground_in(chart, cell) != ground_in(@chart, cell))
+  keeps_names = chart.sea == @chart.sea and chart.shoals == @chart.shoals
   @chart = chart
+  if changed.is_empty() { return }
   @mesh = Mesh(chart)
-  paint_water(@water, @mesh, chart)
-  @land.clear_rect(0, 0, columns, rows)
-  paint_land(@land, @mesh, chart.land)
-  @sheet.repaint(@mesh, chart, chart.ice)
+  repaint_near(@land, changed, reach, () => paint_land(@land, @mesh, chart.land))
+  repaint_near(@sheet.pen, changed, reach, () => paint_ice(@sheet.pen, @mesh, chart, chart.ice))
+  @sheet.cells = chart.ice
+  @sheet.area = @mesh.area(chart.ice)
+
+  // The names of the sea and the shoals can move anywhere.
+  water_reach = if keeps_names { reach } else { columns }
+  repaint_near(@water, changed, water_reach, () => paint_water(@water, @mesh, chart))
 }
 
 // Moves on by some seconds, and paints the draft as its game would begin.

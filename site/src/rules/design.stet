@@ -74,7 +74,7 @@ pub fn Design.of(level: Level) -> Design {
   design
 }
 
-fn ground_in(chart: Chart, cell: Cell) -> Ground {
+pub fn ground_in(chart: Chart, cell: Cell) -> Ground {
   if chart.land.has(cell) { return :land }
   if chart.ridges.has(cell) { return :ridge }
   if chart.ice.has(cell) { return :ice }
