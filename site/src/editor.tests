@@ -128,6 +128,25 @@ test "a chart looks the same in the editor as in play" {
   expect picture(tab) == painted and painted != untouched
 }
 
+test "the whales go where the pod is placed" {
+  set_time_limit(2m)
+  tab = open_still()
+  edit_copy(tab)
+  paint(tab, "Open water", [(7, 7)])
+  tab.hover("Undo")
+  expect color(tab, 7.25, 7.4).r < 60
+  paint(tab, "Pod", [(7, 7)])
+  tab.click("Ice")
+  expect [7.25, 7.5, 7.75].any(x => color(tab, x, 7.4).r > 200)
+}
+
+test "clicking about at random in the editor breaks nothing" {
+  set_time_limit(3m)
+  tab = open_still()
+  edit_copy(tab)
+  tab.run_random_steps(60)
+}
+
 test "the keyboard paints, places the pod and draws old cracks, a step of Undo at a time" {
   set_time_limit(3m)
   tab = open_still()

@@ -37,7 +37,8 @@ test "a new name keeps par, stars and game, and a new breath drops them until it
 
   tab.type("Breath", "2")
   tab.click("Play")
-  expect standing(tab) == unwon and listed_charts(tab) == ["Narrows"] and tab.is_disabled("Hint")
+  expect standing(tab) == unwon and listed_charts(tab) == ["Narrows"]
+  expect tab.is_disabled("Hint") and tab.is_disabled("Copy link")
   draw(tab, first_notch)
   for _ in 0..2 { run_tide(tab) }
   expect tab.is_visible("The freeze has set in")
@@ -118,6 +119,7 @@ test "a tab that's still playing a chart as it was can't give the edited one a w
     choose_chart(tab, 1)
     expect text_of(tab, "#crack-left, #breath") == figures and tab.is_disabled("Undo")
     expect text_of(tab, "#par") == "Win this chart to share it."
+    expect tab.is_disabled(css(".for-chart[aria-label='Copy link']"))
     expect listed_charts(tab) == ["First Breath"]
   }
 }

@@ -1,6 +1,8 @@
 import random
-import ./grid { seam_between }
+import ./design { Ground }
+import ./grid { all_cells, seam_between, seam_count }
 import ./helpers { at, notch_win, random_move, win_by }
+import ./level { cuts_to_free }
 import ./hint { hint_for }
 import ./levels { levels }
 
@@ -78,4 +80,50 @@ test "any win is borne out at the length that it used, and its hints win within 
 
   target = Win.of(attempt).target_on(design) else panic("it was won")
   expect target.par == attempt.game.drawn.size and length_by_hints(design, target) <= target.par
+}
+
+// Ice with old cracks, and a scattering of everything else, right out to the chart's edges.
+fn jumble(edit rng: random.Rng) -> Design {
+  var design = first
+  for cell in all_cells() {
+    ground = if rng.chance(0.85) { Ground.ice } else { Ground.all[rng.below(6)] }
+    design.paint(cell, if ground == :sea and cell.x < 10 { :land } else { ground })
+  }
+
+  design.paint(design.pod, :water)
+  for _ in 0..rng.below(150) { design.set_crack(rng.below(seam_count), true) }
+  design.breath = 1 + rng.below(3)
+  design.budget = 99
+  design.tides = [:north, :south, :east, :north, :west, :south]
+  design
+}
+
+test "so is a win on a jumble of a chart, by cuts from the pod's row to the edge" {
+  set_time_limit(3m)
+  var wins = 0
+  for seed in 0..60 {
+    var rng = random.new(seed)
+    design = jumble(edit rng)
+    if design.problem() is not none { continue }
+    var attempt = Attempt(design.level())
+    while attempt.game.outcome() == :playing {
+      (x, is_north) = (attempt.game.pod.x + rng.below(5), rng.chance(0.5))
+      strip = all_cells().filter(cell => x <= cell.x <= x + 2 and is_north == (cell.y <= 6))
+      for seam in cuts_to_free(attempt.game.chart, strip) { _ = attempt.make(:crack([seam])) }
+      if attempt.game.drawn.keys().last() is some(seam) and rng.chance(0.3) {
+        _ = attempt.make(:mend(seam))
+      }
+
+      expect attempt.make(:tide)
+    }
+
+    target = Win.of(attempt).target_on(design)
+    expect (target is none) == (attempt.game.outcome() == :frozen_in)
+    if target is some(known) {
+      expect known.par == attempt.game.drawn.size and length_by_hints(design, known) <= known.par
+      wins += 1
+    }
+  }
+
+  expect wins >= 10
 }
