@@ -1,6 +1,6 @@
 # Open Water for Belugas
 
-A puzzle in twelve levels, drawn on a 2D canvas. A pod of belugas is trapped behind sea ice. You draw a limited length of cracks, the tide carries off the slabs that you've freed, and the pod swims from hole to hole toward the sea.
+A puzzle in twelve levels, drawn on a 2D canvas. A pod of belugas is trapped behind sea ice. You draw a limited length of cracks, the tide carries off the slabs that you've freed, and the pod swims from hole to hole toward the sea. You can also draw charts of your own, and send them to friends.
 
 It's written in Stet, whose pages are experimental. It has only been tried in Chromium.
 
@@ -15,7 +15,7 @@ It's written in Stet, whose pages are experimental. It has only been tried in Ch
 - The chart shows what the next tide would do. Green slabs will leave, amber ones are loose but blocked, and a hole in the outlined violet ice would be within the calf's breath.
 - Let the tide run. Get the pod to the sea before the tides run out, with as little crack as you can.
 
-Undo goes back through your moves on the level, and Hint shows a way through. The browser keeps your stars, which level is open, and each level's game.
+Undo goes back through your moves on the level, and Hint shows a way through. The browser keeps your stars, your charts, which level or chart is open, and the game on each.
 
 The game can't be played with a screen reader, which gets the figures and the advice, but nothing about the chart or the cursor.
 
@@ -37,9 +37,9 @@ The list of levels ends with your own charts. "New chart" starts from a simple c
 
 - Choose a brush, and drag or tap to paint land, shoal, sea, open water, ice or ridge, to place the pod, or to draw or erase old cracks. With the keyboard, 1 to 9 choose a brush, the arrows move a cursor and use the brush while Shift is held, and Space paints one cell.
 - An old crack can lie only where a player could crack. Painting that ends this removes it.
-- A chart has a name of 1 to 30 characters, a breath of 1 to 5, a budget of 1 to 99, and one to six tides. A name or a budget outside those limits isn't taken.
+- A chart has a name of 1 to 30 characters, a breath of 1 to 5, a budget of 1 to 99, and one to six tides. A name or a budget outside those limits isn't taken. Characters are Unicode code points, so a flag counts as two.
 - Each stroke or changed setting is kept at once, and is one step of Undo until you leave the editor, or another tab edits the chart.
-- A chart can be played once it has some sea, the pod starts in open water short of the sea, the tide changes each turn, and the tides don't win it with no crack. Until then, the editor says which of those is the first to mend, and the chart opens in the editor.
+- A chart can be played once it has some sea, the pod starts in open water short of the sea, the tide changes each turn, and the tides don't win it with no crack. Until then, the editor says which of those is the first to mend, and the chart opens in the editor. Otherwise a reload opens it in play.
 
 **Par**
 
@@ -50,7 +50,7 @@ The list of levels ends with your own charts. "New chart" starts from a simple c
 **Links**
 
 - "Copy link" gives this page's address with the chart and its best win, in at most 2,000 characters. There's no server. If the browser won't copy, the link is shown for you to select.
-- Opening a link adds the chart to yours, and opens it fresh, with its par and no stars. If you already have that chart, with the same name and settings, yours opens instead, with its game and stars, and the better of the two wins. A reload doesn't open the link again.
+- Opening a link adds the chart to yours, and opens it fresh, with its par and no stars. If you already have that chart, with the same name and settings, yours opens instead, with its game and stars, and the better of the two wins. If you have it twice, that's the one with the lower par, or else the older. A reload doesn't open the link again.
 - A link that can't be read, breaks a rule above, or has a win that legal play doesn't bear out, is refused, and nothing kept changes.
 
 ## The rules
@@ -68,13 +68,27 @@ These are proved, for any level and any play:
 - A game that isn't won, once written as text and resumed, is exactly the same game, with at least its last 100 moves. Undo takes back just the last move.
 - Whatever text is resumed, the game is one that legal moves reach from the level's start, and each of your cracks is between two neighboring cells.
 
-The proofs stop at the files in site/src/rules, and cover the calls that return. That none of those panics or runs forever is only tested. So is putting each game's text in the browser, and fetching the right one back.
+These are proved, for any chart of your own:
+
+- **Any chart that a link opens can be won within its par,** by legal play, whatever was in the link. It has no stars and no game. A kept chart's par can always be reached too.
+- **A link's text gives back exactly the name, map, settings and best win that were sent.** A chart has that text just when a win is known.
+- An old crack lies only in the ice or along its shore, and never through a ridge. Painting changes just its own cell, and removes only the cracks that can't lie there any more.
+- A chart with no sea, a misplaced pod or a repeated tide can't be played, and is given the first of those reasons. That the tides win it with no crack is only tested.
+- Counting a legal win makes par the lesser of the two, and counting yours earns stars against that par. Neither takes a star away. Turning your finished game into a win is only tested.
+- A change to the map or the settings drops the par, the stars and the game, and taking it back restores all three. A win or a game on any other map or settings changes nothing.
+- A chart comes back from its saved text exactly as it was.
+
+The page deletes a chart only after a yes, which is proved too. Otherwise the proofs stop at the files in site/src/rules, and cover the calls that return. That none of those panics or runs forever is only tested. So is putting each game's or chart's text in the browser or in the address, and fetching the right one back.
 
 That the tide changes direction each turn, and that the pod starts in open water, are checked at run time whenever a level is built.
 
 These are only tested:
 
 - Reading a level from its map. Every level can be won at par, and none wins itself. Par is the best that two separate random searches found, so it may be possible to beat it.
+- **Nothing done to one chart changes another, or a level.** Each has a key of its own in the browser. That's tried with equal names, two tabs, deletion, and spoiled or full storage.
+- Following Hint on a chart wins within par. That's tried on careless wins of every level's copy, and of jumbled charts.
+- A link's length. The longest chart's text is under 1,400 characters, which leaves 600 for the page's address. A link that's cut short, or has one wrong character, never opens a different chart.
+- The editor: which cells and seams a stroke means, what makes one step of Undo, that a copy has its level's map, and that it looks as it does in play. With the widest name and six tides, the chart, the brushes, Undo and Play fit the three phone sizes below, and so does play.
 - The rest of the forecast: the amber slabs, their crosses and the violet ice. They're checked on every turn of random games, or for the violet ice the last. The number of slabs is checked on a few examples.
 - Following the hints wins, from wherever one is given. If your cracks already win, the hint is just to let the tide run.
 - That a crack can be mended while its ice is still there, the line between one star and two, and saving.
@@ -99,10 +113,12 @@ The whales' shapes and the thumbnails were only checked by eye. After Undo, the 
 
 | In site/src | What it has |
 |-|-|
-| rules/ | The game, with no vars or views. drift.stet, route.stet, game.stet, forecast.stet and attempt.stet have the main claims, route_proof.stet has what the route's proof needs, and levels.stet has the maps |
-| play.stet, saved.stet | The page's state, and what the browser keeps of it |
-| pointing.stet | Which seams a press of the pointer means |
+| rules/ | The game, with no vars or views. drift.stet, route.stet, game.stet, forecast.stet and attempt.stet have the main claims, design.stet, win.stet, own_chart.stet and link.stet have those on your own charts, route_proof.stet has what the route's proof needs, and levels.stet has the maps |
+| play.stet, editing.stet, travel.stet | The state of the game and of the editor, and going between them |
+| saved.stet, shelf.stet | What the browser keeps of the levels, and of your charts |
+| sharing.stet | Copying a link, and opening one |
+| pointing.stet, brushes.stet | Which seams or cells a press of the pointer means |
 | art/ | Painting, which scene.stet puts together |
 | The rest | The views, the timing of a turn, and the sound |
 
-The page uses Stet's look, icons, dialog, shortcuts and tooltips. It leaves out extra/undo, whose steps can't be read out to be saved. It leaves out extra/gestures and extra/zoomable, which pan and zoom, since a drag here draws and the whole chart is always in view. It leaves out toasts, since its one line of advice has to stay for as long as it's true.
+The page uses Stet's look, icons, dialog, shortcuts, toasts and tooltips. The editor uses extra/undo, but a game doesn't, since those steps can't be read out to be saved. It leaves out extra/gestures and extra/zoomable, which pan and zoom, since a drag here draws and the whole chart is always in view. It leaves out extra/sortable, since choosing each of a few tides is as quick as dragging them into order. Toasts are just for links, since the line of advice has to stay for as long as it's true.
