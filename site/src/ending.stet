@@ -30,7 +30,7 @@ view Escaped(target: Target?, budget: Int, used: Int, on.browse) {
     aria-labelledby="ending-title"
     on.pointerdown={note_press_on_cover(event)}
   >
-    if target is some(known) { <Stars count={known.stars(used)}/> }
+    if target is some(known) { <Stars count={play.earned_stars else known.stars(used)}/> }
     <h2 id="ending-title">
       if play.chart_id is none and @rescued == levels.size {
         "Every pod is free"

@@ -32,6 +32,7 @@ pub var playback: Playback? = none  // The turn that's being shown. `game` is al
 pub var elapsed = 0.0  // Seconds of that playback.
 pub var shows_hint = @puzzle == :level(0)  // The first level is the tutorial.
 var target_before: Target? = none  // As it was when that playback began.
+pub var earned_stars: Int? = none  // By the last move, against the par as it was then.
 var drag: Drag? = none
 var hovered: Corner? = none
 
@@ -173,6 +174,7 @@ fn make(move: Move) {
 
 // Only a move may save, or a tab that had been idle would replace another tab's newer game.
 fn show_and_keep() {
+  @earned_stars = none
   @game = @attempt.game
   match @puzzle {
     :level(_) => saved.keep(@attempt)
@@ -206,6 +208,7 @@ pub fn run_tide() {
   // The stars are saved first, since a won game can't be resumed to earn them again.
   if @attempt.game.outcome() == :escaped { record_win() }
   show_and_keep()
+  if @game.outcome() == :escaped { @earned_stars = @known_target?.stars(@game.drawn.size) }
   sound.tide()
   @playback = Playback { before, passage }
   @elapsed = 0.0
@@ -255,6 +258,7 @@ pub fn open_chart(id: Str, chart: OwnChart) {
 fn open(next: Puzzle) {
   settle()
   @puzzle = next
+  @earned_stars = none
   @attempt = resume(next)
   @game = @attempt.game
   @shows_hint = next == :level(0)

@@ -4,6 +4,7 @@ import ./player {
   listed_charts, open_still, play_again, play_copy, standing, stars_in, text_of, win,
 }
 import ./rules/design { Design }
+import ./rules/helpers { wide_win }
 import ./rules/levels { levels }
 import ./rules/link { notch_link, remade_link }
 import ./rules/win as wins
@@ -52,6 +53,20 @@ test "a friend gets the chart and its par, and a better link lowers par but cost
   delete_chart(friend, 1)
   friend.reload()
   expect listed_charts(friend) == [] and text_of(friend, ".eyebrow") == "Level 1 of 12"
+}
+
+test "a better link takes no star from the card of a win that's still on show" {
+  set_time_limit(3m)
+  link_a = remade_link((_, sent) => sent = wide_win)
+  tab = open_still(address: "/#chart={link_a}")
+  win(tab, [(6, 4), (6, 6), (8, 6), (8, 4)])
+  _ = open_still(address: "/#chart={notch_link()}")
+  expect text_of(tab, "#par") == par_3 and stars_in(tab, ".ending") == 2
+
+  // The same cut is worth less now.
+  play_again(tab)
+  win(tab, [(6, 4), (6, 6), (8, 6), (8, 4)])
+  expect stars_in(tab, ".ending") == 1 and listed_charts(tab) == ["First Breath**"]
 }
 
 test "a copy of the last level arrives whole, with its name as it was typed" {
