@@ -165,7 +165,7 @@ test "nor does the help's Close button, which can be over the ice on a tablet" {
   set_time_limit(2m)
   tab = open_game()
   choose_level(tab, 10)
-  tab.resize(768, 1024)
+  tab.resize(768, 1280)
   tab.click("How to play")
   tab.double_click("Close")
   expect text_of(tab, "#crack-left") == "34 of 34"
