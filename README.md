@@ -31,7 +31,7 @@ The game can't be played with a screen reader, which gets the figures and the ad
 
 ## Your charts
 
-The list of levels ends with your own charts. "New chart" starts from a simple coast, and "Copy" from any level or chart, with its name and settings but no win. Charts are played and kept as levels are, but their stars don't count toward the 36. Nothing done to one changes another, or a level, even if they have the same name. A kept chart that can't be read is dropped alone.
+The list of levels ends with your own charts. "New chart" starts from a simple coast, and "Copy", under each picture, from any level or chart, with its name and settings but no win. Charts are played and kept as levels are, but their stars don't count toward the 36. Nothing done to one changes another, or a level, even if they have the same name. A kept chart that can't be read is dropped alone.
 
 **The editor**
 
@@ -45,13 +45,22 @@ The list of levels ends with your own charts. "New chart" starts from a simple c
 
 - A chart has no par, Hint or link until a win is known. Par is the least crack of any known win, yours or a link's, and following Hint from the start wins within it.
 - A win earns stars against the par once that win is counted. A lower par never takes away stars that you've earned.
-- Any edit but the name drops the chart's par, stars and kept game, and undoing the edit brings them back. A tab that's still playing the chart as it was says so, and can't give the edited one a win or a game.
+- An edit of the map, the breath or the tides drops the chart's par, stars and kept game, and undoing the edit brings them back. A tab that's still playing the chart as it was, even with just the old budget, says so, and can't give the edited one a win or a game.
+
+**Changing the budget**
+
+- A new budget, higher or lower, carries over the par, Hint, link and stars, and the kept game with its cracks, tides and Undo. The crack left, and the line for two stars on later wins, follow the new budget. Stars that you've earned neither rise nor fall.
+- It never changes the map, the breath or the tides. Undoing it puts back the budget, par, stars and game exactly as they were, even if another tab has played since.
+- A par can always be reached, so while the budget is below the best win, the chart has no par, Hint or link. It keeps that win and its stars, and the rest come back once the budget is high enough, or you win within it.
+- Your cracks never come to more than the budget, so a kept game with more than that opens fresh. It comes back if you raise the budget before you make a move.
+- For the same reason, Undo in a game that carries over skips what the new budget can't pay for: cracks that you mended, and tries that you started over from, while you were above it.
 
 **Links**
 
 - "Copy link" gives this page's address with the chart and its best win, in at most 2,000 characters. There's no server. If the browser won't copy, the link is shown for you to select.
-- Opening a link adds the chart to yours, and opens it fresh, with its par and no stars. If you already have that chart, with the same name and settings, yours opens instead, with its game and stars, and the better of the two wins. If you have it twice, that's the one with the lower par, or else the older. A reload doesn't open the link again.
+- Opening a link adds the chart to yours, and opens it fresh, with its par and no stars. If you already have that chart, with the same name and settings, budget included, yours opens instead, with its game and stars, and the better of the two wins. If you have it twice, that's the one with the lower par, or else the older. A reload doesn't open the link again.
 - A link that can't be read, breaks a rule above, or has a win that legal play doesn't bear out, is refused, and nothing kept changes.
+- A friend may never have played. So until you have a star on any level or chart, the advice for a chart's untouched game is "Drag along the lines to cut ice loose, then let the tide run." If you try to cut a ridge, it still says why you can't.
 
 ## The rules
 
