@@ -59,7 +59,7 @@ view Standing(chart: OwnChart) {
   <p class="advice" class.tone-warning={editing.problem is not none} role="status">
     if editing.problem is some(problem) {
       {problem.message}
-    } else if chart.best is some(best) {
+    } else if chart.best() is some(best) {
       <Stars count={chart.stars}/>
       "Par {best.par}. Any edit but the name drops the par, the stars and the game."
     } else {

@@ -56,7 +56,7 @@ pub live name = match @puzzle {
 }
 
 // This is a step of its own so that the win isn't played out again after every move.
-live best_win = @own_chart?.best?.win
+live best_win = @own_chart?.best()?.win
 
 live known_target = match @puzzle {
   :level(index) => some(levels[index].target())

@@ -154,3 +154,12 @@ pub fn delete_chart(tab: BrowserTab, number: Int, answer: Str = "Delete") {
   tab.press("escape")
   wait(600ms)
 }
+
+// The link that a button copies, without the site's name.
+pub fn copied_link(tab: BrowserTab, place: Str = ".controls") -> Text {
+  tab.click(css("{place} button", text: "Copy link"))
+  expect tab.is_visible("Link copied.")
+  link = tab.copied() else panic("it was copied")
+  expect link.size <= 2000 and link.starts_with("http")
+  "/#" + (link.cut_text("/#").1 else panic("the chart is in the fragment"))
+}

@@ -54,7 +54,7 @@ test "what's typed is kept at once, and each field's typing is one step of Undo"
   tab.type("Name", "🐋".repeat(30))
   tab.type("Budget", "99")
   other = open_still()
-  expect text_of(other, ".story h2, #crack-left") == "{"🐋".repeat(30)}|99 of 99"
+  expect text_of(other, ".story h2, #crack-left") == "{"🐋".repeat(30)}|98 of 99"
   tab.click("Undo")
   expect tab.value("Budget") == "8" and tab.value("Name") == "🐋".repeat(30)
   tab.click("Undo")
@@ -106,9 +106,11 @@ test "a tab that's still playing a chart as it was can't give the edited one a w
   second = open_still()
   second.click("Edit")
 
-  // The notch would still win with a larger budget.
-  (field, value, figures) =
-    each(("Breath", "2", "8 of 8|2 cells"), ("Budget", "9", "9 of 9|3 cells"))
+  // The notch would still win with a larger budget, which carries over the game as it is now.
+  (field, value, figures, listed) = each(
+    ("Breath", "2", "8 of 8|2 cells", "First Breath"),
+    ("Budget", "9", "6 of 9|3 cells", "First Breath|In progress"),
+  )
   second.type(field, value)
   run_tide(first)
   expect text_of(first, ".controls .warning").starts_with("Another tab has changed or deleted")
@@ -117,10 +119,11 @@ test "a tab that's still playing a chart as it was can't give the edited one a w
   draw(first, [(5, 6), (6, 6)])
   for tab in [open_still(), first] {
     choose_chart(tab, 1)
-    expect text_of(tab, "#crack-left, #breath") == figures and tab.is_disabled("Undo")
+    expect text_of(tab, "#crack-left, #breath") == figures
+    expect tab.is_disabled("Undo") == (field == "Breath")
     expect text_of(tab, "#par") == "Win this chart to share it."
     expect tab.is_disabled(css(".for-chart[aria-label='Copy link']"))
-    expect listed_charts(tab) == ["First Breath"]
+    expect listed_charts(tab) == [listed]
   }
 }
 

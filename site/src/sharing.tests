@@ -1,6 +1,6 @@
 import test_tabs { BrowserTab, css, wait }
 import ./player {
-  choose_chart, choose_level, delete_chart, draw, edit_copy, first_notch, follow_plan,
+  choose_chart, choose_level, copied_link, delete_chart, draw, edit_copy, first_notch, follow_plan,
   listed_charts, open_still, play_again, play_copy, standing, stars_in, text_of, win,
 }
 import ./rules/design { Design }
@@ -14,15 +14,6 @@ with test_tabs
 const refusal = "This link doesn't hold a chart that can be won."
 const par_3 = "Use 3 for three stars, 5 for two"
 const par_4 = "Use 4 for three stars, 6 for two"
-
-// The link that a button copies, without the site's name.
-fn copied_link(tab: BrowserTab, place: Str = ".controls") -> Text {
-  tab.click(css("{place} button", text: "Copy link"))
-  expect tab.is_visible("Link copied.")
-  link = tab.copied() else panic("it was copied")
-  expect link.size <= 2000 and link.starts_with("http")
-  "/#" + (link.cut_text("/#").1 else panic("the chart is in the fragment"))
-}
 
 test "a friend gets the chart and its par, and a better link lowers par but costs them nothing" {
   set_time_limit(5m)

@@ -82,6 +82,8 @@ pub fn ground_in(chart: Chart, cell: Cell) -> Ground {
   if chart.sea.has(cell) { :sea } else { :water }
 }
 
+pub fn Design.with_budget(self, budget: Budget) -> Design { Design { ..self, budget } }
+
 pub fn Design.ground(self, cell: Cell) -> Ground { @grounds[cell.number()] }
 
 pub fn Design.paint(edit self, cell: Cell, ground: Ground) {

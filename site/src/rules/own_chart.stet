@@ -1,7 +1,7 @@
 // One of the player's own charts, with all that's kept of it.
 import json { Json }
 import ./attempt { Attempt }
-import ./design { Design }
+import ./design { Design, largest_budget }
 import ./target { Target }
 import ./win { Win, is_winnable }
 
@@ -15,35 +15,47 @@ pub data Best { win: Win, par: Int }
 pub type OwnChart {
   pub name: Name,
   pub readonly design: Design,
-  pub readonly best: Best?,
+  shortest: Best?,  // The best known win, even if the budget is now too low for it.
   pub readonly stars: StarCount,
   pub readonly game: Text,  // What `Attempt.to_text` wrote.
 }
-  // Par is the length of a win of this very design, and there are no stars without one.
-  claim if @best is some(best) { best.win.length_on(@design) == best.par } else { @stars == 0 }
+  // It's a win of this very map, breath and tides, and there are no stars without one.
+  claim if @shortest is some(best) {
+    best.win.length_on(@design.with_budget(largest_budget)) == best.par
+  } else {
+    @stars == 0
+  }
 
 pub fn OwnChart.new(name: Name, design: Design) -> OwnChart {
-  OwnChart { name, design, best: none, stars: 0, game: "" }
+  OwnChart { name, design, shortest: none, stars: 0, game: "" }
+}
+
+// The win that sets par. One that the budget can't pay for waits until it can.
+pub fn OwnChart.best(self) -> Best? {
+  claim if result is some(best) { best.win.length_on(@design) == best.par }
+
+  best = try @shortest
+  if best.par <= @design.budget { best } else { none }
 }
 
 pub fn OwnChart.target(self) -> Target? {
-  claim result?.par == @best?.par
+  claim result?.par == @best()?.par
 
-  (try @best).win.target_on(@design)
+  (try @best()).win.target_on(@design)
 }
 
 // Counts a win toward par, if legal play bears it out. It needn't be the player's.
 pub fn OwnChart.learn(edit self, win: Win) {
-  claim identical(self, OwnChart { ..old self, best: @best })
+  claim identical(self, OwnChart { ..old self, shortest: @shortest })
   claim if win.length_on(@design) is some(length) {
-    @best?.par == min(length, old @best?.par else length)
+    @best()?.par == min(length, old @best()?.par else length)
   } else {
     identical(self, old self)
   }
 
   length = win.length_on(@design) else return
-  if @best is some(best) and best.par <= length { return }
-  @best = Best { win, par: length }
+  if @shortest is some(best) and best.par <= length { return }
+  @shortest = Best { win, par: length }
 }
 
 // `played` is the design that the game was on, which another tab may have edited since.
@@ -52,7 +64,7 @@ pub fn OwnChart.record_win(edit self, played: Design, win: Win) {
   claim @stars >= old @stars and @design == old @design and @name == old @name
   claim if played == @design and win.length_on(played) is some(used) {
     @target() is some(target)
-      and target.par == min(used, old @best?.par else used)
+      and target.par == min(used, old @best()?.par else used)
       and @stars == max(old @stars, target.stars(used))
   }
 
@@ -78,15 +90,20 @@ pub fn OwnChart.is_in_progress(self) -> Bool {
   not @game.is_empty() and (@resume().game.is_in_progress() catch _ { false })
 }
 
+// A new budget costs nothing, and any other change costs all that has been played.
 pub fn OwnChart.redraw(edit self, design: Design) {
   claim @design == design and @name == old @name
-  claim if design == old @design {
-    identical(self, old self)
+  claim if design == (old @design).with_budget(design.budget) {
+    identical(self, OwnChart { ..old self, design })
   } else {
-    @best is none and @stars == 0 and @game == ""
+    @shortest is none and @stars == 0 and @game == ""
   }
 
-  if design != @design { self = OwnChart(copy @name, design) }
+  if design == @design.with_budget(design.budget) {
+    @design = design
+  } else {
+    self = OwnChart(copy @name, design)
+  }
 }
 
 // Takes back one edit. Taking back a new name costs nothing that has been played since.
@@ -111,16 +128,18 @@ Entry is Json { is_saved = true }
 pub fn OwnChart.to_text(self) -> Text {
   claim if OwnChart.from_text(result) returns back { back == self }
 
-  json.encode(Entry { name: @name, design: @design, win: @best?.win, stars: @stars, game: @game })
+  win = @shortest?.win
+  json.encode(Entry { name: @name, design: @design, win, stars: @stars, game: @game })
 }
 
 // A false win costs only itself and its stars.
 pub fn OwnChart.from_text(text: Str) -> OwnChart? {
   entry = try json.try_decode<Entry>(text)
-  var chart = OwnChart(entry.name, entry.design)
+  var chart = OwnChart(entry.name, entry.design.with_budget(largest_budget))
   if entry.win is some(win) { chart.learn(win) }
-  if chart.best is not none { chart.stars = entry.stars }
+  if chart.shortest is not none { chart.stars = entry.stars }
   chart.game = entry.game
+  chart.redraw(entry.design)
   chart
 }
 
@@ -135,5 +154,5 @@ pub fn edited_and_undone(before: OwnChart, design: Design) -> OwnChart {
 }
 
 pub proof fn par_can_be_reached(chart: OwnChart) {
-  claim if chart.best is some(best) { is_winnable(chart.design, best.par) }
+  claim if chart.best() is some(best) { is_winnable(chart.design, best.par) }
 }

@@ -3,7 +3,7 @@ import ./levels { levels }
 
 const first = Design.of(levels[0])
 
-fn standing(chart: OwnChart) -> (Int?, Int, Text) { (chart.best?.par, chart.stars, chart.game) }
+fn standing(chart: OwnChart) -> (Int?, Int, Text) { (chart.best()?.par, chart.stars, chart.game) }
 
 fn half_played() -> OwnChart {
   var chart = OwnChart("First Breath", first)
@@ -28,14 +28,14 @@ test "a lower par takes no stars away, and a higher one is ignored" {
   chart.learn(notch_win)
   chart.learn(wide_win)
   chart.record_win(first, deep_win)
-  expect standing(chart) == (3, 2, "") and chart.best?.win == notch_win
+  expect standing(chart) == (3, 2, "") and chart.best()?.win == notch_win
 }
 
 test "an edit drops the par, the stars and the game, and taking it back restores them" {
   var chart = half_played(), edited = first
   chart.redraw(first)
   expect chart == half_played()
-  edited.budget = 9
+  edited.breath = 4
   chart.redraw(edited)
   expect standing(chart) == (none, 0, "")
 
@@ -43,6 +43,39 @@ test "an edit drops the par, the stars and the game, and taking it back restores
   chart.record_win(first, notch_win)
   chart.keep_game(first, "a stale game")
   expect standing(chart) == (none, 0, "")
+  chart.revert(half_played())
+  expect chart == half_played()
+}
+
+test "a new budget keeps the stars and the game, and the par whenever it can pay for that" {
+  (budget, par) = each((99, some(3)), (4, some(3)), (3, some(3)), (2, none), (1, none))
+  var chart = half_played()
+  chart.redraw(first.with_budget(budget))
+  expect standing(chart) == (par, 3, "a game") and chart.target()?.par == par
+  expect OwnChart.from_text(chart.to_text()) == chart
+
+  // A tab that has the old budget keeps nothing.
+  chart.keep_game(first, "a stale game")
+  chart.redraw(first)
+  expect chart == half_played()
+}
+
+test "a win within the budget replaces one that the budget is too low for" {
+  var chart = OwnChart("First Breath", first)
+  chart.record_win(first, deep_win)
+  chart.redraw(first.with_budget(4))
+  chart.learn(deep_win)
+  chart.record_win(first, notch_win)
+  expect standing(chart) == (none, 3, "")
+  chart.record_win(first.with_budget(4), wide_win)
+  chart.redraw(first)
+  expect standing(chart) == (4, 3, "")
+}
+
+test "taking back a new budget takes back what has been played with it" {
+  var chart = half_played()
+  chart.redraw(first.with_budget(6))
+  chart.keep_game(first.with_budget(6), "a later game")
   chart.revert(half_played())
   expect chart == half_played()
 }
@@ -58,7 +91,7 @@ test "a chart comes back from its text, but without a win that's false" {
   text = half_played().to_text()
   expect OwnChart.from_text(text) == half_played()
   expect OwnChart.from_text(text[..text.size - 1]) is none
-  expect OwnChart.from_text(text.replace(`"budget":8`, `"budget":2`)).map(standing)
+  expect OwnChart.from_text(text.replace(`"breath":3`, `"breath":2`)).map(standing)
     == (none, 0, "a game")
 }
 

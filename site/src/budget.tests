@@ -1,0 +1,167 @@
+// Changing the budget of a chart that has been played.
+import test_tabs { BrowserTab, css, wait }
+import ./player {
+  choose_level, copied_link, draw, first_notch, follow_plan, listed_charts, open_still, play_again,
+  play_copy, run_tide, standing, stars_in, text_of, win,
+}
+import ./rules/levels { levels }
+import ./rules/link { notch_link }
+
+with test_tabs
+
+const unwon = "Win this chart to share it."
+
+fn won_copy() -> BrowserTab {
+  tab = open_still()
+  play_copy(tab)
+  win(tab, first_notch)
+  tab
+}
+
+// The waits keep a press from being taken for the second half of a double click.
+fn press(tab: BrowserTab, target: Str) {
+  tab.click(target)
+  wait(600ms)
+}
+
+fn play_with_budget(tab: BrowserTab, budget: Int) {
+  press(tab, "Edit")
+  tab.type("Budget", "{budget}")
+  press(tab, "Play")
+}
+
+test "a lower or a higher budget keeps the par, the Hint and the stars" {
+  set_time_limit(3m)
+  tab = won_copy()
+  play_with_budget(tab, 5)
+  expect standing(tab) == "5 of 5|Use 3 for three stars, 4 for two"
+  expect listed_charts(tab) == ["First Breath***"]
+  tab.click("Hint")
+  for end in 1..first_notch.size {
+    expect text_of(tab, ".hint") == "Cut along the dashed line."
+    draw(tab, first_notch[end - 1..=end])
+  }
+
+  expect text_of(tab, ".hint") == "Now let the tide run."
+  run_tide(tab)
+  expect text_of(tab, ".ending p").starts_with("You used 3 of your 5 lengths of crack.")
+  play_with_budget(tab, 40)
+  expect standing(tab) == "40 of 40|Use 3 for three stars, 21 for two"
+}
+
+test "a new budget keeps the game, with its cracks, tides and Undo" {
+  set_time_limit(3m)
+  tab = won_copy()
+  play_again(tab)
+  draw(tab, [(5, 6), (6, 6)])
+  run_tide(tab)
+  draw(tab, [(6, 6), (7, 6)])
+  expect text_of(tab, "#crack-left") == "6 of 8"
+  play_with_budget(tab, 6)
+  tab.reload()
+  for figures in ["east|4 of 6", "east|5 of 6", "north|5 of 6"] {
+    expect text_of(tab, ".tides [aria-current], #crack-left") == figures
+    tab.click("Undo")
+  }
+
+  expect text_of(tab, ".tides [aria-current], #crack-left") == "north|6 of 6"
+}
+
+test "a chart that has never been won keeps its game too" {
+  set_time_limit(2m)
+  tab = open_still()
+  play_copy(tab)
+  draw(tab, [(5, 6), (7, 6)])
+  play_with_budget(tab, 30)
+  expect standing(tab) == "28 of 30|{unwon}"
+  expect tab.is_disabled("Hint") and tab.is_disabled("Copy link")
+}
+
+test "a link has the new budget at once, and opens a chart of its own" {
+  set_time_limit(4m)
+  mine = won_copy()
+  link_a = copied_link(mine)
+  play_with_budget(mine, 5)
+  link_b = copied_link(mine)
+  mine.close()
+
+  friend = open_still(address: link_b, browser: "friend")
+  expect standing(friend) == "5 of 5|Use 3 for three stars, 4 for two"
+  expect listed_charts(friend) == ["First Breath"]
+  win(friend, [(7, 4), (7, 5), (9, 5), (9, 4)])
+  expect stars_in(friend, ".ending") == 2
+  friend.visit(link_a)
+  expect standing(friend) == "8 of 8|Use 3 for three stars, 5 for two"
+  expect listed_charts(friend) == ["First Breath**", "First Breath"]
+}
+
+test "the line for two stars follows the budget, but stars that were earned don't" {
+  set_time_limit(3m)
+  tab = open_still(address: "/#chart={notch_link()}")
+  five: List<(Int, Int)> = [(6, 4), (6, 5), (9, 5), (9, 4)]
+  win(tab, five)
+  expect stars_in(tab, ".ending") == 2
+  play_with_budget(tab, 6)
+  expect text_of(tab, "#par") == "Use 3 for three stars, 4 for two"
+  expect listed_charts(tab) == ["First Breath**"]
+  win(tab, five)
+  expect stars_in(tab, ".ending") == 1 and listed_charts(tab) == ["First Breath**"]
+}
+
+test "a new budget is one step of Undo, which puts everything back" {
+  set_time_limit(3m)
+  tab = won_copy()
+  play_again(tab)
+  draw(tab, [(5, 6), (6, 6)])
+  press(tab, "Edit")
+  tab.type("Budget", "6")
+  tab.type("Breath", "2")
+  expect text_of(tab, ".advice") == unwon
+  tab.click("Undo")
+  expect tab.value("Budget") == "6" and text_of(tab, ".advice").starts_with("Par 3.")
+  expect stars_in(tab, ".advice") == 3
+  tab.click("Undo")
+  expect tab.is_disabled("Undo")
+  press(tab, "Play")
+  expect standing(tab) == "7 of 8|Use 3 for three stars, 5 for two"
+  expect listed_charts(tab) == ["First Breath|In progress***"]
+}
+
+test "a copy of the last level goes from 58 to 50 with no new win, and the level stays at 58" {
+  set_time_limit(5m)
+  mine = open_still()
+  play_copy(mine, level: 12)
+  follow_plan(mine, levels[11])
+  play_with_budget(mine, 50)
+  link = copied_link(mine)
+  choose_level(mine, 12)
+  expect text_of(mine, "#crack-left") == "58 of 58"
+  mine.close()
+
+  friend = open_still(address: link, browser: "friend")
+  expect standing(friend) == "50 of 50|Use 44 for three stars, 47 for two"
+}
+
+test "below the best win there's no par, Hint or link, until the budget is raised again" {
+  set_time_limit(3m)
+  tab = won_copy()
+  play_with_budget(tab, 2)
+  tab.reload()
+  expect standing(tab) == "2 of 2|{unwon}" and listed_charts(tab) == ["First Breath***"]
+  expect tab.is_disabled("Hint") and tab.is_disabled("Copy link")
+  play_with_budget(tab, 3)
+  friend = open_still(address: copied_link(tab), browser: "friend")
+  expect standing(friend) == "3 of 3|Use 3 for three stars, 3 for two"
+}
+
+test "a game with more crack than the budget opens fresh, and is back if the budget is raised" {
+  set_time_limit(3m)
+  tab = won_copy()
+  play_again(tab)
+  draw(tab, [(4, 6), (10, 6)])
+  play_with_budget(tab, 5)
+  expect standing(tab) == "5 of 5|Use 3 for three stars, 4 for two" and tab.is_disabled("Undo")
+  expect listed_charts(tab) == ["First Breath***"]
+  play_with_budget(tab, 6)
+  expect text_of(tab, "#crack-left") == "0 of 6"
+}
