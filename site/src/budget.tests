@@ -2,7 +2,7 @@
 import test_tabs { BrowserTab, css, wait }
 import ./player {
   choose_level, copied_link, draw, first_notch, follow_plan, listed_charts, open_still, play_again,
-  play_copy, run_tide, standing, stars_in, text_of, win,
+  play_copy, run_tide, standing, stars_in, tap, text_of, win,
 }
 import ./rules/levels { levels }
 import ./rules/link { notch_link }
@@ -164,4 +164,23 @@ test "a game with more crack than the budget opens fresh, and is back if the bud
   expect listed_charts(tab) == ["First Breath***"]
   play_with_budget(tab, 6)
   expect text_of(tab, "#crack-left") == "0 of 6"
+}
+
+test "a game within the budget carries over, though it and the try before it once used more" {
+  set_time_limit(3m)
+  tab = open_still()
+  play_copy(tab)
+  win(tab, [(6, 4), (6, 6), (8, 6), (8, 4)])
+  play_again(tab)
+  draw(tab, [(4, 6), (8, 6)])
+  run_tide(tab)
+  tap(tab, 5.5, 6.0)
+  play_with_budget(tab, 3)
+  expect listed_charts(tab) == ["First Breath|In progress***"]
+  for figures in ["east|0 of 3", "north|0 of 3"] {
+    expect text_of(tab, ".tides [aria-current], #crack-left") == figures
+    tab.click("Undo")
+  }
+
+  expect text_of(tab, "#crack-left") == "3 of 3" and tab.is_disabled("Undo")
 }

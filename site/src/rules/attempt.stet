@@ -185,9 +185,56 @@ pub fn Attempt.resume(level: Level, text: Str) -> Attempt {
   }
 
   journal = json.try_decode<Journal>(text) else return Attempt(level)
-  moves = recent(journal.moves)
+  resume_after(level, recent(journal.moves))
+}
+
+fn resume_after(level: Level, moves: [Move]) -> Attempt {
   game = replay(level, moves) else return Attempt(level)
   if game.outcome() == :escaped { Attempt(level) } else { Attempt { game, moves } }
+}
+
+// The same as `resume`, for a level whose budget may have changed since the text was written.
+pub fn Attempt.carry_over(level: Level, text: Str) -> Attempt {
+  journal = json.try_decode<Journal>(text) else return Attempt(level)
+  resume_after(level, within_budget(recent(journal.moves), level.budget))
+}
+
+// Leaves out what was mended or started over while the cracks came to more than the budget. So if
+// the game itself is within the budget, every step of its Undo is. A crack that was mended let no
+// ice go, so the tides do the same without it.
+fn within_budget(moves: [Move], budget: Size) -> List<Move> {
+  var kept = List<Move>(), length = 0
+  for move in moves {
+    match move {
+      :mend(seam) if length > budget => leave_out(edit kept, seam)
+      :start_over if length > budget => kept.truncate(last_start(kept))
+      else => kept.push(move)
+    }
+
+    length = length_after(length, move)
+  }
+
+  kept
+}
+
+fn length_after(length: Int, move: Move) -> Int {
+  match move {
+    :crack(seams) => length + seams.size
+    :mend(_) => length - 1
+    :tide => length
+    :start_over => 0
+  }
+}
+
+// Takes a seam out of the last move that cracked it.
+fn leave_out(edit moves: List<Move>, seam: Seam) {
+  for at in reverse 0..moves.size {
+    if moves[at] is :crack(seams) and seams.has(seam) {
+      rest = seams.filter(other => other != seam)
+      if rest.is_empty() { _ = moves.remove(at) } else { moves[at] = :crack(rest) }
+      return
+    }
+  }
 }
 
 // This is only here to be proved. A game that wasn't won comes back exactly as it was left, with at

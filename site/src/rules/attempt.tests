@@ -1,4 +1,6 @@
 import random
+import ./design { Design }
+import ./grid { Cell }
 import ./helpers { at, cove, random_move }
 import ./levels { levels }
 
@@ -100,5 +102,61 @@ test "a journal with one illegal move is dropped whole" {
   expect Attempt.resume(cove(), json.encode(Journal { moves: legal })).game.crack_left() == 5
   for cheat in cheats {
     expect Attempt.resume(cove(), json.encode(Journal { moves: legal + cheat })) == Attempt(cove())
+  }
+}
+
+// The game as it stands, and then after each step of Undo.
+fn steps_back(take attempt: Attempt) -> List<Game> {
+  var games: List<Game> = [attempt.game]
+  while attempt.undo() { games.push(attempt.game) }
+  games
+}
+
+fn position(game: Game) -> (Set<Seam>, Set<Cell>, Cell, Int) {
+  (game.drawn, game.carried_off, game.pod, game.turn)
+}
+
+// The model is the list of games that Undo went through with the old budget.
+test "a game carries over to any budget that can pay for it, with each step back that fits" {
+  set_time_limit(3m)
+  seed = each(0..48)
+  var rng = random.new(seed)
+  level = levels[seed % levels.size]
+  design = Design.of(level)
+  var left = Attempt(design.with_budget(60).level())
+  for _ in 0..30 {
+    expect left.make(random_move(edit rng, left.game, level.plan))
+  }
+
+  if left.game.outcome() == :escaped { expect left.undo() }
+  (before, used) = (steps_back(left), left.game.drawn.size)
+  for budget in [used - 1, used, used + 1, used + 4, 99].filter(budget => budget >= 1) {
+    fresh = Attempt(design.with_budget(budget).level())
+    carried = Attempt.carry_over(fresh.game.level, left.to_text())
+    if budget < used {
+      expect carried == fresh
+      continue
+    }
+
+    now = steps_back(carried).map(position)
+    fitting = before.find_where(game => game.drawn.size > budget) else before.size
+    expect now[..fitting] == before[..fitting].map(position)
+    if fitting == before.size { expect now.size == fitting }
+  }
+}
+
+test "a lower budget leaves out just what was mended or started over from above it" {
+  [a, b, c, d] = List.filled_by(4, i => seam_between(at(i + 2, 2), at(i + 2, 3))) else panic("four")
+  cases: List<(List<Move>, List<Move>)> = [
+    ([:crack([a, b, c]), :tide, :mend(b)], [:crack([a, c]), :tide]),
+    ([:crack([a]), :crack([b, c, d]), :mend(a), :mend(d), :mend(c)], [:crack([b, c]), :mend(c)]),
+    ([:crack([a]), :mend(a), :crack([a, b, c]), :mend(a)], [:crack([a]), :mend(a), :crack([b, c])]),
+    (
+      [:crack([a, b]), :start_over, :crack([a, b, c]), :tide, :start_over, :crack([d])],
+      [:crack([a, b]), :start_over, :crack([d])],
+    ),
+  ]
+  for (moves, kept) in cases {
+    expect Attempt.carry_over(cove(budget: 2), json.encode(Journal { moves })).moves == kept
   }
 }
