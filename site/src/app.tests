@@ -47,7 +47,8 @@ test "the game's keys do nothing while the help is open" {
 test "the help explains a player's own charts" {
   tab = open_game()
   tab.click("How to play")
-  expect text_of(tab, ".help h3, .help section b") == "Your charts|Draw one.|Win it.|Send it.|Keys"
+  expect text_of(tab, ".help h3, .help section b")
+    == "Your charts|Draw one.|Win it.|Tune it.|Send it.|Keys"
 }
 
 test "on a phone, the chart, the crack that's left and the main button all fit the first screen" {

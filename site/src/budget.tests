@@ -118,8 +118,10 @@ test "a new budget is one step of Undo, which puts everything back" {
   tab.type("Breath", "2")
   expect text_of(tab, ".advice") == unwon
   tab.click("Undo")
-  expect tab.value("Budget") == "6" and text_of(tab, ".advice").starts_with("Par 3.")
-  expect stars_in(tab, ".advice") == 3
+  expect tab.value("Budget") == "6" and stars_in(tab, ".advice") == 3
+  expect text_of(tab, ".advice")
+    == "Par 3. Editing the map, breath or tides drops the par, stars and game. "
+      + "A new budget keeps what it can pay for."
   tab.click("Undo")
   expect tab.is_disabled("Undo")
   press(tab, "Play")
@@ -145,7 +147,10 @@ test "a copy of the last level goes from 58 to 50 with no new win, and the level
 test "below the best win there's no par, Hint or link, until the budget is raised again" {
   set_time_limit(3m)
   tab = won_copy()
-  play_with_budget(tab, 2)
+  press(tab, "Edit")
+  tab.type("Budget", "2")
+  expect text_of(tab, ".advice")
+    == "The best win needs a budget of 3. Raise it, or win this chart to share it."
   tab.reload()
   expect standing(tab) == "2 of 2|{unwon}" and listed_charts(tab) == ["First Breath***"]
   expect tab.is_disabled("Hint") and tab.is_disabled("Copy link")

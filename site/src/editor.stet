@@ -61,7 +61,11 @@ view Standing(chart: OwnChart) {
       {problem.message}
     } else if chart.best() is some(best) {
       <Stars count={chart.stars}/>
-      "Par {best.par}. Any edit but the name drops the par, the stars and the game."
+      "Par {best.par}. Editing the map, breath or tides drops the par, stars and game. "
+      "A new budget keeps what it can pay for."
+    } else if chart.shortest is some(shortest) {
+      <Stars count={chart.stars}/>
+      "The best win needs a budget of {shortest.par}. Raise it, or win this chart to share it."
     } else {
       "Win this chart to share it."
     }

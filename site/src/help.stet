@@ -70,7 +70,13 @@ view OwnChartHelp() {
       "To be played, it needs some sea, a pod in open water, and tides that change each turn and "
       "don't win it with no crack. It has no par, Hint or link until it's won. Par is the least "
       "crack of any known win, and a lower one never takes your stars, which don't count toward "
-      "the 36. Any edit but the name drops the par, the stars and the game."
+      "the 36. Editing the map, breath or tides drops the par, the stars and the game."
+    </p>
+    <p>
+      <b>"Tune it. "</b>
+      "A new budget keeps all three, and moves the line for two stars on later wins. But while "
+      "it's below the best win there's no par, Hint or link, and a game that has used more opens "
+      "fresh."
     </p>
     <p>
       <b>"Send it. "</b>

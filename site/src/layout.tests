@@ -153,6 +153,8 @@ test "the widest name, six tides and a budget of 99 fit a phone, in the editor a
   expect_playable_on_phones(tab)
   tab.click("Edit")
   expect_editable_on_phones(tab)
+  tab.type("Budget", "2")
+  expect_editable_on_phones(tab)
 }
 
 test "in any window, nothing covers the editor's chart, and nothing is off to the side" {

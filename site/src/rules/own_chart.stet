@@ -15,7 +15,7 @@ pub data Best { win: Win, par: Int }
 pub type OwnChart {
   pub name: Name,
   pub readonly design: Design,
-  shortest: Best?,  // The best known win, even if the budget is now too low for it.
+  pub readonly shortest: Best?,  // The best known win, even if the budget is now too low for it.
   pub readonly stars: StarCount,
   pub readonly game: Text,  // What `Attempt.to_text` wrote.
 }
