@@ -167,11 +167,16 @@ dialog > header h2 { margin-inline-end: auto; font-size: 1.5rem }
 .tile:hover, .atlas [aria-current=true] { background: #ffffff17 }
 .atlas .standing { display: flex; align-items: center; justify-content: space-between; height: 1.4rem }
 .atlas canvas { width: 100%; border-radius: 8px }
-.atlas .copy { position: absolute; top: 0.6rem; left: 0.6rem; background: #071522c8 }
 .atlas .actions { display: flex }
 .atlas .actions button { flex: auto; padding-inline: 0.25rem }
 .atlas ol + header { margin-block: 0.5rem }
 .atlas h3 { margin: 0 auto 0 0; font: 500 1.3rem var(--font-heading) }
+
+/* A level's Copy ends its row of stars. "In progress" goes between them, or below if it won't fit. */
+.levels { align-items: start }
+.levels .standing { flex-wrap: wrap; justify-content: start; gap: 0.25rem; height: auto; min-height: 1.4rem; padding-inline-end: 2.7rem }
+.levels .badge { max-width: 100%; height: auto; white-space: normal }
+.levels .copy { position: absolute; inset-inline-end: 0; bottom: 0.05rem; height: 1.9rem; min-height: 0; padding-inline: 0.4rem; color: var(--muted-foreground) }
 
 /* A chart's name can be any 30 characters, and shows as it was typed. */
 .tile .name, .story h2, .confirm h2 { overflow-wrap: anywhere; white-space: pre-wrap }

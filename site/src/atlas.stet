@@ -46,7 +46,7 @@ pub view Atlas(on.close) {
             }
           />
           <button
-            class="small copy"
+            class="small ghost copy"
             aria-label="Copy level {index + 1}"
             on.click={start_from(level)}
           >

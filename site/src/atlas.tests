@@ -1,5 +1,8 @@
 import test_tabs { css, wait }
-import ./player { choose_level, draw, first_notch, open_game, stars_in, start_tide, text_of }
+import ./player {
+  choose_level, draw, edit_copy, first_notch, listed_charts, open_game, open_still, stars_in,
+  start_tide, text_of,
+}
 
 with test_tabs
 
@@ -57,4 +60,27 @@ test "two tabs that are both being played keep each other's stars" {
   first.click("Levels")
   expect text_of(first, "#total-stars") == "6 of 36 stars"
   expect text_of(first, ".story h2") == "First Breath"
+}
+
+test "no Copy covers a picture, a name or a mark, and a picture's corner opens its level" {
+  set_time_limit(3m)
+  tab = open_still()
+  edit_copy(tab)
+  for (width, height) in [(1280, 800), (390, 800), (320, 568)] {
+    tab.resize(width, height)
+    choose_level(tab, 1)
+    wait(600ms)
+    if width == 1280 { draw(tab, first_notch) }
+    tab.click("Levels")
+    copies = tab.bounding_boxes(css(".atlas button", text: "Copy"))
+    parts = tab.bounding_boxes(css(".tile canvas, .tile .name, .tile .stars, .tile .badge"))
+    expect copies.size == 13 and parts.size == 13 * 3 + 1
+    expect parts.filter(part => copies.any(button => button.overlaps(part))) == []
+
+    tab.point_at(css(".levels li:nth-child(2) canvas"), 15.0, 15.0)
+    tab.pointer_down()
+    tab.pointer_up()
+    wait(600ms)
+    expect text_of(tab, ".eyebrow") == "Level 2 of 12" and listed_charts(tab).size == 1
+  }
 }
