@@ -5,10 +5,14 @@ import ./rules/game { Game, Refusal }
 pub type Tone = plain | good | warning
 pub data Advice { text: Text, tone: Tone = :plain }
 
-pub fn advise(game: Game, forecast: Forecast, refusal: Refusal?) -> Advice {
+pub fn advise(game: Game, forecast: Forecast, refusal: Refusal?, is_newcomer: Bool) -> Advice {
   tide = game.tide() else return ending(game)
   if refusal == :ridge {
     return warning("That ridge is too thick to cut through. Go along its edge.")
+  }
+
+  if is_newcomer and game.is_untouched() {
+    return Advice { text: "Drag along the lines to cut ice loose, then let the tide run." }
   }
 
   if forecast.is_escape {

@@ -1,6 +1,7 @@
-import test_tabs { BrowserTab }
+import test_tabs { BrowserTab, wait }
 import ./player {
-  choose_level, color, draw, first_notch, is_snow, open_game, run_tide, tap, text_of,
+  choose_level, color, draw, first_notch, is_snow, open_game, open_still, play_copy, run_tide, tap,
+  text_of, win,
 }
 
 with test_tabs
@@ -145,4 +146,26 @@ test "dots show the way that the pod will swim, once there is one" {
   expect not has_dots(tab, 4.5)
   draw(tab, first_notch)
   expect has_dots(tab, 4.5) and not has_dots(tab, 5.5)
+}
+
+test "a chart's untouched game says how to play, until the player has a star" {
+  set_time_limit(3m)
+  how = "Drag along the lines to cut ice loose, then let the tide run."
+  tab = open_still()
+  play_copy(tab, level: 5)
+  expect text_of(tab, ".advice") == how
+  tap(tab, 4.0, 2.5)
+  expect text_of(tab, ".advice").starts_with("That ridge is too thick")
+  run_tide(tab)
+  expect text_of(tab, ".advice").starts_with("No ice is cut loose.")
+  tab.click("Undo")
+  expect text_of(tab, ".advice") == how
+  draw(tab, [(4, 3), (4, 4)])
+  expect text_of(tab, ".advice").starts_with("No ice is cut loose.")
+
+  choose_level(tab, 1)
+  wait(600ms)
+  win(tab, first_notch)
+  play_copy(tab)
+  expect text_of(tab, ".advice").starts_with("No ice is cut loose.")
 }

@@ -88,11 +88,14 @@ test "a link has the new budget at once, and opens a chart of its own" {
   friend = open_still(address: link_b, browser: "friend")
   expect standing(friend) == "5 of 5|Use 3 for three stars, 4 for two"
   expect listed_charts(friend) == ["First Breath"]
+  expect text_of(friend, ".advice")
+    == "Drag along the lines to cut ice loose, then let the tide run."
   win(friend, [(7, 4), (7, 5), (9, 5), (9, 4)])
   expect stars_in(friend, ".ending") == 2
   friend.visit(link_a)
   expect standing(friend) == "8 of 8|Use 3 for three stars, 5 for two"
   expect listed_charts(friend) == ["First Breath**", "First Breath"]
+  expect text_of(friend, ".advice").starts_with("No ice is cut loose.")
 }
 
 test "the line for two stars follows the budget, but stars that were earned don't" {

@@ -16,6 +16,7 @@ live other_tabs = storage.watch(prefix, on.outside_change: refresh_all())
 // The oldest comes first.
 pub live ids = @slots.filter((_, slot) => slot.chart is not none).keys().sorted()
 pub live has_unstored_chart = @slots.any((_, slot) => slot.is_unstored)
+pub live has_star = @slots.any((_, slot) => slot.chart is some(chart) and chart.stars > 0)
 
 pub fn get(id: Str) -> OwnChart? { @slots.get(id)?.chart }
 
