@@ -111,6 +111,19 @@ test "the line for two stars follows the budget, but stars that were earned don'
   expect stars_in(tab, ".ending") == 1 and listed_charts(tab) == ["First Breath**"]
 }
 
+test "an old win that Undo brings back gains no star from a higher budget, until it's won again" {
+  set_time_limit(3m)
+  tab = open_still(address: "/#chart={notch_link()}")
+  win(tab, [(6, 4), (6, 6), (8, 6), (8, 4)])
+  play_again(tab)
+  play_with_budget(tab, 40)
+  tab.click("Undo")
+  expect stars_in(tab, ".ending") == 1 and listed_charts(tab) == ["First Breath*"]
+  tab.click("Undo")
+  run_tide(tab)
+  expect stars_in(tab, ".ending") == 2 and listed_charts(tab) == ["First Breath**"]
+}
+
 test "a new budget is one step of Undo, which puts everything back" {
   set_time_limit(3m)
   tab = won_copy()

@@ -30,7 +30,10 @@ view Escaped(target: Target?, budget: Int, used: Int, on.browse) {
     aria-labelledby="ending-title"
     on.pointerdown={note_press_on_cover(event)}
   >
-    if target is some(known) { <Stars count={play.earned_stars else known.stars(used)}/> }
+    // Undo can bring back an old win, which gains no star from a budget that's higher now.
+    if target is some(known) {
+      <Stars count={play.earned_stars else min(known.stars(used), play.own_chart?.stars else 3)}/>
+    }
     <h2 id="ending-title">
       if play.chart_id is none and @rescued == levels.size {
         "Every pod is free"
