@@ -1,8 +1,8 @@
 // Changing the budget of a chart that has been played.
 import test_tabs { BrowserTab, css, wait }
 import ./player {
-  choose_level, copied_link, draw, first_notch, follow_plan, listed_charts, open_still, play_again,
-  play_copy, run_tide, standing, stars_in, tap, text_of, win,
+  all_that_is_kept, choose_level, copied_link, draw, first_notch, follow_plan, listed_charts,
+  open_still, play_again, play_copy, run_tide, standing, stars_in, tap, text_of, win,
 }
 import ./rules/levels { levels }
 import ./rules/link { notch_link }
@@ -204,4 +204,26 @@ test "a game within the budget carries over, though it and the try before it onc
   }
 
   expect text_of(tab, "#crack-left") == "3 of 3" and tab.is_disabled("Undo")
+}
+
+test "a budget changes nothing else that's kept, and Undo puts it back, key by key or not" {
+  set_time_limit(4m)
+  tab = won_copy()
+  play_copy(tab)
+  win(tab, first_notch)
+  play_again(tab)
+  draw(tab, [(4, 6), (10, 6)])
+  press(tab, "Edit")
+  kept = all_that_is_kept(tab)
+  (key, _) = kept.last_where(((key, _)) => key.starts_with("chart/")) else panic("it's kept")
+  for budget in ["2", "5", "12", "99"] {
+    tab.type("Budget", budget[..1])
+    for digit in budget[1..].chars { tab.press("{digit}") }
+    expect all_that_is_kept(tab) == kept.map(((other, text)) => {
+      (other, if other == key { text?.replace(`"budget":8`, `"budget":` + budget) } else { text })
+    })
+
+    tab.click("Undo")
+    expect all_that_is_kept(tab) == kept and tab.is_disabled("Undo")
+  }
 }

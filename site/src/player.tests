@@ -163,3 +163,7 @@ pub fn copied_link(tab: BrowserTab, place: Str = ".controls") -> Text {
   expect link.size <= 2000 and link.starts_with("http")
   "/#" + (link.cut_text("/#").1 else panic("the chart is in the fragment"))
 }
+
+pub fn all_that_is_kept(tab: BrowserTab) -> List<(Text, Text?)> {
+  tab.stored_keys(:local).sorted().map(key => (key, tab.stored(:local, key)))
+}

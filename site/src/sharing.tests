@@ -1,6 +1,6 @@
 import test_tabs { BrowserTab, css, wait }
 import ./player {
-  choose_chart, choose_level, copied_link, delete_chart, draw, edit_copy, first_notch, follow_plan,
+  all_that_is_kept, choose_chart, choose_level, copied_link, delete_chart, draw, edit_copy, first_notch, follow_plan,
   listed_charts, open_still, play_again, play_copy, standing, stars_in, text_of, win,
 }
 import ./rules/design { Design }
@@ -84,10 +84,6 @@ test "a copy of the last level arrives whole, with its name as it was typed" {
   friend.click("Hint")
   expect text_of(friend, ".hint") == "Cut along the dashed line."
   expect wins.length_by_hints(got.design, got.target() else panic("it has a win")) == 44
-}
-
-fn all_that_is_kept(tab: BrowserTab) -> List<(Text, Text?)> {
-  tab.stored_keys(:local).sorted().map(key => (key, tab.stored(:local, key)))
 }
 
 test "a bad link is refused, and the page opens as usual with nothing changed" {
