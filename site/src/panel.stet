@@ -57,9 +57,8 @@ view Tides(game: Game) {
 
 pub view Status() {
   // A friend who came by a link has missed the first level, which teaches the game.
-  live is_newcomer = play.chart_id is not none
-    and not shelf.has_star
-    and saved.progress.total_stars() == 0
+  live is_newcomer =
+    play.chart_id is not none and not shelf.has_star and saved.progress.total_stars() == 0
 
   live advice = if play.playback is some(playback) {
     Advice { text: "The tide is running {playback.passage.tide.name}…" }

@@ -1,7 +1,8 @@
 import test_tabs { BrowserTab, css, wait }
 import ./player {
-  all_that_is_kept, choose_chart, choose_level, copied_link, delete_chart, draw, edit_copy, first_notch, follow_plan,
-  listed_charts, open_still, play_again, play_copy, standing, stars_in, text_of, win,
+  all_that_is_kept, choose_chart, choose_level, copied_link, delete_chart, draw, edit_copy,
+  first_notch, follow_plan, listed_charts, open_still, play_again, play_copy, standing, stars_in,
+  text_of, win,
 }
 import ./rules/design { Design }
 import ./rules/helpers { wide_win }

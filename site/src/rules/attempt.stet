@@ -4,6 +4,8 @@ import ./game { Game, Passage }
 import ./grid { Seam, seam_between }
 import ./level { Level }
 
+part budget_proof
+
 const kept_steps = 100
 
 // One step of Undo.
@@ -22,7 +24,16 @@ spec fn played(level: Level, moves: [Move]) -> Game? {
   claim if result is some(game) { identical(game.level, level) and has_real_cracks(game) }
 
   last = moves.last() else return Game(level)
-  after(try played(level, moves[..moves.size - 1]), last)
+  moved(try played(level, moves[..moves.size - 1]), last)
+}
+
+// The same as `after`, but with no loop, so that a proof can go a seam at a time.
+spec fn moved(game: Game, move: Move) -> Game? {
+  if move is :crack(seams) and not seams.is_empty() {
+    cracked(game, seams)
+  } else {
+    after(game, move)
+  }
 }
 
 // A Seam can name any two cells, but a player can only crack the line between two neighbors.
@@ -44,17 +55,30 @@ fn after(take game: Game, move: Move) -> Game? {
   game
 }
 
-fn with_cracks(take game: Game, seams: [Seam]) -> Game? {
+spec fn cracked(game: Game, seams: [Seam]) -> Game? {
   claim if result is some(next) {
-    identical(next.level, old game.level) and if has_real_cracks(old game) { has_real_cracks(next) }
+    identical(next.level, game.level)
+      and next.drawn.size == game.drawn.size + seams.size
+      and if has_real_cracks(game) { has_real_cracks(next) }
   }
 
-  for seam in seams {
-    (first, second) = (seam.first, seam.second)
-    if not first.touches(second) or seam != seam_between(first, second) { return none }
-    game.crack(seam) catch _ { return none }
-  }
+  last = seams.last() else return game
+  with_crack(try cracked(game, seams[..seams.size - 1]), last)
+}
 
+fn with_cracks(take game: Game, seams: [Seam]) -> Game? {
+  claim identical(result, cracked(old game, seams))
+
+  var next: Game? = game
+  for seam in seams { next = with_crack(next.take() else continue, seam) }
+
+  next
+}
+
+fn with_crack(take game: Game, seam: Seam) -> Game? {
+  (first, second) = (seam.first, seam.second)
+  if not first.touches(second) or seam != seam_between(first, second) { return none }
+  game.crack(seam) catch _ { return none }
   game
 }
 

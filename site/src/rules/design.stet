@@ -166,6 +166,11 @@ pub fn Design.level(self) -> Level {
       and result.tides == @tides
   }
 
+  // The budget has no say in whether a design can be played.
+  @with_budget(largest_budget).checked_level().with_budget(@budget)
+}
+
+fn Design.checked_level(self) -> Level {
   if not @grounds.has(:sea) { fail Problem.no_sea }
   if @ground(@pod) != :water { fail Problem.misplaced_pod }
   for turn in 1..@tides.size {

@@ -55,6 +55,8 @@ pub fn Level.drawn(
   Level { name: "", story: "", chart, start, breath, budget, tides, plan: [] }
 }
 
+pub fn Level.with_budget(take self, budget: Size) -> Level { Level { ..self, budget } }
+
 const plan_symbols: List<Text> = ["1a", "2b", "3c", "4d", "5e", "6f"]
 
 pub fn seams_through(turns: [(Int, Int)]) -> List<Seam> {

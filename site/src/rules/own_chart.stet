@@ -99,6 +99,11 @@ pub fn OwnChart.redraw(edit self, design: Design) {
     @shortest is none and @stars == 0 and @game == ""
   }
 
+  // Par stays if the budget can pay for it, and is never more than the budget.
+  claim if design == (old @design).with_budget(design.budget) and old @shortest is some(best) {
+    @best() == if best.par <= design.budget { some(best) } else { none }
+  }
+
   if design == @design.with_budget(design.budget) {
     @design = design
   } else {
@@ -154,5 +159,7 @@ pub fn edited_and_undone(before: OwnChart, design: Design) -> OwnChart {
 }
 
 pub proof fn par_can_be_reached(chart: OwnChart) {
-  claim if chart.best() is some(best) { is_winnable(chart.design, best.par) }
+  claim if chart.best() is some(best) {
+    is_winnable(chart.design, best.par) and best.par <= chart.design.budget
+  }
 }

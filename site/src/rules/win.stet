@@ -1,8 +1,8 @@
 // A way to win a design, as it's kept and sent. It's only believed once it has been played out.
 import bytes { Bytes }
 import json { Json }
-import ./attempt { Attempt, Move, can_be_won, winning_length }
-import ./design { Design }
+import ./attempt { Attempt, Move, can_be_won, takes_nothing_back, winning_length, wins_alike }
+import ./design { Design, largest_budget }
 import ./game { Game }
 import ./grid { SeamNumber, numbered_seam }
 import ./target { Target }
@@ -15,6 +15,8 @@ pub fn Win.of(attempt: Attempt) -> Win {
 }
 
 fn Win.moves(self) -> List<Move> {
+  claim takes_nothing_back(result)
+
   var moves = List<Move>()
   for numbers in @cuts {
     if not numbers.is_empty() { moves.push(:crack(numbers.map(numbered_seam))) }
@@ -33,8 +35,13 @@ pub spec fn is_winnable(design: Design, length: Int) -> Bool {
 pub fn Win.length_on(self, design: Design) -> Int? {
   claim if result is some(length) { is_winnable(design, length) and length <= design.budget }
 
-  level = design.level() catch _ { return none }
-  winning_length(level, @moves())
+  // It's played with crack to spare, so that a win has the same length whatever the budget.
+  level = design.with_budget(largest_budget).level() catch _ { return none }
+  moves = @moves()
+  length = try winning_length(level, moves)
+  if length > design.budget { return none }
+  proof wins_alike(level, design.level(), moves, length)
+  length
 }
 
 // The plan has only the ice that left, so its hints leave out any crack that the win wasted.
