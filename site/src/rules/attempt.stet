@@ -219,6 +219,9 @@ fn resume_after(level: Level, moves: [Move]) -> Attempt {
 
 // The same as `resume`, for a level whose budget may have changed since the text was written.
 pub fn Attempt.carry_over(level: Level, text: Str) -> Attempt {
+  claim identical(result.game.level, level)
+  claim result.game.outcome() != :escaped or result.moves.is_empty()
+
   journal = json.try_decode<Journal>(text) else return Attempt(level)
   resume_after(level, within_budget(recent(journal.moves), level.budget))
 }
@@ -227,8 +230,13 @@ pub fn Attempt.carry_over(level: Level, text: Str) -> Attempt {
 // the game itself is within the budget, every step of its Undo is. A crack that was mended let no
 // ice go, so the tides do the same without it.
 fn within_budget(moves: [Move], budget: Size) -> List<Move> {
+  claim if longest(moves) <= budget { result == moves }
+
   var kept = List<Move>(), length = 0
-  for move in moves {
+  for at, move in moves {
+    invariant length == length_of(moves[..at])
+    invariant if longest(moves[..at]) <= budget { kept == moves[..at] }
+
     match move {
       :mend(seam) if length > budget => leave_out(edit kept, seam)
       :start_over if length > budget => kept.truncate(last_start(kept))
@@ -273,4 +281,33 @@ pub fn comes_back(left: Attempt) -> Attempt {
   proof earlier_games_dont_matter(left.game.level, left.moves, left.moves.size - kept.size)
   proof earlier_games_dont_matter(left.game.level, kept, kept.size - recent(kept).size)
   Attempt.resume(left.game.level, left.to_text())
+}
+
+// This is only here to be proved. A game comes back in the same way with a new budget, if no step
+// of it had more crack than that.
+pub fn carries_over(left: Attempt, level: Level) -> Attempt {
+  require left.game.outcome() != :escaped
+  proved require differ_only_in_budget(left.game.level, level)
+  claim if level.budget >= left.game.level.budget
+      or stays_within(left.game.level, left.moves, level.budget) {
+    stand_alike(left.game, result.game)
+      and min(left.moves.size, 100) <= result.moves.size <= left.moves.size
+      and result.moves == left.moves[left.moves.size - result.moves.size..]
+  }
+
+  spec kept = recent(left.moves)
+  spec again = recent(kept)
+  proof earlier_games_dont_matter(left.game.level, left.moves, left.moves.size - kept.size)
+  proof earlier_games_dont_matter(left.game.level, kept, kept.size - again.size)
+  proof lengths_are_counted(left.game.level, left.moves, level.budget)
+  proof lengths_are_counted(left.game.level, again, level.budget)
+  proof earlier_games_are_no_longer(left.moves, left.moves.size - kept.size)
+  proof earlier_games_are_no_longer(kept, kept.size - again.size)
+  prove if stays_within(left.game.level, again, level.budget) {
+    played(level, again) is some(game) and stand_alike(left.game, game)
+  } by {
+    plays_alike(left.game.level, level, again)
+  }
+
+  Attempt.carry_over(level, left.to_text())
 }

@@ -77,3 +77,36 @@ pub proof fn wins_alike(one: Level, other: Level, moves: [Move], length: Int) {
   ends_at_its_longest(one, moves, other.budget)
   plays_alike(one, other, moves)
 }
+
+spec fn length_of(moves: [Move]) -> Int {
+  last = moves.last() else return 0
+  earlier = length_of(moves[..moves.size - 1])
+  match last {
+    :crack(seams) => earlier + seams.size
+    :mend(_) => earlier - 1
+    :tide => earlier
+    :start_over => 0
+  }
+}
+
+spec fn longest(moves: [Move]) -> Int {
+  claim result >= length_of(moves) and result >= 0
+
+  if moves.is_empty() { 0 } else { max(length_of(moves), longest(moves[..moves.size - 1])) }
+}
+
+proof fn lengths_are_counted(level: Level, moves: [Move], budget: Int) {
+  require played(level, moves) is not none
+  claim played(level, moves) is some(game) and game.drawn.size == length_of(moves)
+  claim longest(moves) <= level.budget
+  claim stays_within(level, moves, budget) == (longest(moves) <= budget)
+
+  if moves.size > 0 { lengths_are_counted(level, moves[..moves.size - 1], budget) }
+}
+
+proof fn earlier_games_are_no_longer(moves: [Move], start: Size) {
+  require start <= moves.size and (start == 0 or moves[start - 1] == :start_over)
+  claim length_of(moves[start..]) == length_of(moves) and longest(moves[start..]) <= longest(moves)
+
+  if start < moves.size { earlier_games_are_no_longer(moves[..moves.size - 1], start) }
+}

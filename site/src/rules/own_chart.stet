@@ -84,7 +84,13 @@ pub fn OwnChart.keep_game(edit self, played: Design, game: Str) {
 }
 
 // Its kept game. This fails if the design can't be played.
-pub fn OwnChart.resume(self) -> Attempt { Attempt.carry_over(@design.level(), @game) }
+pub fn OwnChart.resume(self) -> Attempt {
+  claim if succeeds {
+    result.game.drawn.size <= result.game.level.budget == @design.budget
+  }
+
+  Attempt.carry_over(@design.level(), @game)
+}
 
 pub fn OwnChart.is_in_progress(self) -> Bool {
   not @game.is_empty() and (@resume().game.is_in_progress() catch _ { false })
