@@ -80,6 +80,12 @@ test "any win is borne out at the length that it used, and its hints win within 
 
   target = Win.of(attempt).target_on(design) else panic("it was won")
   expect target.par == attempt.game.drawn.size and length_by_hints(design, target) <= target.par
+
+  // It needs no more budget than that, whatever was mended on the way.
+  design.budget = target.par
+  expect Win.of(attempt).target_on(design) == Target { ..target, budget: target.par }
+  expect length_by_hints(design, target) <= target.par
+  expect Win.of(attempt).target_on(design.with_budget(target.par - 1)) is none
 }
 
 // Ice with old cracks, and a scattering of everything else, right out to the chart's edges.
