@@ -49,7 +49,7 @@ The list of levels ends with your own charts. "New chart" starts from a simple c
 
 **Changing the budget**
 
-- A new budget, higher or lower, carries over the par, Hint, link and stars, and the kept game with its cracks, tides and Undo. The crack left, and the line for two stars on later wins, follow the new budget. Stars that you've earned neither rise nor fall.
+- A new budget, higher or lower, carries over the par, Hint, link and stars, and the kept game with its cracks, tides and Undo. The crack left, and the line for two stars on later wins, follow the new budget. Stars that you've earned neither rise nor fall. If Undo brings back an old win, its card goes by the new line, but shows no more stars than the chart has.
 - It never changes the map, the breath or the tides. Undoing it puts back the budget, par, stars and game exactly as they were, even if another tab has played since.
 - A par can always be reached, so while the budget is below the best win, the chart has no par, Hint or link. It keeps that win and its stars, and the rest come back once the budget is high enough, or you win within it.
 - Your cracks never come to more than the budget, so a kept game with more than that opens fresh. It comes back if you raise the budget before you make a move.
@@ -79,12 +79,14 @@ These are proved, for any level and any play:
 
 These are proved, for any chart of your own:
 
-- **Any chart that a link opens can be won within its par,** by legal play, whatever was in the link. It has no stars and no game. A kept chart's par can always be reached too.
-- **A link's text gives back exactly the name, map, settings and best win that were sent.** A chart has that text just when a win is known.
+- **Any chart that a link opens can be won within its par,** by legal play, whatever was in the link. It has no stars and no game. A kept chart's par can always be reached too, within its budget.
+- **A link's text gives back exactly the name, map, settings and best win that were sent.** A chart has that text just when it has a par.
 - An old crack lies only in the ice or along its shore, and never through a ridge. Painting changes just its own cell, and removes only the cracks that can't lie there any more.
 - A chart with no sea, a misplaced pod or a repeated tide can't be played, and is given the first of those reasons. That the tides win it with no crack is only tested.
 - Counting a legal win makes par the lesser of the two, and counting yours earns stars against that par. Neither takes a star away. Turning your finished game into a win is only tested.
-- A change to the map or the settings drops the par, the stars and the game, and taking it back restores all three. A win or a game on any other map or settings changes nothing.
+- A change to the map, the breath or the tides drops the par, the stars and the game, and taking it back restores all three. A win or a game on any other map or settings, even just another budget, changes nothing.
+- **A change of budget changes nothing else in the chart:** not its map, breath, tides, stars, best win or kept game. It has that win's par whenever the budget is at least that much. **Taking the change back restores the chart exactly.** That the editor's field and its Undo make just those two calls is only tested.
+- A game that isn't won carries over to a new budget with the same cracks, ice, pod and turn, and at least its last 100 moves, if none of its steps had more crack than that. Whatever was kept, a chart's game never has more crack than its budget.
 - A chart comes back from its saved text exactly as it was.
 
 The page deletes a chart only after a yes, which is proved too. Otherwise the proofs stop at the files in site/src/rules, and cover the calls that return. That none of those panics or runs forever is only tested. So is putting each game's or chart's text in the browser or in the address, and fetching the right one back.
@@ -94,8 +96,9 @@ That the tide changes direction each turn, and that the pod starts in open water
 These are only tested:
 
 - Reading a level from its map. Every level can be won at par, and none wins itself. Par is the best that two separate random searches found, so it may be possible to beat it.
-- **Nothing done to one chart changes another, or a level.** Each has a key of its own in the browser. That's tried with equal names, two tabs, deletion, and spoiled or full storage.
-- Following Hint on a chart wins within par. That's tried on careless wins of every level's copy, and of jumbled charts.
+- **Nothing done to one chart changes another, or a level.** Each has a key of its own in the browser. That's tried with equal names, two tabs, a new budget, deletion, and spoiled or full storage.
+- Following Hint on a chart wins within par. That's tried on careless wins of every level's copy, with a budget of 99 and with just their own length, and of jumbled charts.
+- A game that fits a new budget carries over even if an earlier step didn't, with each step of Undo since then. That's tried on random games on every level's copy.
 - A link's length. The longest chart's text is under 1,400 characters, which leaves 600 for the page's address. A link that's cut short, or has one wrong character, never opens a different chart.
 - The editor: which cells and seams a stroke means, what makes one step of Undo, that a copy has its level's map, and that it looks as it does in play. With the widest name and six tides, the chart, the brushes, Undo and Play fit the three phone sizes below, and so does play.
 - The rest of the forecast: the amber slabs, their crosses and the violet ice. They're checked on every turn of random games, or for the violet ice the last. The number of slabs is checked on a few examples.
@@ -104,7 +107,7 @@ These are only tested:
 - Which seams a drag or a tap means. A tap may slip a little, and a drag cracks nothing far from the pointer's path, even if it leaves the chart. A double click on a dialog or a card cracks nothing beneath it.
 - That every legal move is accepted and kept. Sessions at the page, with Undo, Start over, reloads and visits to other levels, are compared with a plain list of games for each level. Two tabs, spoiled or full storage, stars through a reload and "In progress" are tried on examples. After each event of any page test, the turn on show is checked against the game.
 - The animation. On random games and every level's plan, the middle of each whale passes through the whole route in order, keeps off land and shoals, is never under more ice in a row than the calf's breath, and rests in open water. In each frame, the empty bubbles number the ice cells that the calf has entered since it had air. That's all tried at 20 frames a second or more, and the bubbles on level 1 down to 4. On random games, slabs slide straight off the chart, over nothing that stays, before the pod sets out.
-- What the page shows. Page tests draw with a mouse, fingers and keys, and read back the figures and sample the canvas. The chart fits the window, with room to scroll by, at 24 sizes.
+- What the page shows. Page tests draw with a mouse, fingers and keys, and read back the figures and the advice, and sample the canvas. At three sizes, no "Copy" in the list covers a picture, a name or stars. The chart fits the window, with room to scroll by, at 24 sizes.
 - The layout. At 35 sizes, neither the hint nor an ending covers the chart, and an ending's buttons are in view, unless the window is both under 568 pixels wide and under 375 tall. At 667 by 375, 844 by 390 and 390 by 800, every level shows the chart, at least 340 pixels wide, with the hint, the tides, the crack left, the breath, the advice and the buttons, without scrolling.
 
 The whales' shapes and the thumbnails were only checked by eye. After Undo, the whales go straight back to their pool, by no route. The sounds run in the tests, but nobody has listened to them.
@@ -122,7 +125,7 @@ The whales' shapes and the thumbnails were only checked by eye. After Undo, the 
 
 | In site/src | What it has |
 |-|-|
-| rules/ | The game, with no vars or views. drift.stet, route.stet, game.stet, forecast.stet and attempt.stet have the main claims, design.stet, win.stet, own_chart.stet and link.stet have those on your own charts, route_proof.stet has what the route's proof needs, and levels.stet has the maps |
+| rules/ | The game, with no vars or views. drift.stet, route.stet, game.stet, forecast.stet and attempt.stet have the main claims, design.stet, win.stet, own_chart.stet and link.stet have those on your own charts, route_proof.stet and budget_proof.stet have what the proofs of the route and of a new budget need, and levels.stet has the maps |
 | play.stet, editing.stet, travel.stet | The state of the game and of the editor, and going between them |
 | saved.stet, shelf.stet | What the browser keeps of the levels, and of your charts |
 | sharing.stet | Copying a link, and opening one |
