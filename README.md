@@ -79,21 +79,27 @@ These are proved, for any level and any play:
 
 These are proved, for any chart of your own:
 
-- **Any chart that a link opens can be won within its par,** by legal play, whatever was in the link. It has no stars and no game. A kept chart's par can always be reached too, within its budget.
-- **A link's text gives back exactly the name, map, settings and best win that were sent.** A chart has that text just when it has a par.
-- An old crack lies only in the ice or along its shore, and never through a ridge. Painting changes just its own cell, and removes only the cracks that can't lie there any more.
-- A chart with no sea, a misplaced pod or a repeated tide can't be played, and is given the first of those reasons. That the tides win it with no crack is only tested.
-- Counting a legal win makes par the lesser of the two, and counting yours earns stars against that par. Neither takes a star away. Turning your finished game into a win is only tested.
-- A change to the map, the breath or the tides drops the par, the stars and the game, and taking it back restores all three. A win or a game on any other map or settings, even just another budget, changes nothing.
-- **A change of budget changes nothing else in the chart:** not its map, breath, tides, stars, best win or kept game. It has that win's par whenever the budget is at least that much. **Taking the change back restores the chart exactly.** That the editor's field and its Undo make just those two calls is only tested.
-- A game that isn't won carries over to a new budget with the same cracks, ice, pod and turn, and at least its last 100 moves, if none of its steps had more crack than that. Whatever was kept, a chart's game never has more crack than its budget.
+- **Any chart that a link opens can be won within its par,** by legal play, whatever was in the link. A link brings no stars and no game. A kept chart's par can always be reached too, within its budget.
+- **A link gives back exactly the name, map, settings and best win that were sent.** A chart has a link just when it has a par.
+- An old crack lies only in the ice or along its shore, and never through a ridge. Painting a cell changes no other cell, and removes only the old cracks that can't lie there any more.
+- A chart with no sea, a misplaced pod or a repeated tide can't be played, and is given the first of those reasons. That any other chart can be played, unless the tides win it with no crack, is only tested.
+- Once a win is accepted, par is its length or the old par, whichever is less. A win of yours earns stars against that par, and no win takes a star away. That every real win is accepted, at the length that it used, is only tested.
+- A change to the map, the breath or the tides drops the par, the stars and the game. A win or a game on any other map or settings, even just another budget, changes nothing.
+- **If only the budget changes, the chart keeps its stars, its best win and its kept game.** It has that win's par whenever the budget is at least that much.
+- **Taking back a change to the map, breath, tides or budget restores the chart exactly,** with its par, stars and game.
+- A game that isn't won carries over to a new budget, if none of its steps of Undo had more crack than that budget. It has the same cracks, ice, pod and turn, and at least its last 100 moves. Whatever was kept, a chart's game never has more crack than its budget.
 - A chart comes back from its saved text exactly as it was.
 
-The page deletes a chart only after a yes, which is proved too. Otherwise the proofs stop at the files in site/src/rules, and cover the calls that return. That none of those panics or runs forever is only tested. So is putting each game's or chart's text in the browser or in the address, and fetching the right one back.
+It's also proved that the page asks, and gets a yes, before it deletes a chart. Otherwise the proofs stop at the files in site/src/rules, and cover the calls that return. So in all of the rules above, these parts are only tested:
+
+- That no rule panics or runs forever.
+- That each control makes just the change that it should. So **that the Budget field leaves the map, the breath and the tides alone is only tested.**
+- That the editor's Undo remembers each change, and takes back the right one.
+- That each game and chart is put in the browser or in a link, and that the right one is opened or deleted.
 
 That the tide changes direction each turn, and that the pod starts in open water, are checked at run time whenever a level is built.
 
-These are only tested:
+These are only tested too:
 
 - Reading a level from its map. Every level can be won at par, and none wins itself. Par is the best that two separate random searches found, so it may be possible to beat it.
 - **Nothing done to one chart changes another, or a level.** Each has a key of its own in the browser. That's tried with equal names, two tabs, a new budget, deletion, and spoiled or full storage.
