@@ -131,6 +131,20 @@ pub fn play_again(tab: BrowserTab) {
   wait(600ms)
 }
 
+// Leaves a copy of the first level in play, with par 3, three stars and a game with 7 of 8.
+pub fn play_won_copy(tab: BrowserTab) {
+  play_copy(tab)
+  win(tab, first_notch)
+  play_again(tab)
+  draw(tab, [(5, 6), (6, 6)])
+}
+
+pub fn edit_won_copy(tab: BrowserTab) {
+  play_won_copy(tab)
+  tab.click("Edit")
+  wait(600ms)
+}
+
 // The crack that's left, and the par.
 pub fn standing(tab: BrowserTab) -> Text { text_of(tab, "#crack-left, #par") }
 
