@@ -1,7 +1,8 @@
 // Which ways out of the editor and back keep its Undo.
 import test_tabs { css }
 import ./player {
-  choose, choose_chart, edit_won_copy, open_still, paint, standing, stars_in, text_of,
+  all_that_is_kept, choose, choose_chart, edit_copy, edit_won_copy, open_still, own_chart, paint,
+  standing, stars_in, text_of,
 }
 
 with test_tabs
@@ -23,4 +24,42 @@ test "the edited chart's Edit just goes back, and so does its tile while it can'
   expect tab.is_disabled("Undo")
   tab.click("Play")
   expect standing(tab) == "7 of 8|Use 3 for three stars, 5 for two"
+}
+
+// The buttons are read from the list, so that one that's added later is tried too.
+test "whatever is pressed in the list, Undo is whole if the editor stays, and over if it doesn't" {
+  set_time_limit(5m)
+  can_be_played = each(true, false)
+  tab = open_still()
+  tab.resize(390, 800)
+  edit_copy(tab)
+  if not can_be_played { tab.type("Tide 2", "north") }
+  edit_copy(tab, level: 2)
+  choose(tab, "Edit First Breath")
+  tab.click("Levels")
+  var buttons: List<Text> = []
+  for part in [".atlas > header", ".levels li:first-child", own_chart(1), own_chart(2)] {
+    for label in tab.texts(css("{part} button")) { buttons.push(css("{part} button", text: label)) }
+  }
+
+  tab.press("escape")
+  var stays = 0
+  for button in buttons {
+    (before, last_opened) = (all_that_is_kept(tab), tab.stored(:local, "progress"))
+    tab.type("Breath", if tab.value("Breath") == "1" { "2" } else { "1" })
+    tab.type("Budget", if tab.value("Budget") == "5" { "6" } else { "5" })
+    choose(tab, button)
+    while tab.count(css("dialog")) > 0 { tab.press("escape") }
+    if text_of(tab, ".eyebrow") == "Editing" and tab.stored(:local, "progress") == last_opened {
+      stays += 1
+      while tab.is_enabled("Undo") { tab.click("Undo") }
+      expect (button, all_that_is_kept(tab)) == (button, before)
+    } else {
+      choose(tab, css("{own_chart(1)} button", text: "Edit"))
+      expect tab.is_disabled("Undo")
+    }
+  }
+
+  // Those are Close, its Edit, two Deletes that were called off, and perhaps its tile.
+  expect stays == if can_be_played { 4 } else { 5 }
 }
