@@ -38,7 +38,7 @@ The list of levels ends with your own charts. "New chart" starts from a simple c
 - Choose a brush, and drag or tap to paint land, shoal, sea, open water, ice or ridge, to place the pod, or to draw or erase old cracks. With the keyboard, 1 to 9 choose a brush, the arrows move a cursor and use the brush while Shift is held, and Space paints one cell.
 - An old crack can lie only where a player could crack. Painting that ends this removes it.
 - A chart has a name of 1 to 30 characters, a breath of 1 to 5, a budget of 1 to 99, and one to six tides. A name or a budget outside those limits isn't taken. Characters are Unicode code points, so a flag counts as two.
-- Each stroke or changed setting is kept at once, and is one step of Undo until you leave the editor, or another tab edits the chart.
+- Each stroke or changed setting is kept at once, and is one step of Undo until you leave the editor, or another tab edits the chart. You leave by Play, a playable chart's tile, another level or chart, or a reload. The chart's own "Edit" in the list just goes back to it, with every step, and so does its tile while it can't be played.
 - A chart can be played once it has some sea, the pod starts in open water short of the sea, the tide changes each turn, and the tides don't win it with no crack. Until then, the editor says which of those is the first to mend, and the chart opens in the editor. Otherwise a reload opens it in play.
 
 **Par**
@@ -94,7 +94,7 @@ It's also proved that the page asks, and gets a yes, before it deletes a chart. 
 
 - That no rule panics or runs forever.
 - That each control makes just the change that it should. So **that the Budget field leaves the map, the breath and the tides alone is only tested.**
-- That the editor's Undo remembers each change, and takes back the right one.
+- That the editor's Undo remembers each change, and takes back the right one. That it lasts for just as long as the chart stays in the editor is tried with each kind of button in the list.
 - That each game and chart is put in the browser or in a link, and that the right one is opened or deleted.
 
 That the tide changes direction each turn, and that the pod starts in open water, are checked at run time whenever a level is built.

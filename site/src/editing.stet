@@ -41,8 +41,9 @@ fn unfinished_chart() -> Text? {
   if shelf.get(id)?.design.problem() is none { none } else { id }
 }
 
+// Opening the chart that's already here isn't leaving, so it keeps each step of Undo.
 pub fn open(id: Str) {
-  close()
+  if id == @opened { settle() } else { close() }
   @opened = id
   saved.record_chart_visit(id)
 }
@@ -84,7 +85,7 @@ pub fn undo_last() {
 }
 
 // Brings whatever is under way to an end, before something else starts.
-fn settle() {
+pub fn settle() {
   end_typing()
   if @drag.take() is some(drag) { make(chart => chart.redraw(drag.sweep.design)) }
 }

@@ -26,11 +26,12 @@ pub fn open_level(index: Int) {
 
 // One that can't be played opens in the editor.
 pub fn open_chart(id: Str) {
-  _ = shelf.fetch(id)
-  if id == @chart_in_play { return }
-  editing.close()
+  editing.settle()
   chart = shelf.fetch(id) else return
-  if chart.design.problem() is none { play.open_chart(id, chart) } else { edit_chart(id) }
+  if id == @chart_in_play { return }
+  if chart.design.problem() is not none { return edit_chart(id) }
+  editing.close()
+  play.open_chart(id, chart)
 }
 
 pub fn edit_chart(id: Str) {
