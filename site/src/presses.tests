@@ -1,6 +1,9 @@
 // Double presses, whose second half may land on a chart that wasn't there for the first.
 import test_tabs { BrowserTab, css, open_blank_tab, wait }
-import ./player { chart, edit_won_copy, pixels, play_won_copy, stars_in, text_of }
+import ./player {
+  all_that_is_kept, chart, draw, edit_copy, edit_won_copy, first_notch, pixels, play_won_copy,
+  stars_in, text_of,
+}
 
 with test_tabs
 
@@ -21,17 +24,24 @@ fn middle_of(tab: BrowserTab, target: Str) -> Spot {
   Spot { x: box.x + box.width / 2.0, y: box.y + box.height / 2.0 }
 }
 
-// Touches whatever is there.
-fn touch(tab: BrowserTab, spot: Spot) {
+// Presses whatever is there.
+fn press(tab: BrowserTab, spot: Spot, is_mouse: Bool = false) {
   page = tab.bounding_box(css("html"))
-  tab.finger_down(css("html"), spot.x - page.x, spot.y - page.y)
-  tab.finger_up()
+  (x, y) = (spot.x - page.x, spot.y - page.y)
+  if is_mouse {
+    tab.point_at(css("html"), x, y)
+    tab.pointer_down()
+    tab.pointer_up()
+  } else {
+    tab.finger_down(css("html"), x, y)
+    tab.finger_up()
+  }
 }
 
-fn touch_twice(tab: BrowserTab, spot: Spot) {
-  touch(tab, spot)
+fn tap_twice(tab: BrowserTab, spot: Spot) {
+  press(tab, spot)
   wait(200ms)
-  touch(tab, spot)
+  press(tab, spot)
   wait(600ms)
 }
 
@@ -52,7 +62,7 @@ test "a double tap on Edit, at the foot of a short phone's page, paints nothing"
   for (width, height) in [(375, 553), (360, 560), (320, 568)] {
     tab.resize(width, height)
     scroll_to(tab, 1000.0)
-    touch_twice(tab, middle_of(tab, "Edit"))
+    tap_twice(tab, middle_of(tab, "Edit"))
     expect_unedited(tab)
 
     tab.tap("Land")
@@ -72,8 +82,87 @@ test "nor does a double tap on a refused link's OK" {
     tab.resize(width, height)
     tab.visit("/#chart=xx")
     scroll_to(tab, 100.0)
-    touch_twice(tab, middle_of(tab, "OK"))
+    tap_twice(tab, middle_of(tab, "OK"))
     expect tab.count("OK") == 0
     expect_unedited(tab)
   }
+}
+
+type Screen = game | card | editor
+
+// Each screen has a message on show as well.
+fn show(tab: BrowserTab, screen: Screen, kept: [(Text, Text?)], depth: F64) {
+  for (key, text) in kept { tab.store(:local, key, text) }
+  tab.reload()
+  match screen {
+    :game => {}
+    :card => tab.press("t")
+    :editor => tab.click("Edit")
+  }
+
+  tab.visit("/#chart=xx")
+  scroll_to(tab, depth)
+}
+
+// The middle of the message, and of each button that's in view and isn't meant to count twice.
+fn spots_to_press(tab: BrowserTab, height: Int) -> List<(Text, Spot)> {
+  targets = css(".toasts [data-kind], button:not(.tide-fields *, .brushes * + *, :disabled)")
+  var spots: List<(Text, Spot)> = []
+  labels = tab.texts(targets)
+  for i, box in tab.bounding_boxes(targets) {
+    (label, spot) = (labels[i], Spot { x: box.x + box.width / 2.0, y: box.y + box.height / 2.0 })
+    counts_twice = label == "Undo" or label.starts_with("Let the tide run")
+    if 4.0 < spot.y < F64(height - 4) and not counts_twice { spots.push((label, spot)) }
+  }
+
+  spots
+}
+
+// The buttons are read from the page, so that one that's added later is tried too.
+test "the second half of a double press changes nothing that's kept, whatever the first was on" {
+  set_time_limit(10m)
+  (width, height, depth, is_mouse) = each((375, 553, 1000.0, false), (520, 480, 100.0, true))
+  tab = open_phone()
+  play_won_copy(tab)
+  draw(tab, first_notch)
+  kept = all_that_is_kept(tab)
+  tab.resize(width, height)
+  var let_through: List<Text> = []
+  for screen in Screen.all {
+    show(tab, screen, kept, depth)
+    spots = spots_to_press(tab, height)
+    expect spots.size >= 4
+    for (label, spot) in spots {
+      show(tab, screen, kept, depth)
+      press(tab, spot, is_mouse: is_mouse)
+      after_one = all_that_is_kept(tab)
+      wait(200ms)
+      press(tab, Spot { x: spot.x + 2.0, y: spot.y - 2.0 }, is_mouse: is_mouse)
+      if all_that_is_kept(tab) != after_one { let_through.push("{screen.name}: {label}") }
+    }
+  }
+
+  expect let_through == []
+}
+
+test "a quick tap counts if it's on a chart that was there already, even just beside the last" {
+  set_time_limit(2m)
+  tab = open_phone()
+  tab.resize(390, 664)
+  edit_copy(tab)
+  (board, brush) = (tab.bounding_box(css(chart)), tab.bounding_box("Shoal"))
+  x = middle_of(tab, "Shoal").x + 10.0
+  foot = board.y + board.height
+  expect brush.y + 2.0 - (foot - 2.0) < 20.0
+  for y in [brush.y + 2.0, foot - 2.0, foot - 2.0 - pixels(tab, 0.95)] {
+    press(tab, Spot { x, y })
+    wait(200ms)
+  }
+
+  for _ in 0..2 {
+    expect tab.is_enabled("Undo")
+    tab.click("Undo")
+  }
+
+  expect tab.is_disabled("Undo")
 }
