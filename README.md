@@ -17,6 +17,8 @@ It's written in Stet, whose pages are experimental. It has only been tried in Ch
 
 Undo goes back through your moves on the level, and Hint shows a way through. The browser keeps your stars, your charts, which level or chart is open, and the game on each.
 
+If you double click or double tap a button or a message, the second press never paints, cracks or mends a chart that has come to be beneath it. A quick press elsewhere on the chart counts, and so do two quick taps on the chart itself.
+
 The game can't be played with a screen reader, which gets the figures and the advice, but nothing about the chart or the cursor.
 
 ## Kept games
@@ -110,7 +112,8 @@ These are only tested too:
 - The rest of the forecast: the amber slabs, their crosses and the violet ice. They're checked on every turn of random games, or for the violet ice the last. The number of slabs is checked on a few examples.
 - Following the hints wins, from wherever one is given. If your cracks already win, the hint is just to let the tide run.
 - That a crack can be mended while its ice is still there, the line between one star and two, and saving.
-- Which seams a drag or a tap means. A tap may slip a little, and a drag cracks nothing far from the pointer's path, even if it leaves the chart. A double click on a dialog or a card cracks nothing beneath it.
+- Which seams a drag or a tap means. A tap may slip a little, and a drag cracks nothing far from the pointer's path, even if it leaves the chart.
+- That the second half of a double press changes nothing. That's tried on a message and the buttons in view, in play, on a win's card and in the editor, on two scrolled pages, and on examples in the dialogs.
 - That every legal move is accepted and kept. Sessions at the page, with Undo, Start over, reloads and visits to other levels, are compared with a plain list of games for each level. Two tabs, spoiled or full storage, stars through a reload and "In progress" are tried on examples. After each event of any page test, the turn on show is checked against the game.
 - The animation. On random games and every level's plan, the middle of each whale passes through the whole route in order, keeps off land and shoals, is never under more ice in a row than the calf's breath, and rests in open water. In each frame, the empty bubbles number the ice cells that the calf has entered since it had air. That's all tried at 20 frames a second or more, and the bubbles on level 1 down to 4. On random games, slabs slide straight off the chart, over nothing that stays, before the pod sets out.
 - What the page shows. Page tests draw with a mouse, fingers and keys, and read back the figures and the advice, and sample the canvas. At three sizes, no "Copy" in the list covers a picture, a name or stars. The chart fits the window, with room to scroll by, at 24 sizes.
@@ -135,7 +138,7 @@ The whales' shapes and the thumbnails were only checked by eye. After Undo, the 
 | play.stet, editing.stet, travel.stet | The state of the game and of the editor, and going between them |
 | saved.stet, shelf.stet | What the browser keeps of the levels, and of your charts |
 | sharing.stet | Copying a link, and opening one |
-| pointing.stet, brushes.stet | Which seams or cells a press of the pointer means |
+| presses.stet, pointing.stet, brushes.stet | Whether a press of the pointer is meant for the chart, and which seams or cells it means |
 | art/ | Painting, which scene.stet puts together |
 | The rest | The views, the timing of a turn, and the sound |
 

@@ -13,6 +13,7 @@ import ./ending { Ending }
 import ./help { Help }
 import ./panel { Controls, Figures, Status }
 import ./play
+import ./presses
 import ./rules/levels { levels }
 import ./saved
 import ./sharing { BrowserCopier, Copier, UncopiedLink }
@@ -48,7 +49,11 @@ fn run(action: Action) {
 }
 
 view Page() {
-  <div class="page" on.keydown={if @listener.press(event, @keys) is some(chosen) { run(chosen) }}>
+  <div
+    class="page"
+    on.mount={presses.listen()}
+    on.keydown={if @listener.press(event, @keys) is some(chosen) { run(chosen) }}
+  >
     <header>
       <h1>"Open Water " <span>"for Belugas"</span></h1>
       <button class="ghost" on.click={@popup = :atlas}><Icon name={icons.map}/>"Levels"</button>

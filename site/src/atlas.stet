@@ -3,7 +3,6 @@ import browser
 import icons { Icon }
 import widgets/dialog { Dialog }
 import ./art/scene { paint_thumbnail }
-import ./board { note_press_on_cover }
 import ./editing
 import ./play
 import ./rules/chart { Chart }
@@ -22,12 +21,7 @@ pub view Atlas(on.close) {
     on.close()
   }
 
-  <Dialog
-    class="atlas"
-    aria-label="Levels"
-    on.close={on.close()}
-    on.pointerdown={note_press_on_cover(event)}
-  >
+  <Dialog class="atlas" aria-label="Levels" on.close={on.close()}>
     <header>
       <h2>"Levels"</h2>
       <p id="total-stars">"{saved.progress.total_stars()} of {levels.size * 3} stars"</p>

@@ -3,32 +3,11 @@ import browser
 import ./art/point { Point }
 import ./art/scene { Painter, Scene }
 import ./play
+import ./presses
 import ./rules/grid { Tide, columns, rows }
 import ./rules/hint { Hint }
 
 const widest_canvas = 2048
-
-// Two presses that are this close are the halves of a double click.
-const double_click_ms = 500.0
-const double_click_pixels = 24.0
-
-data Press { place: Point, time_stamp: F64 }
-
-// A dialog or a card may go at the first of those presses, and leave the chart in its place. The
-// second was meant for it too, and mustn't crack the ice. So each tells of its presses here.
-var press_on_cover: Press? = none
-
-pub fn note_press_on_cover(event: PointerEvent) {
-  @press_on_cover = Press { place: place_in_window(event), time_stamp: event.time_stamp }
-}
-
-pub fn is_second_click(event: PointerEvent) -> Bool {
-  first = @press_on_cover else return false
-  event.time_stamp - first.time_stamp < double_click_ms
-    and (place_in_window(event) - first.place).length() < double_click_pixels
-}
-
-fn place_in_window(event: PointerEvent) -> Point { Point { x: event.client_x, y: event.client_y } }
 
 pub view Board() {
   <canvas
@@ -49,7 +28,7 @@ pub view Board() {
 }
 
 fn press_pointer(event: PointerEvent) {
-  if event.button == 0 and not is_second_click(event) { play.press(event.id, place_of(event)) }
+  if presses.is_for_chart(event) { play.press(event.id, place_of(event)) }
 }
 
 pub table arrow(key: Str) -> Tide? {

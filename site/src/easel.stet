@@ -1,10 +1,11 @@
 // The editor's canvas, with its pointer and its frames.
 import browser
 import ./art/scene { Draft, Painter }
-import ./board { arrow, frame_seconds, is_second_click, pixel_width, place_of }
+import ./board { arrow, frame_seconds, pixel_width, place_of }
 import ./editing
 import ./play
 import ./pointing { cell_under, nearest_corner }
+import ./presses
 import ./rules/design { Design }
 import ./rules/forecast { Forecast }
 import ./rules/game { Game }
@@ -61,7 +62,7 @@ pub view Easel(design: Design) {
 }
 
 fn press_pointer(event: PointerEvent) {
-  if event.button == 0 and not is_second_click(event) { editing.press(event.id, place_of(event)) }
+  if presses.is_for_chart(event) { editing.press(event.id, place_of(event)) }
 }
 
 fn press_key(event: KeyEvent) {

@@ -1,5 +1,4 @@
 // The card that heads the panel when a game is over.
-import ./board { note_press_on_cover }
 import ./play
 import ./rules/game { Game }
 import ./rules/levels { levels }
@@ -25,11 +24,7 @@ pub view Ending(game: Game, on.browse) {
 view Escaped(target: Target?, budget: Int, used: Int, on.browse) {
   live rescued = levels.count(other => saved.progress.stars(other) > 0)
 
-  <section
-    class="ending"
-    aria-labelledby="ending-title"
-    on.pointerdown={note_press_on_cover(event)}
-  >
+  <section class="ending" aria-labelledby="ending-title">
     // Undo can bring back an old win, which gains no star from a budget that's higher now.
     if target is some(known) {
       <Stars count={play.earned_stars else min(known.stars(used), play.own_chart?.stars else 3)}/>
@@ -67,11 +62,7 @@ fn verdict(target: Target, used: Int) -> Text {
 }
 
 view FrozenIn() {
-  <section
-    class="ending"
-    aria-labelledby="ending-title"
-    on.pointerdown={note_press_on_cover(event)}
-  >
+  <section class="ending" aria-labelledby="ending-title">
     <h2 id="ending-title">"The freeze has set in"</h2>
     <p>"The pod has air, but no way out. They're counting on you to try again."</p>
     <footer>

@@ -1,16 +1,10 @@
 import icons { Icon }
 import widgets/dialog { Dialog }
 import widgets/shortcuts
-import ./board { note_press_on_cover }
 import ./commands { commands }
 
 pub view Help(on.close) {
-  <Dialog
-    class="help"
-    aria-label="How to play"
-    on.close={on.close()}
-    on.pointerdown={note_press_on_cover(event)}
-  >
+  <Dialog class="help" aria-label="How to play" on.close={on.close()}>
     <header>
       <h2>"How to play"</h2>
       <button class="ghost icon" aria-label="Close" on.click={on.close()}>

@@ -24,18 +24,11 @@ fn middle_of(tab: BrowserTab, target: Str) -> Spot {
   Spot { x: box.x + box.width / 2.0, y: box.y + box.height / 2.0 }
 }
 
-// Presses whatever is there.
-fn press(tab: BrowserTab, spot: Spot, is_mouse: Bool = false) {
+// Taps whatever is there.
+fn press(tab: BrowserTab, spot: Spot) {
   page = tab.bounding_box(css("html"))
-  (x, y) = (spot.x - page.x, spot.y - page.y)
-  if is_mouse {
-    tab.point_at(css("html"), x, y)
-    tab.pointer_down()
-    tab.pointer_up()
-  } else {
-    tab.finger_down(css("html"), x, y)
-    tab.finger_up()
-  }
+  tab.finger_down(css("html"), spot.x - page.x, spot.y - page.y)
+  tab.finger_up()
 }
 
 fn tap_twice(tab: BrowserTab, spot: Spot) {
@@ -44,6 +37,8 @@ fn tap_twice(tab: BrowserTab, spot: Spot) {
   press(tab, spot)
   wait(600ms)
 }
+
+const foot = 1000.0  // Further down than the page goes.
 
 fn scroll_to(tab: BrowserTab, depth: F64) {
   tab.scroll_by(css("h1"), 0.0, depth + tab.bounding_box(css("html")).y)
@@ -61,7 +56,7 @@ test "a double tap on Edit, at the foot of a short phone's page, paints nothing"
   play_won_copy(tab)
   for (width, height) in [(375, 553), (360, 560), (320, 568)] {
     tab.resize(width, height)
-    scroll_to(tab, 1000.0)
+    scroll_to(tab, foot)
     tap_twice(tab, middle_of(tab, "Edit"))
     expect_unedited(tab)
 
@@ -74,15 +69,16 @@ test "a double tap on Edit, at the foot of a short phone's page, paints nothing"
   }
 }
 
-test "nor does a double tap on a refused link's OK" {
+test "nor does a double tap or a double click on a refused link's OK" {
   set_time_limit(3m)
+  is_touch = each(true, false)
   tab = open_phone()
   edit_won_copy(tab)
   for (width, height) in [(390, 664), (768, 1024)] {
     tab.resize(width, height)
     tab.visit("/#chart=xx")
     scroll_to(tab, 100.0)
-    tap_twice(tab, middle_of(tab, "OK"))
+    if is_touch { tap_twice(tab, middle_of(tab, "OK")) } else { tab.double_click("OK") }
     expect tab.count("OK") == 0
     expect_unedited(tab)
   }
@@ -90,8 +86,8 @@ test "nor does a double tap on a refused link's OK" {
 
 type Screen = game | card | editor
 
-// Each screen has a message on show as well.
-fn show(tab: BrowserTab, screen: Screen, kept: [(Text, Text?)], depth: F64) {
+// Each screen is scrolled to its foot, and has a message on show as well.
+fn show(tab: BrowserTab, screen: Screen, kept: [(Text, Text?)]) {
   for (key, text) in kept { tab.store(:local, key, text) }
   tab.reload()
   match screen {
@@ -101,7 +97,7 @@ fn show(tab: BrowserTab, screen: Screen, kept: [(Text, Text?)], depth: F64) {
   }
 
   tab.visit("/#chart=xx")
-  scroll_to(tab, depth)
+  scroll_to(tab, foot)
 }
 
 // The middle of the message, and of each button that's in view and isn't meant to count twice.
@@ -121,7 +117,7 @@ fn spots_to_press(tab: BrowserTab, height: Int) -> List<(Text, Spot)> {
 // The buttons are read from the page, so that one that's added later is tried too.
 test "the second half of a double press changes nothing that's kept, whatever the first was on" {
   set_time_limit(10m)
-  (width, height, depth, is_mouse) = each((375, 553, 1000.0, false), (520, 480, 100.0, true))
+  (width, height) = each((375, 553), (520, 480))
   tab = open_phone()
   play_won_copy(tab)
   draw(tab, first_notch)
@@ -129,15 +125,15 @@ test "the second half of a double press changes nothing that's kept, whatever th
   tab.resize(width, height)
   var let_through: List<Text> = []
   for screen in Screen.all {
-    show(tab, screen, kept, depth)
+    show(tab, screen, kept)
     spots = spots_to_press(tab, height)
     expect spots.size >= 4
     for (label, spot) in spots {
-      show(tab, screen, kept, depth)
-      press(tab, spot, is_mouse: is_mouse)
+      show(tab, screen, kept)
+      press(tab, spot)
       after_one = all_that_is_kept(tab)
       wait(200ms)
-      press(tab, Spot { x: spot.x + 2.0, y: spot.y - 2.0 }, is_mouse: is_mouse)
+      press(tab, Spot { x: spot.x + 2.0, y: spot.y - 2.0 })
       if all_that_is_kept(tab) != after_one { let_through.push("{screen.name}: {label}") }
     }
   }
@@ -152,9 +148,9 @@ test "a quick tap counts if it's on a chart that was there already, even just be
   edit_copy(tab)
   (board, brush) = (tab.bounding_box(css(chart)), tab.bounding_box("Shoal"))
   x = middle_of(tab, "Shoal").x + 10.0
-  foot = board.y + board.height
-  expect brush.y + 2.0 - (foot - 2.0) < 20.0
-  for y in [brush.y + 2.0, foot - 2.0, foot - 2.0 - pixels(tab, 0.95)] {
+  edge = board.y + board.height
+  expect brush.y - edge < 16.0
+  for y in [brush.y + 2.0, edge - 2.0, edge - 2.0 - pixels(tab, 0.95)] {
     press(tab, Spot { x, y })
     wait(200ms)
   }

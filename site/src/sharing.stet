@@ -4,7 +4,6 @@ import icons { Icon }
 import router
 import widgets/dialog { Dialog }
 import widgets/toasts
-import ./board { note_press_on_cover }
 import ./play
 import ./rules/link { chart_in, link_text }
 import ./rules/own_chart { OwnChart }
@@ -78,12 +77,7 @@ fn keep(linked: OwnChart) -> Text {
 
 pub view UncopiedLink() {
   if @uncopied_link is some(link) {
-    <Dialog
-      class="uncopied"
-      aria-label="Your link"
-      on.close={@uncopied_link = none}
-      on.pointerdown={note_press_on_cover(event)}
-    >
+    <Dialog class="uncopied" aria-label="Your link" on.close={@uncopied_link = none}>
       <header>
         <h2>"Your link"</h2>
         <button class="ghost icon" aria-label="Close" on.click={@uncopied_link = none}>
