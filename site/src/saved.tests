@@ -218,3 +218,18 @@ test "when storage is full the player is told, and a game still outlasts a look 
   tab.reload()
   expect text_of(tab, "#crack-left") == "6 of 8"
 }
+
+test "stars that storage had no room for are saved by the next move" {
+  set_time_limit(2m)
+  tab = open_game()
+  tab.set_storage_full(true)
+  draw(tab, first_notch)
+  run_tide(tab)
+  expect tab.is_visible("The browser won't save, so a reload would lose moves.")
+  tab.set_storage_full(false)
+  tab.click("Play again")
+  expect tab.count(css(".warning")) == 0
+  tab.reload()
+  tab.click("Levels")
+  expect text_of(tab, "#total-stars") == "3 of 36 stars"
+}
