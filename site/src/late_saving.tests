@@ -1,0 +1,97 @@
+// What becomes of the stars, games and charts that the browser at first had no room for.
+import json
+import random
+import test_tabs { BrowserTab, css, wait }
+import ./player {
+  choose_chart, choose_level, draw, first_notch, listed_charts, open_still, text_of, win,
+}
+import ./rules/levels { levels }
+import ./rules/link { notch_link }
+import ./rules/own_chart { OwnChart }
+import ./rules/progress { Progress }
+
+with test_tabs
+
+const warning = "The browser won't save, so a reload would lose moves."
+
+fn warns(tab: BrowserTab) -> Bool { tab.count(css(".warning", text: warning)) > 0 }
+
+// Both have the first level's map as a chart, with par 3 and no stars.
+fn two_tabs() -> List<BrowserTab> {
+  tabs: List<BrowserTab> = [open_still(address: "/#chart={notch_link()}"), open_still()]
+  for tab in tabs { tab.resize(390, 800) }
+  tabs
+}
+
+type Place = level | chart | other_level | editor
+
+fn go_to(tab: BrowserTab, place: Place) {
+  match place {
+    :level => choose_level(tab, 1)
+    :other_level => choose_level(tab, 2)
+    :chart | :editor => choose_chart(tab, 1)
+  }
+
+  if place == :editor { tab.click("Edit") }
+  wait(600ms)
+}
+
+fn kept_stars(tab: BrowserTab, place: Place) -> Int {
+  if place == :level {
+    text = tab.stored(:local, "progress") else return 0
+    return json.decode<Progress>(text).stars(levels[0])
+  }
+
+  key = tab.stored_keys(:local).first_where(key => key.starts_with("chart/"))
+    else panic("it's kept")
+  (OwnChart.from_text(tab.stored(:local, key) else "") else panic("it can be read")).stars
+}
+
+fn win_stars(tab: BrowserTab, stars: Int) {
+  tab.press("r")
+  match stars {
+    1 => win(tab, [(6, 4), (6, 6), (8, 6), (8, 4)])
+    2 => win(tab, [(6, 4), (6, 5), (9, 5), (9, 4)])
+    else => win(tab, first_notch)
+  }
+}
+
+const starred: List<Place> = [:level, :chart]
+
+test "as storage fills and empties under two tabs, a tab that has no warning has no unsaved star" {
+  set_time_limit(10m)
+  var rng = random.new(each(0..4))
+  tabs = two_tabs()
+  var earned = [[0, 0], [0, 0]], kept = [0, 0]
+  for step in 0..15 {
+    (who, place) = (rng.below(2), Place.all[rng.below(6) % 4])
+
+    // The last two steps give each tab a move with room to save it.
+    (tab, is_full) = if step < 13 { (tabs[who], rng.chance(0.6)) } else { (tabs[step - 13], false) }
+    for either in tabs { either.set_storage_full(is_full) }
+    go_to(tab, place)
+    if starred.find(place) is some(i) and step < 13 and rng.chance(0.7) {
+      stars = 1 + rng.below(1 + step / 5)
+      win_stars(tab, stars)
+      earned[who][i] = max(earned[who][i], stars)
+    } else if place == :editor {
+      tab.type("Name", "{step}")
+    } else {
+      tab.press("r")
+      draw(tab, [(6, 6), (7, 6)])
+    }
+
+    expect is_full or not warns(tab)
+    for i, where_won in starred {
+      now = kept_stars(tab, where_won)
+      expect kept[i] <= now <= max(earned[0][i], earned[1][i])
+      kept[i] = now
+      for owner in 0..2 { expect warns(tabs[owner]) or now >= earned[owner][i] }
+    }
+  }
+
+  tabs[0].reload()
+  expect listed_charts(tabs[0])[0].ends_with("*".repeat(kept[1]))
+  tabs[0].click("Levels")
+  expect text_of(tabs[0], "#total-stars") == "{kept[0]} of 36 stars"
+}
