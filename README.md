@@ -6,6 +6,7 @@ It's written in Stet, whose pages are experimental. It has only been tried in Ch
 
     stet run --watch    # serves it at http://127.0.0.1:8080
     stet test           # the page tests need Chromium
+    stet test --scripts # also runs test/, which needs Python
     stet prove
     stet release        # writes the site to site/dist
 
@@ -29,7 +30,8 @@ The game can't be played with a screen reader, which gets the figures and the ad
 - The list of levels says "In progress" where a game isn't over, and has a crack of yours or a tide run.
 - A kept game that can't be read, or that legal play couldn't reach, is dropped. That costs no stars and no other level's game.
 - Each tab plays its own game. If two are on one level, the game of the one that moved last is kept, whole.
-- If the browser refuses to save, the page says so, and keeps the games until it's closed or reloaded.
+- If the browser refuses to save any stars, game or chart, the page keeps them until it's closed or reloaded, and warns for as long as any are unsaved, whatever is open. So if there's no warning, a reload loses no stars. Once there's room, the next move, edit or deletion saves them all.
+- Saving late never takes away a star that another tab has earned meanwhile, or replaces a game, a name or a budget that it has saved since. An unsaved edit of a chart's map, breath or tides is dropped, with any stars won on it, if another tab has since edited those too, or earned a star on the chart as it was.
 
 ## Your charts
 
@@ -75,7 +77,7 @@ These are proved, for any level and any play:
 - Only a tide moves the ice, the pod or the turn. Cracking and mending change just their own seam, a tide changes no crack, and none of them changes the level.
 - Your cracks never come to more than the level's budget, and never go through a ridge. Until the game is over or the budget is spent, any other whole seam in the ice can be cracked. A crack that has let ice go is never paid back.
 - The forecast's leaving ice and route, and whether it says that the pod escapes, are what the tide then does.
-- Recording a win never makes a level's best result worse, and changes no other level's. Less crack never earns fewer stars.
+- Recording a win never makes a level's best result worse, and changes no other level's. Less crack never earns fewer stars. Merging two tabs' wins makes none of their best results worse.
 - A game that isn't won, once written as text and resumed, is exactly the same game, with at least its last 100 moves. Undo takes back just the last move.
 - Whatever text is resumed, the game is one that legal moves reach from the level's start, and each of your cracks is between two neighboring cells.
 
@@ -91,6 +93,7 @@ These are proved, for any chart of your own:
 - **Taking back a change to the map, breath, tides or budget restores the chart exactly,** with its par, stars and game.
 - A game that isn't won carries over to a new budget, if none of its steps of Undo had more crack than that budget. It has the same cracks, ice, pod and turn, and at least its last 100 moves. Whatever was kept, a chart's game never has more crack than its budget.
 - A chart comes back from its saved text exactly as it was.
+- When an unsaved chart is merged with what another tab has saved since, a map that the other tab drew, or a star that it earned, stays. Otherwise this tab's map stays. Either way, that map has the most stars that either tab had on it.
 
 It's also proved that the page asks, and gets a yes, before it deletes a chart. Otherwise the proofs stop at the files in site/src/rules, and cover the calls that return. So in all of the rules above, these parts are only tested:
 
@@ -98,6 +101,7 @@ It's also proved that the page asks, and gets a yes, before it deletes a chart. 
 - That each control makes just the change that it should. So **that the Budget field leaves the map, the breath and the tides alone is only tested.**
 - That the editor's Undo remembers each change, and takes back the right one. That it lasts for just as long as the chart stays in the editor is tried with each kind of button in the list.
 - That each game and chart is put in the browser or in a link, and that the right one is opened or deleted.
+- **That no star is unsaved without a warning,** and that a late save is made, and merged with another tab's. That's tried on random sessions in two tabs, and in a browser whose storage is really full. Which game, name, budget and best win a late save keeps is tried on examples.
 
 That the tide changes direction each turn, and that the pod starts in open water, are checked at run time whenever a level is built.
 

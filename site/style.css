@@ -153,6 +153,7 @@ main:has(.ending) .story h2 + p { display: none }
 
 dialog > header { display: flex; align-items: center; gap: 1rem }
 dialog > header h2 { margin-inline-end: auto; font-size: 1.5rem }
+dialog > .unsaved { position: sticky; top: -1.5rem; z-index: 1; display: block; padding-block: 0.4rem; background: var(--popover) }
 .uncopied textarea { height: 7rem; field-sizing: fixed; word-break: break-all }
 
 /* A toast is over the page's header, where it hides neither the game's buttons nor its figures. */
@@ -209,6 +210,9 @@ dialog > header h2 { margin-inline-end: auto; font-size: 1.5rem }
   .hint { font-size: 0.8rem }
   .ending { gap: 0.3rem; padding: 0.6rem }
   .ending .stars, .ending h2 { font-size: 1.4rem }
+
+  /* The card pushes the buttons out of sight, but the warning that its stars are unsaved stays in view. */
+  main:has(.ending) .unsaved { position: fixed; inset: auto 0 0; padding: 0.15rem; background: var(--background); font-size: min(0.8rem, 3.6vw); line-height: 1.2; text-align: center; pointer-events: none }
 
   /* A chart's two extra buttons are icons beside the tide's, and five or six tides lose their arrows. */
   .controls { --icon-button: 3rem }

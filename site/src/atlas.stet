@@ -4,6 +4,7 @@ import icons { Icon }
 import widgets/dialog { Dialog }
 import ./art/scene { paint_thumbnail }
 import ./editing
+import ./panel { SaveWarning }
 import ./play
 import ./rules/chart { Chart }
 import ./rules/design { Design }
@@ -29,6 +30,7 @@ pub view Atlas(on.close) {
         <Icon name={icons.x}/>
       </button>
     </header>
+    <SaveWarning/>
     <ol class="levels">
       for index, level in levels key index {
         <li>

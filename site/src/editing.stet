@@ -65,11 +65,16 @@ fn catch_up() -> (Text, OwnChart)? {
   (id, kept)
 }
 
+fn keep(id: Str, change: fn(edit OwnChart)) {
+  shelf.change(id, change)
+  @last_seen = shelf.get(id)
+  saved.store_late()
+}
+
 // Keeps an edit as one step of Undo, or returns false if it changes nothing.
 fn make(change: fn(edit OwnChart)) -> ignorable Bool {
   (id, before) = catch_up() else return false
-  shelf.change(id, change)
-  @last_seen = shelf.get(id)
+  keep(id, change)
   if is_as_left(before) { return false }
   @history.record(before)
   true
@@ -80,8 +85,7 @@ pub fn undo_last() {
   (id, latest) = catch_up() else return
   var before = latest
   if not @history.undo(edit before) { return }
-  shelf.change(id, kept => kept.revert(before))
-  @last_seen = shelf.get(id)
+  keep(id, kept => kept.revert(before))
 }
 
 // Brings whatever is under way to an end, before something else starts.

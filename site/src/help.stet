@@ -2,6 +2,7 @@ import icons { Icon }
 import widgets/dialog { Dialog }
 import widgets/shortcuts
 import ./commands { commands }
+import ./panel { SaveWarning }
 
 pub view Help(on.close) {
   <Dialog class="help" aria-label="How to play" on.close={on.close()}>
@@ -11,6 +12,7 @@ pub view Help(on.close) {
         <Icon name={icons.x}/>
       </button>
     </header>
+    <SaveWarning/>
     <ol>
       <li>
         <b>"Crack the ice. "</b>

@@ -3,7 +3,8 @@ import json
 import random
 import test_tabs { BrowserTab, css, wait }
 import ./player {
-  choose_chart, choose_level, draw, first_notch, listed_charts, open_still, text_of, win,
+  choose_chart, choose_level, delete_chart, draw, first_notch, listed_charts, open_still, text_of,
+  win,
 }
 import ./rules/levels { levels }
 import ./rules/link { notch_link }
@@ -94,4 +95,69 @@ test "as storage fills and empties under two tabs, a tab that has no warning has
   expect listed_charts(tabs[0])[0].ends_with("*".repeat(kept[1]))
   tabs[0].click("Levels")
   expect text_of(tabs[0], "#total-stars") == "{kept[0]} of 36 stars"
+}
+
+test "stars that are saved late join those that another tab has earned, though this one missed it" {
+  set_time_limit(2m)
+  tab = open_still()
+  tab.set_storage_full(true)
+  win_stars(tab, 2)
+  tab.set_storage_full(false)
+  (theirs, total) = each((3, 6), (8, 5))
+  text = json.fill(`{"shortest":{"First Breath":?,"Turn of the Tide":11}}`, theirs)
+  tab.store(:local, "progress", text, is_heard: each(true, false))
+  tab.click("Undo")
+  expect tab.count(css("[role=alert]")) == 0
+  tab.reload()
+  tab.click("Levels")
+  expect text_of(tab, "#total-stars") == "{total} of 36 stars"
+}
+
+test "a move elsewhere saves a game late, unless another tab has moved on it since" {
+  set_time_limit(3m)
+  (place, is_overtaken) = (each(Place.level, Place.chart), each(false, true))
+  [tab, other] = two_tabs() else panic("there are two")
+  go_to(tab, place)
+  tab.set_storage_full(true)
+  draw(tab, [(5, 6), (6, 6)])
+  go_to(tab, :other_level)
+  expect warns(tab)
+  tab.set_storage_full(false)
+  if is_overtaken {
+    go_to(other, place)
+    draw(other, [(5, 7), (8, 7)])
+  }
+
+  draw(tab, [(6, 3), (6, 4)])
+  expect not warns(tab)
+  tab.reload()
+  go_to(tab, place)
+  expect text_of(tab, "#crack-left") == if is_overtaken { "5 of 8" } else { "7 of 8" }
+}
+
+test "on a phone, the warning is in view with a win's card, in the list and in the help" {
+  set_time_limit(2m)
+  tab = open_still(address: "/#chart={notch_link()}")
+  tab.set_storage_full(true)
+  win_stars(tab, 3)
+  for (width, height) in [(320, 568), (667, 375)] {
+    tab.resize(width, height)
+    for (key, part) in [("escape", "main"), ("l", "dialog"), ("?", "dialog")] {
+      tab.press(key)
+      box = tab.bounding_box(css("{part} .warning", text: warning))
+      expect 0.0 <= box.y and box.y + box.height <= F64(height)
+      tab.press("escape")
+    }
+  }
+}
+
+test "deleting a chart to make room saves the rest at once" {
+  set_time_limit(2m)
+  tab = open_still(address: "/#chart={notch_link()}")
+  go_to(tab, :level)
+  tab.set_storage_full(true)
+  win_stars(tab, 3)
+  tab.set_storage_full(false)
+  delete_chart(tab, 1)
+  expect not warns(tab) and kept_stars(tab, :level) == 3
 }

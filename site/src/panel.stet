@@ -120,9 +120,10 @@ pub view Controls() {
   </div>
 }
 
+// A dialog draws this too, since it dims the one beneath it.
 pub view SaveWarning() {
-  if saved.has_unstored_game or shelf.has_unstored_chart {
-    <small class="warning" role="alert">
+  if saved.has_unstored {
+    <small class="warning unsaved" role="alert">
       "The browser won't save, so a reload would lose moves."
     </small>
   }

@@ -181,6 +181,8 @@ fn show_and_keep() {
     :chart(id, opened) =>
       shelf.change(id, chart => chart.keep_game(opened.design, @attempt.to_text()))
   }
+
+  saved.store_late()
 }
 
 fn record_win() {

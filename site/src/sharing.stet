@@ -4,6 +4,7 @@ import icons { Icon }
 import router
 import widgets/dialog { Dialog }
 import widgets/toasts
+import ./panel { SaveWarning }
 import ./play
 import ./rules/link { chart_in, link_text }
 import ./rules/own_chart { OwnChart }
@@ -88,6 +89,7 @@ pub view UncopiedLink() {
         "The browser wouldn't copy it, so select it and copy it yourself."
         <textarea readonly autofocus value={link} on.mount={element.select()}></textarea>
       </label>
+      <SaveWarning/>
     </Dialog>
   }
 }

@@ -6,8 +6,8 @@ import ./rules/own_chart { OwnChart }
 
 const prefix = "chart/"
 
-// `seen` is the text that the browser had when this tab last looked. For as long as it still has
-// that, `chart` stands, even if it has changes that the browser wouldn't store.
+// `seen` is the text that the browser had when this tab last looked. `chart` is that, plus any
+// changes that the browser wouldn't store.
 data Slot { chart: OwnChart?, seen: Text?, is_unstored: Bool = false }
 
 var slots = Map.of(stored_ids(), id => (id, slot_of(stored_text(id))))
@@ -33,8 +33,19 @@ fn slot_of(seen: Text?) -> Slot {
 // The chart as it is now, even if this tab hasn't yet heard of another's change.
 pub fn fetch(id: Str) -> OwnChart? {
   text = stored_text(id)
-  if text != @slots.get(id)?.seen { @slots[id] = slot_of(text) }
+  if text != @slots.get(id)?.seen { @slots[id] = with_unstored_changes(id, slot_of(text)) }
   get(id)
+}
+
+fn with_unstored_changes(id: Str, latest: Slot) -> Slot {
+  if @slots.get(id) is some(Slot { chart: some(mine), seen: some(seen), is_unstored: true })
+      and OwnChart.from_text(seen) is some(base)
+      and latest.chart is some(theirs) {
+    chart = OwnChart.merged(base, mine, theirs)
+    return Slot { chart, seen: latest.seen, is_unstored: chart != theirs }
+  }
+
+  latest
 }
 
 pub fn refresh_all() {
@@ -46,6 +57,12 @@ fn store(id: Str, chart: OwnChart) {
   is_stored = Storage.set(:local, prefix + id, text)
   seen = if is_stored { some(text) } else { stored_text(id) }
   @slots[id] = Slot { chart, seen, is_unstored: not is_stored }
+}
+
+pub fn store_late() {
+  for id in @slots.filter((_, slot) => slot.is_unstored).keys() {
+    if fetch(id) is some(chart) and @slots[id].is_unstored { store(id, chart) }
+  }
 }
 
 // Returns the new chart's id.

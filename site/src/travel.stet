@@ -58,6 +58,7 @@ pub action ask_to_delete(id: Text, name: Text) {
   ) {
     is_open = id == (editing.chart_id else play.chart_id)
     shelf.remove(id)
+    saved.store_late()
     if is_open { play.open_level(saved.progress.last_index()) }
   }
 }

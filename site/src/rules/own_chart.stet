@@ -128,6 +128,48 @@ pub fn OwnChart.revert(edit self, before: OwnChart) {
   if before.design == @design { @name = before.name } else { self = before }
 }
 
+// Whether the two have the same map, breath and tides, so that a win of one is a win of the other.
+fn OwnChart.has_map_of(self, other: OwnChart) -> Bool {
+  @design.with_budget(largest_budget) == other.design.with_budget(largest_budget)
+}
+
+// Two tabs have each changed `base`. Mine couldn't be saved, and theirs was saved later.
+pub fn OwnChart.merged(base: OwnChart, mine: OwnChart, theirs: OwnChart) -> OwnChart {
+  // A map that they drew or a star that they earned is never taken away.
+  claim if not theirs.has_map_of(base) or theirs.stars > base.stars {
+    result.has_map_of(theirs) and result.stars >= theirs.stars
+  } else {
+    result.has_map_of(mine)
+  }
+
+  // The map that's kept has the most stars that either tab had on it, and no more.
+  claim result.stars == max(
+    if result.has_map_of(mine) { mine.stars } else { 0 },
+    if result.has_map_of(theirs) { theirs.stars } else { 0 },
+  )
+
+  var chart = copy mine
+  if theirs.has_map_of(mine) {
+    if theirs.shortest is some(best) and best.par <= (mine.shortest?.par else best.par) {
+      chart.shortest = best
+    }
+
+    chart.stars = max(mine.stars, theirs.stars)
+    chart.game = newest(base.game, mine.game, theirs.game)
+  } else if not theirs.has_map_of(base) or theirs.stars > base.stars {
+    chart = theirs
+  }
+
+  chart.name = newest(base.name, mine.name, theirs.name)
+  budget = newest(base.design.budget, mine.design.budget, theirs.design.budget)
+  chart.redraw(chart.design.with_budget(budget))
+  chart
+}
+
+fn newest<T: Equal + Copy>(base: T, mine: T, theirs: T) -> T {
+  if theirs == base { mine } else { theirs }
+}
+
 pub fn OwnChart.is_same_chart(self, other: OwnChart) -> Bool {
   @name == other.name and @design == other.design
 }

@@ -97,3 +97,34 @@ test "a chart comes back from its text, but without a win that's false" {
 
 expect Name.of("") is none and Name.of("x".repeat(31)) is none
 expect Name.of("🐋".repeat(30)) is not none
+
+test "a chart that's saved late has both tabs' settings, the better win and the newer game" {
+  base = OwnChart("First Breath", first)
+  var mine = half_played(), theirs = copy base
+  mine.name = "Narrows"
+  theirs.learn(wide_win)
+  theirs.redraw(first.with_budget(9))
+  merged = OwnChart.merged(base, mine, theirs)
+  expect standing(merged) == (3, 3, "a game")
+  expect merged.name == "Narrows" and merged.design == first.with_budget(9)
+
+  theirs.learn(notch_win)
+  theirs.keep_game(first.with_budget(9), "a newer game")
+  mine = copy base
+  mine.record_win(first, deep_win)
+  mine.keep_game(first, "a game")
+  expect standing(OwnChart.merged(base, mine, theirs)) == (3, 3, "a newer game")
+}
+
+test "a map that's saved late outlasts another tab's moves, but not its stars or its own map" {
+  base = OwnChart("First Breath", first)
+  var mine = copy base, theirs = copy base, redrawn = copy base, edited = first
+  edited.breath = 4
+  mine.redraw(edited)
+  mine.record_win(edited, notch_win)
+  theirs.keep_game(first, "a game")
+  expect OwnChart.merged(base, mine, theirs) == mine
+  edited.breath = 5
+  redrawn.redraw(edited)
+  for later in [half_played(), redrawn] { expect OwnChart.merged(base, mine, later) == later }
+}

@@ -25,6 +25,14 @@ pub fn Progress.record_win(edit self, name: Str, used: Int) {
   @shortest[name] = min(used, @shortest.get(name) else used)
 }
 
+// Takes in another tab's wins. Neither side's best results get worse.
+pub fn Progress.add_wins(edit self, other: Progress) {
+  claim every name, before in old @shortest { @shortest.get(name) is some(now) and now <= before }
+  claim every name, used in other.shortest { @shortest.get(name) is some(now) and now <= used }
+
+  for name, used in other.shortest { @record_win(name, used) }
+}
+
 pub fn Progress.stars(self, level: Level) -> Int {
   @shortest.get(level.name).map(used => level.target().stars(used)) else 0
 }
