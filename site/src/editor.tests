@@ -1,7 +1,8 @@
-import test_tabs { BrowserTab, TestColor, css, wait }
+import test_tabs { BrowserTab, TestColor, css, open_blank_tab, wait }
 import ./player {
   begin_stroke, chart, choose, choose_chart, color, delete_chart, draw, edit_copy, first_notch,
-  is_water, listed_charts, open_still, paint, pixels, play_again, play_copy, standing, text_of, win,
+  is_snow, is_water, listed_charts, open_still, paint, pixels, play_again, play_copy, standing,
+  text_of, win,
 }
 
 with test_tabs
@@ -126,6 +127,20 @@ test "a chart looks the same in the editor as in play" {
   painted = picture(tab)
   tab.click("Play")
   expect picture(tab) == painted and painted != untouched
+}
+
+test "an editor that's first shown after another tab's edit has all of its ice" {
+  set_time_limit(2m)
+  first = open_still()
+  edit_copy(first)
+  paint(first, "Land", [(2, 6)])
+  second = open_blank_tab()
+  second.set_frame_rate(4)
+  second.hide()
+  second.visit("/")
+  paint(first, "Open water", [(2, 6)])
+  second.show()
+  expect is_snow(color(second, 9.5, 6.5))
 }
 
 test "the whales go where the pod is placed" {
