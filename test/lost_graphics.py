@@ -30,11 +30,13 @@ def shows(tab, wanted):
     return all(abs(seen - other) <= 12 for seen, other in zip(picture(tab), wanted))
 
 
-def reset_graphics(tab):
+def reset_graphics(tab, meanwhile=lambda: None):
     tab.run("""window.heard = [];
         for (const name of ["contextlost", "contextrestored"])
             document.addEventListener(name, () => heard.push(name), { capture: true, once: true })""")
     tab.send("Browser.crashGpuProcess")
+    assert wait_until(lambda: tab.run("heard"))
+    meanwhile()
     assert wait_until(lambda: tab.run("heard") == ["contextlost", "contextrestored"])
 
 
@@ -61,3 +63,49 @@ with open_tab(ON_GPU) as tab:
     expect_same_after_reset(tab)
     tab.click("Undo")
     expect((tab.texts(".advice")[0][:6], len(tab.texts(".advice .earned"))), ("Par 3.", 3))
+
+# The list's thumbnails come back too, and so does the chart behind them.
+with open_tab(ON_GPU) as tab:
+    tab.click("Levels")
+    expect_same_after_reset(tab)
+
+# A level that's opened while the canvas is away looks as it does after a reload.
+with open_tab(ON_GPU) as tab:
+    tab.draw(NOTCH)
+    tab.click("Let the tide run")
+    reset_graphics(tab, lambda: tab.run("document.querySelector('.ending .primary').click()"))
+    time.sleep(5)
+    seen = picture(tab)
+    tab.reload()
+    expect(tab.texts(".eyebrow"), ["Level 2 of 12"])
+    assert wait_until(lambda: shows(tab, seen)), "the picture isn't that of a fresh page"
+
+# A browser can take back any one canvas alone, whether or not it's on the page. They're found by
+# listening for their pens, so that one that's added later is tried too.
+with open_tab() as tab:
+    tab.send("Page.enable")
+    tab.send("Page.addScriptToEvaluateOnNewDocument", source="""{
+        const getContext = HTMLCanvasElement.prototype.getContext;
+        window.pens = [];
+        HTMLCanvasElement.prototype.getContext = function (...args) {
+            pens.push(getContext.apply(this, args));
+            return pens.at(-1);
+        };
+    }""")
+    tab.choose("Copy level 1")
+    for screen in ["editor", "play"]:
+        tab.reload()
+        if screen == "editor":
+            tab.run("pens.length = 0")
+            tab.click("Edit")
+        time.sleep(1)
+        before, count = picture(tab), tab.run("pens.length")
+        assert count >= 2
+        for back in range(1, count + 1):
+            tab.run(f"""{{
+                const pen = pens.at(-{back});
+                pen.reset();
+                pen.canvas.dispatchEvent(new Event("contextrestored"));
+            }}""")
+            time.sleep(0.5)
+            assert wait_until(lambda: shows(tab, before)), f"canvas {back} of the {screen} stayed blank"

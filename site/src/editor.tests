@@ -143,6 +143,35 @@ test "an editor that's first shown after another tab's edit has all of its ice" 
   expect is_snow(color(second, 9.5, 6.5))
 }
 
+fn whole_picture(tab: BrowserTab) -> List<TestColor> {
+  wait(500ms)
+  cell = pixels(tab, 1.0)
+  List.filled_by(48, i => {
+    tab.color_at(css(chart), (F64(i % 8) * 2.0 + 1.3) * cell, (F64(i / 8) * 2.0 + 0.3) * cell)
+  })
+}
+
+test "whatever frames an editor misses, its next one is that of a fresh page" {
+  set_time_limit(4m)
+  (has_had_frame, brush) = (each(false, true), each("Ridge", "Sea", "Pod"))
+  first = open_still()
+  edit_copy(first)
+
+  // This makes every tab open in the editor.
+  first.type("Tide 2", "north")
+  second = open_still()
+  if not has_had_frame {
+    second.hide()
+    second.reload()
+  }
+
+  wait(500ms)
+  second.hide()
+  paint(first, brush, [(3, 5), (5, 4)])
+  second.show()
+  expect whole_picture(second) == whole_picture(open_still())
+}
+
 test "the whales go where the pod is placed" {
   set_time_limit(2m)
   tab = open_still()
