@@ -20,6 +20,8 @@ Undo goes back through your moves on the level, and Hint shows a way through. Th
 
 If you double click or double tap a button or a message, the second press never paints, cracks or mends a chart that has come to be beneath it. A quick press elsewhere on the chart counts, and so do two quick taps on the chart itself.
 
+Whenever the browser can draw, the picture shows the whole chart as it is now. If the browser resets its graphics, the picture comes back by itself, in play, in the editor and in the list, and the game and Undo stay as they were.
+
 The game can't be played with a screen reader, which gets the figures and the advice, but nothing about the chart or the cursor.
 
 ## Kept games
@@ -121,6 +123,7 @@ These are only tested too:
 - That every legal move is accepted and kept. Sessions at the page, with Undo, Start over, reloads and visits to other levels, are compared with a plain list of games for each level. Two tabs, spoiled or full storage, stars through a reload and "In progress" are tried on examples. After each event of any page test, the turn on show is checked against the game.
 - The animation. On random games and every level's plan, the middle of each whale passes through the whole route in order, keeps off land and shoals, is never under more ice in a row than the calf's breath, and rests in open water. In each frame, the empty bubbles number the ice cells that the calf has entered since it had air. That's all tried at 20 frames a second or more, and the bubbles on level 1 down to 4. On random games, slabs slide straight off the chart, over nothing that stays, before the pod sets out.
 - What the page shows. Page tests draw with a mouse, fingers and keys, and read back the figures and the advice, and sample the canvas. At three sizes, no "Copy" in the list covers a picture, a name or stars. The chart fits the window, with room to scroll by, at 24 sizes.
+- That the picture is whole after a reset of the graphics, or after a tab has been hidden. A script restarts Chromium's GPU process, and wipes each of the chart's canvases in turn.
 - The layout. At 35 sizes, neither the hint nor an ending covers the chart, and an ending's buttons are in view, unless the window is both under 568 pixels wide and under 375 tall. At 667 by 375, 844 by 390 and 390 by 800, every level shows the chart, at least 340 pixels wide, with the hint, the tides, the crack left, the breath, the advice and the buttons, without scrolling.
 
 The whales' shapes and the thumbnails were only checked by eye. After Undo, the whales go straight back to their pool, by no route. The sounds run in the tests, but nobody has listened to them.

@@ -1,33 +1,24 @@
 #!/usr/bin/env python3
 """The picture, after Chromium restarts its GPU process as it does when a driver crashes."""
 import sys
-import time
 
 sys.dont_write_bytecode = True
 from support.chromium import NOTCH, expect, open_tab, wait_until
 
-# With these, canvases are kept on a GPU, which is itself drawn in software.
-ON_GPU = [
-    "--enable-gpu", "--use-angle=swiftshader", "--enable-unsafe-swiftshader",
-    "--ignore-gpu-blocklist", "--enable-gpu-rasterization",
-]
-
 
 def picture(tab):
-    """What the window shows, as the mean red, green and blue of each small square."""
-    png = tab.send("Page.captureScreenshot")["data"]
-    return tab.run(f"""(async () => {{
-        const file = new Blob([Uint8Array.from(atob("{png}"), it => it.charCodeAt(0))]);
-        const pen = new OffscreenCanvas(100, 60).getContext("2d", {{ willReadFrequently: true }});
+    """What the page's canvases show, as the mean color of each quarter of a cell."""
+    return tab.run("""[...document.querySelectorAll("canvas")].flatMap(canvas => {
+        const pen = new OffscreenCanvas(32, 24).getContext("2d", { willReadFrequently: true });
         pen.imageSmoothingQuality = "high";
-        pen.drawImage(await createImageBitmap(file), 0, 0, 100, 60);
-        return [...pen.getImageData(0, 0, 100, 60).data];
-    }})()""")
+        pen.drawImage(canvas, 0, 0, 32, 24);
+        return [...pen.getImageData(0, 0, 32, 24).data];
+    })""")
 
 
-def shows(tab, wanted):
+def are_alike(first, second):
     """A browser that has lost its GPU may smooth an edge a little differently afterward."""
-    return all(abs(seen - other) <= 12 for seen, other in zip(picture(tab), wanted))
+    return all(abs(one - other) <= 12 for one, other in zip(first, second, strict=True))
 
 
 def reset_graphics(tab, meanwhile=lambda: None):
@@ -40,19 +31,24 @@ def reset_graphics(tab, meanwhile=lambda: None):
     assert wait_until(lambda: tab.run("heard") == ["contextlost", "contextrestored"])
 
 
+def settled_picture(tab):
+    tab.run("(async () => { for (let i = 0; i < 3; i++) await new Promise(requestAnimationFrame) })()")
+    return picture(tab)
+
+
 def expect_same_after_reset(tab):
-    time.sleep(1)
-    before = picture(tab)
+    before = settled_picture(tab)
+    assert min(before[3::4]) > 0, "the picture wasn't whole to begin with"
     reset_graphics(tab)
-    assert wait_until(lambda: shows(tab, before)), "the picture didn't come back"
+    assert are_alike(settled_picture(tab), before), "the picture didn't come back"
 
 
-with open_tab(ON_GPU) as tab:
+with open_tab() as tab:
     tab.draw([(5, 6), (6, 6)])
     expect_same_after_reset(tab)
     expect(tab.texts("#crack-left, #ice"), ["7 of 8", "43 here, 0 carried off"])
 
-with open_tab(ON_GPU) as tab:
+with open_tab() as tab:
     tab.choose("Copy level 1")
     tab.click("Play")
     tab.draw(NOTCH)
@@ -65,26 +61,24 @@ with open_tab(ON_GPU) as tab:
     expect((tab.texts(".advice")[0][:6], len(tab.texts(".advice .earned"))), ("Par 3.", 3))
 
 # The list's thumbnails come back too, and so does the chart behind them.
-with open_tab(ON_GPU) as tab:
+with open_tab() as tab:
     tab.click("Levels")
     expect_same_after_reset(tab)
 
 # A level that's opened while the canvas is away looks as it does after a reload.
-with open_tab(ON_GPU) as tab:
+with open_tab() as tab:
     tab.draw(NOTCH)
     tab.click("Let the tide run")
     reset_graphics(tab, lambda: tab.run("document.querySelector('.ending .primary').click()"))
-    time.sleep(5)
-    seen = picture(tab)
+    seen = settled_picture(tab)
     tab.reload()
     expect(tab.texts(".eyebrow"), ["Level 2 of 12"])
-    assert wait_until(lambda: shows(tab, seen)), "the picture isn't that of a fresh page"
+    assert are_alike(settled_picture(tab), seen), "the picture isn't that of a fresh page"
 
 # A browser can take back any one canvas alone, whether or not it's on the page. They're found by
 # listening for their pens, so that one that's added later is tried too.
 with open_tab() as tab:
-    tab.send("Page.enable")
-    tab.send("Page.addScriptToEvaluateOnNewDocument", source="""{
+    tab.run_at_each_load("""{
         const getContext = HTMLCanvasElement.prototype.getContext;
         window.pens = [];
         HTMLCanvasElement.prototype.getContext = function (...args) {
@@ -98,8 +92,7 @@ with open_tab() as tab:
         if screen == "editor":
             tab.run("pens.length = 0")
             tab.click("Edit")
-        time.sleep(1)
-        before, count = picture(tab), tab.run("pens.length")
+        before, count = settled_picture(tab), tab.run("pens.length")
         assert count >= 2
         for back in range(1, count + 1):
             tab.run(f"""{{
@@ -107,5 +100,4 @@ with open_tab() as tab:
                 pen.reset();
                 pen.canvas.dispatchEvent(new Event("contextrestored"));
             }}""")
-            time.sleep(0.5)
-            assert wait_until(lambda: shows(tab, before)), f"canvas {back} of the {screen} stayed blank"
+            assert are_alike(settled_picture(tab), before), f"canvas {back} of the {screen} stayed blank"

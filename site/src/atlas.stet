@@ -151,7 +151,14 @@ view Thumbnail(chart: Chart) {
   task paint {
     restart on chart, @canvas is none
 
-    if @canvas is some(canvas) { paint_thumbnail(canvas, chart) }
+    if @canvas is some(canvas) {
+      loop {
+        paint_thumbnail(canvas, chart)
+
+        // A canvas comes back blank after the browser has reset its graphics.
+        _ = await canvas.next_contextrestored()
+      }
+    }
   }
 
   <canvas aria-hidden="true" on.mount={@canvas = element}></canvas>

@@ -84,7 +84,7 @@ fn animate(canvas: HTMLCanvasElement) {
     seconds = frame_seconds(last_frame, now)
     last_frame = now
     width = pixel_width(canvas)
-    if painter.width != width or painter.chart != play.game.level.chart {
+    if painter.is_spent(width) or painter.chart != play.game.level.chart {
       painter = Painter(canvas, width, play.game.level.chart)
     }
 

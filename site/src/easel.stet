@@ -39,7 +39,7 @@ pub view Easel(design: Design) {
       seconds = frame_seconds(last_frame, now)
       last_frame = now
       width = pixel_width(canvas)
-      if painter.width != width { painter = Painter(canvas, width, @chart) }
+      if painter.is_spent(width) { painter = Painter(canvas, width, @chart) }
       is_still = Window.matches_media(play.reduced_motion)
       painter.paint_draft(current_draft(), if is_still { 0.0 } else { seconds })
     }

@@ -54,7 +54,7 @@ def open_tab(flags=()):
         # Chromium takes its commands on descriptor 3, and answers on 4.
         browser = subprocess.Popen(
             ["sh", "-c", 'exec "$@" 3<&0 4>&1 </dev/null >/dev/null 2>&1', "sh", program,
-             "--headless", "--no-sandbox", "--remote-debugging-pipe", "--window-size=1000,700",
+             "--headless", "--no-sandbox", "--remote-debugging-pipe", "--window-size=800,560",
              "--disable-background-networking", "--force-prefers-reduced-motion",
              f"--user-data-dir={profile}", *flags],
             stdin=subprocess.PIPE, stdout=subprocess.PIPE, start_new_session=True)
@@ -71,6 +71,13 @@ class Tab:
         self.browser, self.address, self.unread, self.sent, self.session = browser, address, b"", 0, None
         target = self.send("Target.createTarget", url="about:blank")["targetId"]
         self.session = self.send("Target.attachToTarget", targetId=target, flatten=True)["sessionId"]
+        self.send("Page.enable")
+
+        # A GPU that's drawn in software falls ever further behind at sixty frames a second.
+        self.run_at_each_load("""{
+            const request = requestAnimationFrame;
+            window.requestAnimationFrame = paint => setTimeout(() => request(paint), 200);
+        }""")
         self.reload()
 
     def send(self, method, **params):
@@ -95,6 +102,9 @@ class Tab:
         reply = self.send("Runtime.evaluate", expression=script, returnByValue=True, awaitPromise=True)
         assert "exceptionDetails" not in reply, (script, reply)
         return reply["result"].get("value")
+
+    def run_at_each_load(self, script):
+        self.send("Page.addScriptToEvaluateOnNewDocument", source=script)
 
     def reload(self):
         self.send("Page.navigate", url=self.address)

@@ -18,6 +18,16 @@ pub fn fitted_pen(canvas: HTMLCanvasElement, width: Int) -> Pen {
   pen
 }
 
+// A browser may take a canvas away, as when its graphics restart. Not every browser can say so.
+pub fn is_away(pen: Pen) -> Bool {
+  pen.is_context_lost() catch _ { false }
+}
+
+// It then comes back blank, and its pen has lost the scale that `fitted_pen` gave it.
+pub fn is_wiped(pen: Pen) -> Bool {
+  pen.get_transform().is_identity and pen.canvas.width > columns
+}
+
 pub fn fill(pen: Pen, path: Path2D, color: Str) {
   pen.fill_style = color
   pen.fill(path)

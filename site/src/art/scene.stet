@@ -7,7 +7,7 @@ import ../rules/design { ground_in }
 import ../rules/forecast { Forecast }
 import ../rules/game { Game }
 import ../rules/grid { Cell, Corner, Seam, Tide, all_cells, columns, rows }
-import ./brush { Pen, apart, fitted_pen, repaint_near }
+import ./brush { Pen, apart, fitted_pen, is_away, is_wiped, repaint_near }
 import ./ice { paint_ice }
 import ./land { paint_land }
 import ./marks { paint_frame, paint_game_cracks, paint_hairlines, paint_hint, paint_tip }
@@ -44,7 +44,7 @@ pub data Draft {
 // A painter suits one chart at one size.
 pub type Painter {
   pub readonly chart: Chart,
-  pub readonly width: Int,
+  width: Int,
   pen: Pen,
   mesh: Mesh,
   water: Pen,
@@ -74,6 +74,13 @@ pub fn Painter.new(canvas: HTMLCanvasElement, width: Int, chart: Chart) -> Paint
     sheet: IceLayer { pen: new_layer(width), area: Path2D() },
     slabs: IceLayer { pen: new_layer(width), area: Path2D() },
   }
+}
+
+// Whether it's time for a new painter, because of the size or because the browser has wiped one of
+// its canvases. That waits until the page's own canvas can be painted again.
+pub fn Painter.is_spent(self, width: Int) -> Bool {
+  if is_away(@pen) { return false }
+  @width != width or [@pen, @water, @land, @sheet.pen, @slabs.pen].any(pen => is_wiped(pen))
 }
 
 fn new_layer(width: Int) -> Pen { fitted_pen(document.create_element("canvas"), width) }
@@ -165,6 +172,8 @@ const reach = 3
 
 // The editor changes the chart at each step of a stroke, so only what's near is painted again.
 fn Painter.change_chart(edit self, chart: Chart) {
+  // The rest has to be there already, and before the first frame the ice isn't.
+  @sheet.update(@mesh, @chart, @chart.ice)
   changed = all_cells().filter(cell => ground_in(chart, cell) != ground_in(@chart, cell))
   keeps_names = chart.sea == @chart.sea and chart.shoals == @chart.shoals
   @chart = chart
