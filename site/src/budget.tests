@@ -111,6 +111,22 @@ test "the line for two stars follows the budget, but stars that were earned don'
   expect stars_in(tab, ".ending") == 1 and listed_charts(tab) == ["First Breath**"]
 }
 
+test "a budget of par or one more has no line for two stars, and no win earns two" {
+  set_time_limit(3m)
+  tab = won_copy()
+  for (budget, line) in [
+    (3, "Use 3 for three stars"),
+    (5, "Use 3 for three stars, 4 for two"),
+    (4, "Use 3 for three stars"),
+  ] {
+    play_with_budget(tab, budget)
+    expect text_of(tab, "#par") == line
+  }
+
+  win(tab, [(7, 4), (7, 5), (9, 5), (9, 4)])
+  expect stars_in(tab, ".ending") == 1 and listed_charts(tab) == ["First Breath***"]
+}
+
 test "an old win that Undo brings back gains no star from a higher budget, until it's won again" {
   set_time_limit(3m)
   tab = open_still(address: "/#chart={notch_link()}")
@@ -172,7 +188,7 @@ test "below the best win there's no par, Hint or link, until the budget is raise
   expect tab.is_disabled("Hint") and tab.is_disabled("Copy link")
   play_with_budget(tab, 3)
   friend = open_still(address: copied_link(tab), browser: "friend")
-  expect standing(friend) == "3 of 3|Use 3 for three stars, 3 for two"
+  expect standing(friend) == "3 of 3|Use 3 for three stars"
 }
 
 test "a game with more crack than the budget opens fresh, and is back if the budget is raised" {
