@@ -20,7 +20,8 @@ pub view Figures(game: Game) {
         <span id="crack-left"><b>"{game.crack_left()}"</b>" of {game.level.budget}"</span>
         <small id="par">
           if play.target is some(target) {
-            "Use {target.par} for three stars, {target.two_star_length()} for two"
+            "Use {target.par} for three stars"
+            if target.most_for_two_stars() is some(most) { ", {most} for two" }
           } else if not play.is_outdated {
             "Win this chart to share it."
           }

@@ -16,6 +16,17 @@ pub fn Target.stars(self, used: Int) -> Int {
 
 pub fn Target.two_star_length(self) -> Int { (@par + @budget) / 2 }
 
+// The most crack that earns two stars, which is what the player is told.
+pub fn Target.most_for_two_stars(self) -> Int? {
+  claim if result is some(most) {
+    most <= @budget and @stars(most) == 2 and @stars(most + 1) == 1
+  } else {
+    every used in 0..=@budget { @stars(used) != 2 }
+  }
+
+  @two_star_length()
+}
+
 // So a level's shortest win is also its best.
 pub proof fn less_crack_never_loses_stars(target: Target, less: Int, more: Int) {
   require less <= more
