@@ -55,7 +55,7 @@ The list of levels ends with your own charts. "New chart" starts from a simple c
 
 **Changing the budget**
 
-- A new budget, higher or lower, carries over the par, Hint, link and stars, and the kept game with its cracks, tides and Undo. The crack left, and the line for two stars on later wins, follow the new budget. Stars that you've earned neither rise nor fall. If Undo brings back an old win, its card goes by the new line, but shows no more stars than the chart has.
+- A new budget, higher or lower, carries over the par, Hint, link and stars, and the kept game with its cracks, tides and Undo. The crack left, and the line for two stars on later wins, follow the new budget. With a budget of par or one more, no win earns two stars, so only the length for three is given. Stars that you've earned neither rise nor fall. If Undo brings back an old win, its card goes by the new line, but shows no more stars than the chart has.
 - It never changes the map, the breath or the tides. Undoing it puts back the budget, par, stars and game exactly as they were, even if another tab has played since.
 - A par can always be reached, so while the budget is below the best win, the chart has no par, Hint or link. It keeps that win and its stars, and the rest come back once the budget is high enough, or you win within it.
 - Your cracks never come to more than the budget, so a kept game with more than that opens fresh. It comes back if you raise the budget before you make a move.
@@ -80,6 +80,7 @@ These are proved, for any level and any play:
 - Your cracks never come to more than the level's budget, and never go through a ridge. Until the game is over or the budget is spent, any other whole seam in the ice can be cracked. A crack that has let ice go is never paid back.
 - The forecast's leaving ice and route, and whether it says that the pod escapes, are what the tide then does.
 - Recording a win never makes a level's best result worse, and changes no other level's. Less crack never earns fewer stars. Merging two tabs' wins makes none of their best results worse.
+- The length that's given for two stars earns two, and one more earns one. None is given just when no win within the budget earns two.
 - A game that isn't won, once written as text and resumed, is exactly the same game, with at least its last 100 moves. Undo takes back just the last move.
 - Whatever text is resumed, the game is one that legal moves reach from the level's start, and each of your cracks is between two neighboring cells.
 
@@ -117,7 +118,7 @@ These are only tested too:
 - The editor: which cells and seams a stroke means, what makes one step of Undo, that a copy has its level's map, and that it looks as it does in play. With the widest name and six tides, the chart, the brushes, Undo and Play fit the three phone sizes below, and so does play.
 - The rest of the forecast: the amber slabs, their crosses and the violet ice. They're checked on every turn of random games, or for the violet ice the last. The number of slabs is checked on a few examples.
 - Following the hints wins, from wherever one is given. If your cracks already win, the hint is just to let the tide run.
-- That a crack can be mended while its ice is still there, the line between one star and two, and saving.
+- That a crack can be mended while its ice is still there, that the line between one star and two is halfway from par to the budget, and saving.
 - Which seams a drag or a tap means. A tap may slip a little, and a drag cracks nothing far from the pointer's path, even if it leaves the chart.
 - That the second half of a double press changes nothing. That's tried on a message and the buttons in view, in play, on a win's card and in the editor, on two scrolled pages, and on examples in the dialogs.
 - That every legal move is accepted and kept. Sessions at the page, with Undo, Start over, reloads and visits to other levels, are compared with a plain list of games for each level. Two tabs, spoiled or full storage, stars through a reload and "In progress" are tried on examples. After each event of any page test, the turn on show is checked against the game.

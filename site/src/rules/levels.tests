@@ -17,7 +17,7 @@ test "each level can be won by its plan, for exactly par" {
 test "the pars are as they were counted, and each leaves room for one, two and three stars" {
   expect levels.map(level => level.par()) == [3, 11, 9, 8, 16, 15, 15, 20, 19, 25, 23, 44]
   for level in levels {
-    expect level.par() < level.target().two_star_length() < level.budget
+    expect level.target().most_for_two_stars() is some(most) and level.par() < most < level.budget
   }
 }
 

@@ -14,9 +14,10 @@ pub fn Target.stars(self, used: Int) -> Int {
   if used <= @par { 3 } else if used <= @two_star_length() { 2 } else { 1 }
 }
 
-pub fn Target.two_star_length(self) -> Int { (@par + @budget) / 2 }
+fn Target.two_star_length(self) -> Int { (@par + @budget) / 2 }
 
-// The most crack that earns two stars, which is what the player is told.
+// The most crack that earns two stars, which is what the player is told. A budget of par, or
+// one more, leaves no room for two.
 pub fn Target.most_for_two_stars(self) -> Int? {
   claim if result is some(most) {
     most <= @budget and @stars(most) == 2 and @stars(most + 1) == 1
@@ -24,7 +25,7 @@ pub fn Target.most_for_two_stars(self) -> Int? {
     every used in 0..=@budget { @stars(used) != 2 }
   }
 
-  @two_star_length()
+  if @two_star_length() > @par { @two_star_length() } else { none }
 }
 
 // So a level's shortest win is also its best.
