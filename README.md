@@ -80,7 +80,7 @@ These are proved, for any level and any play:
 - Your cracks never come to more than the level's budget, and never go through a ridge. Until the game is over or the budget is spent, any other whole seam in the ice can be cracked. A crack that has let ice go is never paid back.
 - The forecast's leaving ice and route, and whether it says that the pod escapes, are what the tide then does.
 - Recording a win never makes a level's best result worse, and changes no other level's. Less crack never earns fewer stars. Merging two tabs' wins makes none of their best results worse.
-- The length that's given for two stars earns two, and one more earns one. None is given just when no win within the budget earns two.
+- The length that's given for two stars earns two, and one more earns one. It's left out just when no length within the budget earns two.
 - A game that isn't won, once written as text and resumed, is exactly the same game, with at least its last 100 moves. Undo takes back just the last move.
 - Whatever text is resumed, the game is one that legal moves reach from the level's start, and each of your cracks is between two neighboring cells.
 
@@ -120,7 +120,7 @@ These are only tested too:
 - Following the hints wins, from wherever one is given. If your cracks already win, the hint is just to let the tide run.
 - That a crack can be mended while its ice is still there, that the line between one star and two is halfway from par to the budget, and saving.
 - Which seams a drag or a tap means. A tap may slip a little, and a drag cracks nothing far from the pointer's path, even if it leaves the chart.
-- That the second half of a double press changes nothing. That's tried on a message and the buttons in view, in play, on a win's card and in the editor, on two scrolled pages, and on examples in the dialogs.
+- That the second half of a double press changes nothing, unless the button is Undo, the tide's or an edit. That's tried on a message and the buttons in view, in play, on a win's card and in the editor, on two scrolled pages, and on examples in the dialogs.
 - That every legal move is accepted and kept. Sessions at the page, with Undo, Start over, reloads and visits to other levels, are compared with a plain list of games for each level. Two tabs, spoiled or full storage, stars through a reload and "In progress" are tried on examples. After each event of any page test, the turn on show is checked against the game.
 - The animation. On random games and every level's plan, the middle of each whale passes through the whole route in order, keeps off land and shoals, is never under more ice in a row than the calf's breath, and rests in open water. In each frame, the empty bubbles number the ice cells that the calf has entered since it had air. That's all tried at 20 frames a second or more, and the bubbles on level 1 down to 4. On random games, slabs slide straight off the chart, over nothing that stays, before the pod sets out.
 - What the page shows. Page tests draw with a mouse, fingers and keys, and read back the figures and the advice, and sample the canvas. At three sizes, no "Copy" in the list covers a picture, a name or stars. The chart fits the window, with room to scroll by, at 24 sizes.
@@ -144,10 +144,12 @@ The whales' shapes and the thumbnails were only checked by eye. After Undo, the 
 |-|-|
 | rules/ | The game, with no vars or views. drift.stet, route.stet, game.stet, forecast.stet and attempt.stet have the main claims, design.stet, win.stet, own_chart.stet and link.stet have those on your own charts, route_proof.stet and budget_proof.stet have what the proofs of the route and of a new budget need, and levels.stet has the maps |
 | play.stet, editing.stet, travel.stet | The state of the game and of the editor, and going between them |
-| saved.stet, shelf.stet | What the browser keeps of the levels, and of your charts |
+| saved.stet, shelf.stet | What the browser keeps of the levels, and of your charts, and what it has yet to save |
 | sharing.stet | Copying a link, and opening one |
 | presses.stet, pointing.stet, brushes.stet | Whether a press of the pointer is meant for the chart, and which seams or cells it means |
 | art/ | Painting, which scene.stet puts together |
 | The rest | The views, the timing of a turn, and the sound |
+
+The scripts in test/ play the built site in Chromium, for what a page test can't bring about: storage that's nearly full, and lost graphics.
 
 The page uses Stet's look, icons, dialog, shortcuts, toasts and tooltips. The editor uses extra/undo, but a game doesn't, since those steps can't be read out to be saved. It leaves out extra/gestures and extra/zoomable, which pan and zoom, since a drag here draws and the whole chart is always in view. It leaves out extra/sortable, since choosing each of a few tides is as quick as dragging them into order. Toasts are just for links, since the line of advice has to stay for as long as it's true.

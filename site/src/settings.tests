@@ -1,7 +1,7 @@
 import test_tabs { BrowserTab, css, wait }
 import ./player {
-  choose, choose_chart, delete_chart, draw, edit_copy, first_notch, listed_charts, open_still,
-  play_again, play_copy, run_tide, standing, text_of, win,
+  choose, choose_chart, delete_chart, draw, edit_copy, edit_won_copy, first_notch, listed_charts,
+  open_still, play_again, play_copy, run_tide, standing, text_of, win,
 }
 
 with test_tabs
@@ -11,11 +11,7 @@ const half_played = "7 of 8|Use 3 for three stars, 5 for two"
 
 fn edit_half_played_copy() -> BrowserTab {
   tab = open_still()
-  play_copy(tab)
-  win(tab, first_notch)
-  play_again(tab)
-  draw(tab, [(5, 6), (6, 6)])
-  tab.click("Edit")
+  edit_won_copy(tab)
   tab
 }
 
