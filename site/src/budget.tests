@@ -140,6 +140,20 @@ test "an old win that Undo brings back gains no star from a higher budget, until
   expect stars_in(tab, ".ending") == 2 and listed_charts(tab) == ["First Breath**"]
 }
 
+test "an old win that Undo brings back goes by a lower budget's line, and costs no star" {
+  set_time_limit(3m)
+  tab = won_copy()
+  play_again(tab)
+  win(tab, [(6, 4), (6, 5), (9, 5), (9, 4)])
+  expect stars_in(tab, ".ending") == 2
+  play_again(tab)
+  play_with_budget(tab, 6)
+  tab.click("Undo")
+  expect stars_in(tab, ".ending") == 1 and listed_charts(tab) == ["First Breath***"]
+  expect text_of(tab, ".ending p")
+    == "You used 5 of your 6 lengths of crack. It can be done with 3."
+}
+
 test "a new budget is one step of Undo, which puts everything back" {
   set_time_limit(3m)
   tab = won_copy()

@@ -3,8 +3,8 @@ import json
 import random
 import test_tabs { BrowserTab, css, wait }
 import ./player {
-  choose_chart, choose_level, delete_chart, draw, first_notch, listed_charts, open_still, text_of,
-  win,
+  choose_chart, choose_level, delete_chart, draw, first_notch, listed_charts, open_still, play_copy,
+  text_of, win,
 }
 import ./rules/levels { levels }
 import ./rules/link { notch_link }
@@ -160,4 +160,39 @@ test "deleting a chart to make room saves the rest at once" {
   tab.set_storage_full(false)
   delete_chart(tab, 1)
   expect not warns(tab) and kept_stars(tab, :level) == 3
+}
+
+test "of two tabs' unsaved games on one level, the first to find room is kept" {
+  set_time_limit(3m)
+  (first, second) = (open_still(), open_still())
+  for tab in [first, second] { tab.set_storage_full(true) }
+  draw(first, [(5, 6), (6, 6)])
+  draw(second, [(5, 7), (8, 7)])
+  expect warns(first) and warns(second)
+  for tab in [first, second] { tab.set_storage_full(false) }
+  go_to(first, :other_level)
+  draw(first, [(6, 3), (6, 4)])
+  choose_level(second, 3)
+  draw(second, [(6, 2), (6, 3)])
+  expect not warns(first) and not warns(second)
+  second.reload()
+  go_to(second, :level)
+  expect text_of(second, "#crack-left") == "7 of 8"
+}
+
+test "an unsaved chart that another tab deletes stays deleted, and ends the warning" {
+  set_time_limit(3m)
+  first = open_still()
+  play_copy(first)
+  second = open_still()
+  for tab in [first, second] { tab.set_storage_full(true) }
+  win(first, first_notch)
+  expect warns(first)
+  delete_chart(second, 1)
+  for tab in [first, second] { tab.set_storage_full(false) }
+  first.click("Play again")
+  expect text_of(first, ".warning")
+    == "Another tab has changed or deleted this chart, so this game won't be kept."
+  first.reload()
+  expect listed_charts(first) == []
 }

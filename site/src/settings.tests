@@ -78,6 +78,17 @@ test "a name or a budget that's out of bounds is refused, and costs nothing" {
   expect_nothing_lost(tab, "First Breath")
 }
 
+test "a budget may be typed with spaces and a leading zero" {
+  set_time_limit(2m)
+  tab = open_still()
+  edit_copy(tab)
+  tab.type("Budget", " 07 ")
+  tab.focus("Breath")
+  expect tab.value("Budget") == "7"
+  tab.click("Play")
+  expect text_of(tab, "#crack-left") == "7 of 7"
+}
+
 test "there are one to six tides, and they have to change each turn" {
   set_time_limit(2m)
   tab = open_still()

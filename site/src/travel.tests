@@ -1,8 +1,8 @@
-// Which ways out of the editor and back keep its Undo.
+// The ways out of the editor and back, and which of them keep its Undo.
 import test_tabs { css }
 import ./player {
-  all_that_is_kept, choose, choose_chart, edit_copy, edit_won_copy, open_still, own_chart, paint,
-  standing, stars_in, text_of,
+  all_that_is_kept, choose, choose_chart, choose_level, delete_chart, draw, edit_copy,
+  edit_won_copy, open_still, own_chart, paint, standing, stars_in, text_of,
 }
 
 with test_tabs
@@ -62,4 +62,16 @@ test "whatever is pressed in the list, Undo is whole if the editor stays, and ov
 
   // Those are Close, its Edit, two Deletes that were called off, and perhaps its tile.
   expect stays == if can_be_played { 4 } else { 5 }
+}
+
+test "deleting the chart that's in the editor goes back to the last level, with its game" {
+  set_time_limit(2m)
+  tab = open_still()
+  choose_level(tab, 2)
+  draw(tab, [(6, 3), (6, 4)])
+  edit_copy(tab)
+  paint(tab, "Ice", [(3, 6)])
+  delete_chart(tab, 1)
+  expect text_of(tab, ".eyebrow, #crack-left") == "Level 2 of 12|16 of 17"
+  expect tab.is_enabled("Undo")
 }

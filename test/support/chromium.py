@@ -113,11 +113,11 @@ class Tab:
     def texts(self, selector):
         return self.run(f"[...document.querySelectorAll({selector!r})].map(it => it.textContent)")
 
-    def drag(self, points):
+    def drag(self, points, button="left"):
         """The pause keeps the next press from being the second half of a double click."""
         steps = [("mousePressed", points[0])] + [("mouseMoved", point) for point in points[1:]]
         for kind, (x, y) in steps + [("mouseReleased", points[-1])]:
-            self.send("Input.dispatchMouseEvent", type=kind, x=x, y=y, button="left", clickCount=1)
+            self.send("Input.dispatchMouseEvent", type=kind, x=x, y=y, button=button, clickCount=1)
         self.send("Input.dispatchMouseEvent", type="mouseMoved", x=0, y=0)
         time.sleep(0.6)
 
@@ -132,10 +132,10 @@ class Tab:
             [box.x + box.width / 2, box.y + box.height / 2]
         }}""")])
 
-    def draw(self, places):
+    def draw(self, places, button="left"):
         box = self.run("document.getElementById('chart').getBoundingClientRect().toJSON()")
         cell = box["width"] / 16
-        self.drag([(box["x"] + x * cell, box["y"] + y * cell) for x, y in places])
+        self.drag([(box["x"] + x * cell, box["y"] + y * cell) for x, y in places], button)
 
     def choose(self, label):
         self.click("Levels")
