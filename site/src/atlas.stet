@@ -4,7 +4,6 @@ import icons { Icon }
 import widgets/dialog { Dialog }
 import ./art/scene { paint_thumbnail }
 import ./editing
-import ./panel { SaveWarning }
 import ./play
 import ./rules/chart { Chart }
 import ./rules/design { Design }
@@ -12,6 +11,7 @@ import ./rules/level { Level }
 import ./rules/levels { levels, simple_coast }
 import ./rules/own_chart { OwnChart }
 import ./saved
+import ./saving { SaveWarning }
 import ./shelf
 import ./stars { Stars }
 import ./travel

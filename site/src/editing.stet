@@ -7,6 +7,7 @@ import ./rules/design { Breath, Budget, Design, most_tides }
 import ./rules/grid { Corner, Tide, columns, rows }
 import ./rules/own_chart { Name, OwnChart }
 import ./saved
+import ./saving
 import ./shelf
 
 data Drag { pointer: Int, sweep: Sweep }
@@ -66,9 +67,8 @@ fn catch_up() -> (Text, OwnChart)? {
 }
 
 fn keep(id: Str, change: fn(edit OwnChart)) {
-  shelf.change(id, change)
+  saving.change_chart(id, change)
   @last_seen = shelf.get(id)
-  saved.store_late()
 }
 
 // Keeps an edit as one step of Undo, or returns false if it changes nothing.

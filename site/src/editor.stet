@@ -3,8 +3,8 @@ import icons { Icon }
 import ./brushes { Brush }
 import ./easel { Easel }
 import ./editing
-import ./panel { SaveWarning }
 import ./rules/own_chart { OwnChart }
+import ./saving { SaveWarning }
 import ./settings { Settings }
 import ./stars { Stars }
 import ./travel

@@ -2,7 +2,7 @@ import icons { Icon }
 import widgets/dialog { Dialog }
 import widgets/shortcuts
 import ./commands { commands }
-import ./panel { SaveWarning }
+import ./saving { SaveWarning }
 
 pub view Help(on.close) {
   <Dialog class="help" aria-label="How to play" on.close={on.close()}>

@@ -4,6 +4,7 @@ import ./advice { Advice, advise }
 import ./play
 import ./rules/game { Game }
 import ./saved
+import ./saving { SaveWarning }
 import ./sharing
 import ./shelf
 import ./travel
@@ -119,13 +120,4 @@ pub view Controls() {
     }
     <SaveWarning/>
   </div>
-}
-
-// A dialog draws this too, since it dims the one beneath it.
-pub view SaveWarning() {
-  if saved.has_unstored {
-    <small class="warning unsaved" role="alert">
-      "The browser won't save, so a reload would lose moves."
-    </small>
-  }
 }

@@ -14,6 +14,7 @@ import ./rules/stroke { toggle }
 import ./rules/target { Target }
 import ./rules/win { Win }
 import ./saved
+import ./saving
 import ./shelf
 import ./sound
 
@@ -169,20 +170,18 @@ fn finish_cracks() {
 }
 
 fn make(move: Move) {
-  if @attempt.make(move) { show_and_keep() }
+  if @attempt.make(move) { show_and_save() }
 }
 
 // Only a move may save, or a tab that had been idle would replace another tab's newer game.
-fn show_and_keep() {
+fn show_and_save() {
   @earned_stars = none
   @game = @attempt.game
   match @puzzle {
-    :level(_) => saved.keep(@attempt)
+    :level(_) => saving.save_level_game(@attempt)
     :chart(id, opened) =>
-      shelf.change(id, chart => chart.keep_game(opened.design, @attempt.to_text()))
+      saving.change_chart(id, chart => chart.keep_game(opened.design, @attempt.to_text()))
   }
-
-  saved.store_late()
 }
 
 fn record_win() {
@@ -209,7 +208,7 @@ pub fn run_tide() {
 
   // The stars are saved first, since a won game can't be resumed to earn them again.
   if @attempt.game.outcome() == :escaped { record_win() }
-  show_and_keep()
+  show_and_save()
   if @game.outcome() == :escaped { @earned_stars = @known_target?.stars(@game.drawn.size) }
   sound.tide()
   @playback = Playback { before, passage }
@@ -233,7 +232,7 @@ fn end_playback() {
 
 pub fn undo_last() {
   settle()
-  if @attempt.undo() { show_and_keep() }
+  if @attempt.undo() { show_and_save() }
 }
 
 // Starting over is a step like any other, so a slip can be undone.

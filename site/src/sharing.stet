@@ -4,10 +4,10 @@ import icons { Icon }
 import router
 import widgets/dialog { Dialog }
 import widgets/toasts
-import ./panel { SaveWarning }
 import ./play
 import ./rules/link { chart_in, link_text }
 import ./rules/own_chart { OwnChart }
+import ./saving { SaveWarning }
 import ./shelf
 import ./travel
 

@@ -117,7 +117,7 @@ test "a tab that's still playing a deleted chart doesn't bring it back" {
 }
 
 fn chart_keys(tab: BrowserTab) -> List<Text> {
-  tab.stored_keys(:local).filter(key => key.starts_with(prefix)).sorted()
+  tab.stored_keys(:local).filter(key => key.starts_with(chart_prefix)).sorted()
 }
 
 test "a chart that can't be read is dropped alone, and a game that can't be costs no stars" {

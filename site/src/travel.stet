@@ -6,6 +6,7 @@ import ./play
 import ./rules/design { Design }
 import ./rules/own_chart { Name, OwnChart }
 import ./saved
+import ./saving
 import ./shelf
 
 // What's being played, which is nothing while the editor is open.
@@ -57,8 +58,7 @@ pub action ask_to_delete(id: Text, name: Text) {
     is_destructive: true,
   ) {
     is_open = id == (editing.chart_id else play.chart_id)
-    shelf.remove(id)
-    saved.store_late()
+    saving.delete_chart(id)
     if is_open { play.open_level(saved.progress.last_index()) }
   }
 }
