@@ -1,49 +1,22 @@
-// The canvas, with its pointer and its frames.
+// The game on the canvas, and the hint under it.
 import browser
-import ./art/point { Point }
 import ./art/scene { Painter, Scene }
+import ./canvas { Canvas, Frame, animate }
 import ./play
-import ./presses
-import ./rules/grid { Tide, columns, rows }
 import ./rules/hint { Hint }
 
-const widest_canvas = 2048
-
 pub view Board() {
-  <canvas
-    id="chart"
-    role="application"
-    tabindex="0"
+  <Canvas
     aria-label="Chart of the ice. The arrows move a cursor, and crack or mend while Shift is held."
-    on.keydown={press_key(event)}
-    on.blur={play.leave()}
-    on.mount={await animate(element)}
-    on.pointerdown={press_pointer(event)}
-    on.pointermove={play.move(event.id, place_of(event))}
-    on.pointerup={play.release(event.id, place_of(event))}
-    on.pointercancel={play.cancel(event.id)}
-    on.pointerleave={play.leave()}
-  ></canvas>
+    on.mount={await animate(element, () => play.game.level.chart, paint)}
+    on.press={play.press(value.id, value.place)}
+    on.move={play.move(value.id, value.place)}
+    on.release={play.release(value.id, value.place)}
+    on.cancel={play.cancel(value.id)}
+    on.leave={play.leave()}
+    on.arrow={play.step_cursor(value.way, is_cutting: value.has_shift)}
+  />
   if play.hint is some(hint) { <p class="hint">{describe(hint)}</p> }
-}
-
-fn press_pointer(event: PointerEvent) {
-  if presses.is_for_chart(event) { play.press(event.id, place_of(event)) }
-}
-
-pub table arrow(key: Str) -> Tide? {
-  "ArrowUp"    => :north
-  "ArrowRight" => :east
-  "ArrowDown"  => :south
-  "ArrowLeft"  => :west
-  else         => none
-}
-
-fn press_key(event: KeyEvent) {
-  if event.alt or event.ctrl or event.meta { return }
-  way = arrow(event.key) else return
-  event.prevent_default()
-  play.step_cursor(way, is_cutting: event.shift)
 }
 
 fn describe(hint: Hint) -> Text {
@@ -52,14 +25,6 @@ fn describe(hint: Hint) -> Text {
     :run_tide => "Now let the tide run."
     :off_course => "The way we know won't work from here. Undo to see it."
   }
-}
-
-pub fn place_of(event: PointerEvent) -> Point {
-  Point { x: event.x / event.width * F64(columns), y: event.y / event.height * F64(rows) }
-}
-
-pub fn pixel_width(canvas: HTMLCanvasElement) -> Int {
-  (F64(canvas.client_width) * window.device_pixel_ratio).to_int_clamped(columns, widest_canvas)
 }
 
 fn current_scene() -> Scene {
@@ -73,24 +38,10 @@ fn current_scene() -> Scene {
   }
 }
 
-// A hidden tab gets no frames, so the gap is limited.
-pub fn frame_seconds(last_frame: F64, now: F64) -> F64 { min(now - last_frame, 250.0) / 1000.0 }
-
-fn animate(canvas: HTMLCanvasElement) {
-  var painter = Painter(canvas, pixel_width(canvas), play.game.level.chart)
-  var last_frame = await Window.next_frame()
-  loop {
-    now = await Window.next_frame()
-    seconds = frame_seconds(last_frame, now)
-    last_frame = now
-    width = pixel_width(canvas)
-    if painter.is_spent(width) or painter.chart != play.game.level.chart {
-      painter = Painter(canvas, width, play.game.level.chart)
-    }
-
-    play.pass_time(seconds)
-    scene = current_scene()
-    painter.advance(scene, if Window.matches_media(play.reduced_motion) { 0.0 } else { seconds })
-    painter.paint(scene)
-  }
+fn paint(edit painter: Painter, frame: Frame) {
+  if painter.chart != play.game.level.chart { painter = painter.for_chart(play.game.level.chart) }
+  play.pass_time(frame.seconds)
+  scene = current_scene()
+  painter.advance(scene, frame.motion)
+  painter.paint(scene)
 }

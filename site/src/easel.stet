@@ -1,11 +1,9 @@
-// The editor's canvas, with its pointer and its frames.
+// The editor's chart on the canvas.
 import browser
 import ./art/scene { Draft, Painter }
-import ./board { arrow, frame_seconds, pixel_width, place_of }
+import ./canvas { Canvas, Frame, animate }
 import ./editing
-import ./play
 import ./pointing { cell_under, nearest_corner }
-import ./presses
 import ./rules/design { Design }
 import ./rules/forecast { Forecast }
 import ./rules/game { Game }
@@ -31,47 +29,24 @@ pub view Easel(design: Design) {
     }
   }
 
-  fn animate(canvas: HTMLCanvasElement) {
-    var painter = Painter(canvas, pixel_width(canvas), @chart)
-    var last_frame = await Window.next_frame()
-    loop {
-      now = await Window.next_frame()
-      seconds = frame_seconds(last_frame, now)
-      last_frame = now
-      width = pixel_width(canvas)
-      if painter.is_spent(width) { painter = Painter(canvas, width, @chart) }
-      is_still = Window.matches_media(play.reduced_motion)
-      painter.paint_draft(current_draft(), if is_still { 0.0 } else { seconds })
-    }
+  fn paint(edit painter: Painter, frame: Frame) {
+    painter.paint_draft(current_draft(), frame.motion)
   }
 
-  <canvas
-    id="chart"
-    role="application"
-    tabindex="0"
+  <Canvas
     aria-label="Your chart. The arrows move a cursor, and use the brush while Shift is held."
-    on.keydown={press_key(event)}
-    on.blur={editing.leave()}
-    on.mount={await animate(element)}
-    on.pointerdown={press_pointer(event)}
-    on.pointermove={editing.move(event.id, place_of(event))}
-    on.pointerup={editing.release(event.id, place_of(event))}
-    on.pointercancel={editing.cancel(event.id)}
-    on.pointerleave={editing.leave()}
-  ></canvas>
-}
-
-fn press_pointer(event: PointerEvent) {
-  if presses.is_for_chart(event) { editing.press(event.id, place_of(event)) }
-}
-
-fn press_key(event: KeyEvent) {
-  if event.alt or event.ctrl or event.meta { return }
-  if event.key is " " | "Enter" {
-    editing.paint_at_cursor()
-  } else {
-    editing.step_cursor(arrow(event.key) else return, event.shift)
-  }
-
-  event.prevent_default()
+    on.mount={await animate(element, () => @chart, paint)}
+    on.press={editing.press(value.id, value.place)}
+    on.move={editing.move(value.id, value.place)}
+    on.release={editing.release(value.id, value.place)}
+    on.cancel={editing.cancel(value.id)}
+    on.leave={editing.leave()}
+    on.arrow={editing.step_cursor(value.way, value.has_shift)}
+    on.other_key={
+      if value.key is " " | "Enter" {
+        value.prevent_default()
+        editing.paint_at_cursor()
+      }
+    }
+  />
 }

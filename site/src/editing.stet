@@ -2,9 +2,9 @@
 import extra/undo
 import ./art/point { Point, center }
 import ./brushes { Brush, Sweep }
-import ./pointing { nearest_corner }
+import ./pointing { cursor_corner, nearest_corner, place_of }
 import ./rules/design { Breath, Budget, Design, most_tides }
-import ./rules/grid { Corner, Tide, columns, rows }
+import ./rules/grid { Tide, columns, rows }
 import ./rules/own_chart { Name, OwnChart }
 import ./saved
 import ./saving
@@ -176,8 +176,7 @@ pub fn leave() { @cursor = none }
 fn cursor_after(dx: Int, dy: Int) -> Point? {
   pod = (try @design).pod
   if @brush.is_for_seams() {
-    from = @cursor.map(nearest_corner) else Corner { x: pod.x, y: pod.y }
-    return Point { x: F64((from.x + dx).clamp(0, columns)), y: F64((from.y + dy).clamp(0, rows)) }
+    return place_of(cursor_corner(@cursor.map(nearest_corner), pod, dx, dy))
   }
 
   place = @cursor else center(pod)

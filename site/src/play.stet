@@ -1,12 +1,12 @@
 // The game that's being played, and everything that the player can do to it.
 import ./art/point { Point }
-import ./playback { Playback }
-import ./pointing { Gesture, nearest_corner }
+import ./playback { Playback, reduced_motion }
+import ./pointing { Gesture, cursor_corner, nearest_corner }
 import ./rules/attempt { Attempt, Move }
 import ./rules/design { Design }
 import ./rules/forecast { Forecast }
 import ./rules/game { Game, Refusal }
-import ./rules/grid { Corner, Seam, Tide, columns, rows, seam_along }
+import ./rules/grid { Corner, Seam, Tide, seam_along }
 import ./rules/hint { hint_for }
 import ./rules/levels { levels }
 import ./rules/own_chart { OwnChart }
@@ -17,8 +17,6 @@ import ./saved
 import ./saving
 import ./shelf
 import ./sound
-
-pub const reduced_motion = "(prefers-reduced-motion: reduce)"
 
 data Drag { pointer: Int, gesture: Gesture }
 
@@ -143,12 +141,11 @@ pub fn cancel(pointer: Int) {
   }
 }
 
-// The keyboard's cursor starts beside the pod.
 pub fn step_cursor(way: Tide, is_cutting: Bool = false) {
   if not @can_act { return }
   settle()
-  from = @hovered else Corner { x: @game.pod.x, y: @game.pod.y }
-  to = Corner { x: (from.x + way.dx).clamp(0, columns), y: (from.y + way.dy).clamp(0, rows) }
+  from = cursor_corner(@hovered, @game.pod, 0, 0)
+  to = cursor_corner(@hovered, @game.pod, way.dx, way.dy)
   @hovered = to
   if is_cutting and seam_along(from, to) is some(seam) {
     tap(seam)

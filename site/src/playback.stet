@@ -3,6 +3,9 @@ import ./art/point { Point, center, flow }
 import ./rules/game { Game, Passage }
 import ./rules/grid { Cell, columns, rows }
 
+// For someone who asks for this, a turn is over at once, and the whales and the water keep still.
+pub const reduced_motion = "(prefers-reduced-motion: reduce)"
+
 const cells_a_second = 3.4
 
 // The last whale has arrived once the first could have swum this many cells past the route's end.

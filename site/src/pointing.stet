@@ -45,9 +45,15 @@ pub fn nearest_corner(place: Point) -> Corner {
   }
 }
 
-fn offset_from(corner: Corner, place: Point) -> Point {
-  place - Point { x: F64(corner.x), y: F64(corner.y) }
+// Where the keyboard's cursor is after this step. It starts beside the pod, and stops at the edge.
+pub fn cursor_corner(cursor: Corner?, pod: Cell, dx: Int, dy: Int) -> Corner {
+  from = cursor else Corner { x: pod.x, y: pod.y }
+  Corner { x: (from.x + dx).clamp(0, columns), y: (from.y + dy).clamp(0, rows) }
 }
+
+pub fn place_of(corner: Corner) -> Point { Point { x: F64(corner.x), y: F64(corner.y) } }
+
+fn offset_from(corner: Corner, place: Point) -> Point { place - place_of(corner) }
 
 fn snapped_corner(place: Point) -> Corner? {
   corner = nearest_corner(place)

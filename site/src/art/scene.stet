@@ -76,6 +76,9 @@ pub fn Painter.new(canvas: HTMLCanvasElement, width: Int, chart: Chart) -> Paint
   }
 }
 
+// A new painter, on the same canvas and at the same size.
+pub fn Painter.for_chart(self, chart: Chart) -> Painter { Painter(@pen.canvas, @width, chart) }
+
 // Whether it's time for a new painter, because of the size or because the browser has wiped one of
 // its canvases. That waits until the page's own canvas can be painted again.
 pub fn Painter.is_spent(self, width: Int) -> Bool {
