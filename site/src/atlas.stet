@@ -1,7 +1,6 @@
 // The dialog in which to choose a level, or one of the player's own charts.
 import browser
 import icons { Icon }
-import widgets/dialog { Dialog }
 import ./art/scene { paint_thumbnail }
 import ./editing
 import ./play
@@ -11,9 +10,9 @@ import ./rules/level { Level }
 import ./rules/levels { levels, simple_coast }
 import ./rules/own_chart { OwnChart }
 import ./saved
-import ./saving { SaveWarning }
 import ./shelf
 import ./stars { Stars }
+import ./titled_dialog { TitledDialog }
 import ./travel
 
 pub view Atlas(on.close) {
@@ -22,15 +21,10 @@ pub view Atlas(on.close) {
     on.close()
   }
 
-  <Dialog class="atlas" aria-label="Levels" on.close={on.close()}>
-    <header>
-      <h2>"Levels"</h2>
+  <TitledDialog class="atlas" title="Levels" on.close={on.close()}>
+    view beside_title() {
       <p id="total-stars">"{saved.progress.total_stars()} of {levels.size * 3} stars"</p>
-      <button class="ghost icon" aria-label="Close" on.click={on.close()}>
-        <Icon name={icons.x}/>
-      </button>
-    </header>
-    <SaveWarning/>
+    }
     <ol class="levels">
       for index, level in levels key index {
         <li>
@@ -63,7 +57,7 @@ pub view Atlas(on.close) {
         if shelf.get(id) is some(chart) { <OwnItem id={id} chart={chart} on.leave={on.close()}/> }
       }
     </ol>
-  </Dialog>
+  </TitledDialog>
 }
 
 // The mark of progress is for the game that choosing the tile would show.

@@ -1,18 +1,9 @@
-import icons { Icon }
-import widgets/dialog { Dialog }
 import widgets/shortcuts
 import ./commands { commands }
-import ./saving { SaveWarning }
+import ./titled_dialog { TitledDialog }
 
 pub view Help(on.close) {
-  <Dialog class="help" aria-label="How to play" on.close={on.close()}>
-    <header>
-      <h2>"How to play"</h2>
-      <button class="ghost icon" aria-label="Close" on.click={on.close()}>
-        <Icon name={icons.x}/>
-      </button>
-    </header>
-    <SaveWarning/>
+  <TitledDialog class="help" title="How to play" on.close={on.close()}>
     <ol>
       <li>
         <b>"Crack the ice. "</b>
@@ -49,7 +40,7 @@ pub view Help(on.close) {
       </p>
       <shortcuts.Sheet commands={commands}/>
     </section>
-  </Dialog>
+  </TitledDialog>
 }
 
 view OwnChartHelp() {

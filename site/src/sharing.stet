@@ -1,14 +1,12 @@
 // Copying a chart's link, and opening one.
 import browser
-import icons { Icon }
 import router
-import widgets/dialog { Dialog }
 import widgets/toasts
 import ./play
 import ./rules/link { chart_in, link_text }
 import ./rules/own_chart { OwnChart }
-import ./saving { SaveWarning }
 import ./shelf
+import ./titled_dialog { TitledDialog }
 import ./travel
 
 // The chart goes in the fragment, which is never sent to the page's host.
@@ -78,18 +76,11 @@ fn keep(linked: OwnChart) -> Text {
 
 pub view UncopiedLink() {
   if @uncopied_link is some(link) {
-    <Dialog class="uncopied" aria-label="Your link" on.close={@uncopied_link = none}>
-      <header>
-        <h2>"Your link"</h2>
-        <button class="ghost icon" aria-label="Close" on.click={@uncopied_link = none}>
-          <Icon name={icons.x}/>
-        </button>
-      </header>
+    <TitledDialog class="uncopied" title="Your link" warns_at_foot on.close={@uncopied_link = none}>
       <label>
         "The browser wouldn't copy it, so select it and copy it yourself."
         <textarea readonly autofocus value={link} on.mount={element.select()}></textarea>
       </label>
-      <SaveWarning/>
-    </Dialog>
+    </TitledDialog>
   }
 }

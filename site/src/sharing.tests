@@ -166,3 +166,14 @@ test "if the browser won't copy, the link is shown" with Copier = RefusingCopier
   tab.press("escape")
   expect tab.count(css("dialog")) == 0
 }
+
+test "the link's dialog warns of what's unsaved, under the link" with Copier = RefusingCopier {} {
+  set_time_limit(2m)
+  tab = open_still(address: "/#chart={notch_link()}")
+  tab.set_storage_full(true)
+  draw(tab, [(5, 6), (6, 6)])
+  tab.click("Copy link")
+  expect tab.count(css("dialog .unsaved")) == 1 and tab.count(css("label + .unsaved")) == 1
+  tab.click("Close")
+  expect tab.count(css("dialog")) == 0
+}
