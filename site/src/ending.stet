@@ -11,7 +11,7 @@ pub view Ending(game: Game, on.browse) {
   match game.outcome() {
     :playing => {}
     :escaped => <Escaped
-      target={play.target}
+      target={play.shown_target}
       budget={game.level.budget}
       used={game.drawn.size}
       on.browse={on.browse()}
@@ -25,10 +25,7 @@ view Escaped(target: Target?, budget: Int, used: Int, on.browse) {
   live rescued = levels.count(other => saved.progress.stars(other) > 0)
 
   <section class="ending" aria-labelledby="ending-title">
-    // Undo can bring back an old win, which gains no star from a budget that's higher now.
-    if target is some(known) {
-      <Stars count={play.earned_stars else min(known.stars(used), play.own_chart?.stars else 3)}/>
-    }
+    if play.card_stars is some(count) { <Stars count={count}/> }
     <h2 id="ending-title">
       if play.chart_id is none and @rescued == levels.size {
         "Every pod is free"

@@ -20,7 +20,7 @@ pub view Figures(game: Game) {
       <dd class="spread">
         <span id="crack-left"><b>"{game.crack_left()}"</b>" of {game.level.budget}"</span>
         <small id="par">
-          if play.target is some(target) {
+          if play.shown_target is some(target) {
             "Use {target.par} for three stars"
             if target.most_for_two_stars() is some(most) { ", {most} for two" }
           } else if not play.is_outdated {
@@ -89,8 +89,8 @@ pub view Controls() {
       <Icon name={icons.rotate_ccw}/>"Start over"
     </button>
     <button
-      disabled={play.target is none}
-      aria-pressed={play.shows_hint and play.target is not none}
+      disabled={play.shown_target is none}
+      aria-pressed={play.shows_hint and play.shown_target is not none}
       on.click={play.toggle_hint()}
     >
       <Icon name={icons.lightbulb}/>"Hint"
@@ -99,7 +99,7 @@ pub view Controls() {
       <button
         class="for-chart"
         aria-label="Copy link"
-        disabled={play.target is none}
+        disabled={play.shown_target is none}
         on.click={sharing.copy_link()}
       >
         <Icon name={icons.link}/><span>"Copy link"</span>

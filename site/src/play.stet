@@ -11,7 +11,6 @@ import ./rules/hint { hint_for }
 import ./rules/levels { levels }
 import ./rules/own_chart { OwnChart }
 import ./rules/stroke { toggle }
-import ./rules/target { Target }
 import ./rules/win { Win }
 import ./saved
 import ./saving
@@ -30,8 +29,7 @@ pub var refusal: Refusal? = none  // Why the last gesture left some ice whole.
 pub var playback: Playback? = none  // The turn that's being shown. `game` is already past it.
 pub var elapsed = 0.0  // Seconds of that playback.
 pub var shows_hint = @puzzle == :level(0)  // The first level is the tutorial.
-var target_before: Target? = none  // As it was when that playback began.
-pub var earned_stars: Int? = none  // By the last move, against the par as it was then.
+var earned_stars: Int? = none  // By the last move, against the par as it was then.
 var drag: Drag? = none
 var hovered: Corner? = none
 
@@ -54,19 +52,23 @@ pub live name = match @puzzle {
   :chart(_, opened) => @own_chart?.name else opened.name
 }
 
-// This is a step of its own so that the win isn't played out again after every move.
-live best_win = @own_chart?.best()?.win
+// The par and the hints. Each move changes `own_chart`, so its win is picked out first, and is only
+// played out again when that changes.
+live own_win = @own_chart?.best()?.win
 
-live known_target = match @puzzle {
+live target = match @puzzle {
   :level(index) => some(levels[index].target())
-  :chart(_, opened) => @best_win?.target_on(opened.design)
+  :chart(_, opened) => @own_win?.target_on(opened.design)
 }
+
+// What the card shows if the game is won. A chart that another tab has changed has none.
+pub live card_stars = @target?.card_stars(@game.drawn.size, @earned_stars, @own_chart?.stars)
 
 // The figures wait for the picture, so that they don't give away how a turn ends.
 pub live shown = if @playback is some(playback) { playback.before } else { @game }
+pub live shown_target = if @playback is some(playback) { playback.target } else { @target }
 pub live forecast = if @playback is none { Forecast.of(@game) } else { Forecast {} }
 pub live can_act = @playback is none and @game.outcome() == :playing
-pub live target = if @playback is none { @known_target } else { @target_before }
 
 pub live hint = if @shows_hint and @can_act and @target is some(target) {
   hint_for(@game, target.plan)
@@ -199,16 +201,15 @@ pub fn settle() {
 pub fn run_tide() {
   if not @can_act { return }
   settle()
-  before = copy @game
-  @target_before = @known_target
+  (before, old_target) = (copy @game, copy @target)
   passage = @attempt.run_tide() else return
 
   // The stars are saved first, since a won game can't be resumed to earn them again.
   if @attempt.game.outcome() == :escaped { record_win() }
   show_and_save()
-  if @game.outcome() == :escaped { @earned_stars = @known_target?.stars(@game.drawn.size) }
+  if @game.outcome() == :escaped { @earned_stars = @target?.stars(@game.drawn.size) }
   sound.tide()
-  @playback = Playback { before, passage }
+  @playback = Playback { before, passage, target: old_target }
   @elapsed = 0.0
   if Window.matches_media(reduced_motion) { end_playback() }
 }
@@ -239,7 +240,7 @@ pub fn start_over() {
 }
 
 pub fn toggle_hint() {
-  if @target is not none { @shows_hint = not @shows_hint }
+  if @shown_target is not none { @shows_hint = not @shows_hint }
 }
 
 pub fn open_level(index: Int) {

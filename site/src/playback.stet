@@ -2,6 +2,7 @@
 import ./art/point { Point, center, flow }
 import ./rules/game { Game, Passage }
 import ./rules/grid { Cell, columns, rows }
+import ./rules/target { Target }
 
 // For someone who asks for this, a turn is over at once, and the whales and the water keep still.
 pub const reduced_motion = "(prefers-reduced-motion: reduce)"
@@ -14,7 +15,8 @@ pub const pod_length = 2.2
 // A whale swims a little off the route's middle, so it can enter a cell from this far away.
 const entry_distance = 0.7
 
-pub data Playback { before: Game, passage: Passage }
+// The figures show the game and its target as they were before the tide, until this is over.
+pub data Playback { before: Game, passage: Passage, target: Target? = none }
 
 // How far the slabs have to go before the last of them is off the chart.
 fn Playback.drift_length(self) -> F64 {

@@ -28,6 +28,22 @@ pub fn Target.most_for_two_stars(self) -> Int? {
   if @two_star_length() > @par { @two_star_length() } else { none }
 }
 
+// The stars on a win's card. A win that has just been made shows what it `earned`, even if par has
+// fallen since. One that Undo has brought back goes by today's line, but a higher budget can't give
+// it more than the `chart_stars` that its chart has. A level's budget never changes, so it has
+// none.
+pub fn Target.card_stars(self, used: Int, earned: Int?, chart_stars: Int?) -> Int {
+  claim if earned is some(stars) {
+    result == stars
+  } else {
+    result <= @stars(used) and (result == @stars(used) or result == chart_stars)
+  }
+
+  claim if earned is none and chart_stars is some(most) { result <= most }
+
+  earned else min(@stars(used), chart_stars else 3)
+}
+
 // So a level's shortest win is also its best.
 pub proof fn less_crack_never_loses_stars(target: Target, less: Int, more: Int) {
   require less <= more
