@@ -59,13 +59,13 @@ view Standing(chart: OwnChart) {
   <p class="advice" class.tone-warning={editing.problem is not none} role="status">
     if editing.problem is some(problem) {
       {problem.message}
-    } else if chart.best() is some(best) {
+    } else if chart.par() is some(par) {
       <Stars count={chart.stars}/>
-      "Par {best.par}. Editing the map, breath or tides drops the par, stars and game. "
+      "Par {par}. Editing the map, breath or tides drops the par, stars and game. "
       "A new budget keeps what it can pay for."
-    } else if chart.shortest is some(shortest) {
+    } else if chart.best_win is some(best) {
       <Stars count={chart.stars}/>
-      "The best win needs a budget of {shortest.par}. Raise it, or win this chart to share it."
+      "The best win needs a budget of {best.length}. Raise it, or win this chart to share it."
     } else {
       "Win this chart to share it."
     }

@@ -54,7 +54,7 @@ pub live name = match @puzzle {
 
 // The par and the hints. Each move changes `own_chart`, so its win is picked out first, and is only
 // played out again when that changes.
-live own_win = @own_chart?.best()?.win
+live own_win = @own_chart?.affordable_win()?.win
 
 live target = match @puzzle {
   :level(index) => some(levels[index].target())

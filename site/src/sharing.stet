@@ -68,9 +68,9 @@ action refuse() {
 fn keep(linked: OwnChart) -> Text {
   shelf.refresh_all()
   same = shelf.ids.filter(id => shelf.get(id)?.is_same_chart(linked) == true)
-  id = same.min_by(other => shelf.get(other)?.best()?.par else Int.max_value())
+  id = same.min_by(other => shelf.get(other)?.par() else Int.max_value())
     else return shelf.add(linked)
-  if linked.best() is some(best) { shelf.change(id, mine => mine.learn(best.win)) }
+  if linked.affordable_win() is some(best) { shelf.change(id, mine => mine.learn(best.win)) }
   id
 }
 

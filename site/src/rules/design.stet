@@ -84,6 +84,12 @@ pub fn ground_in(chart: Chart, cell: Cell) -> Ground {
 
 pub fn Design.with_budget(self, budget: Budget) -> Design { Design { ..self, budget } }
 
+// Whether the two have the same map, breath and tides, so that a win of one is a win of the other,
+// given the crack for it.
+pub fn Design.differs_only_in_budget(self, other: Design) -> Bool {
+  @with_budget(other.budget) == other
+}
+
 pub fn Design.ground(self, cell: Cell) -> Ground { @grounds[cell.number()] }
 
 pub fn Design.paint(edit self, cell: Cell, ground: Ground) {

@@ -26,25 +26,25 @@ fn unwrap(text: Str) -> List<u8>? {
 
 // There's none until a win is known.
 pub fn link_text(chart: OwnChart) -> Text? {
-  claim (result is none) == (chart.best() is none)
+  claim (result is none) == (chart.par() is none)
 
   // The friend gets exactly the chart that was sent.
   claim if result is some(text) {
     chart_in(text) is some(got)
       and got.name == chart.name
       and got.design == chart.design
-      and got.best() == chart.best()
+      and got.affordable_win() == chart.affordable_win()
   }
 
-  best = try chart.best()
+  best = try chart.affordable_win()
   wrap(bytes.encode(Dare { name: chart.name, design: chart.design, win: best.win }))
 }
 
 // The text may be anything at all.
 pub fn chart_in(text: Str) -> OwnChart? {
   claim if result is some(chart) {
-    chart.best() is some(best)
-      and is_winnable(chart.design, best.par)
+    chart.affordable_win() is some(best)
+      and is_winnable(chart.design, best.length)
       and chart.stars == 0
       and chart.game == ""
   }
@@ -52,5 +52,5 @@ pub fn chart_in(text: Str) -> OwnChart? {
   dare = try bytes.try_decode<Dare>(try unwrap(text))
   var chart = OwnChart(dare.name, dare.design)
   chart.learn(dare.win)
-  if chart.best() is none { none } else { chart }
+  if chart.par() is none { none } else { chart }
 }

@@ -10,52 +10,55 @@ pub const longest_name = 30
 pub type Name = Text where 1 <= it.char_count() <= longest_name
 type StarCount = Int where 0 <= it <= 3
 
-pub data Best { win: Win, par: Int }
+// A win that has been played out, and the crack that it used.
+pub data CheckedWin { win: Win, length: Int }
 
 pub type OwnChart {
   pub name: Name,
   pub readonly design: Design,
-  pub readonly shortest: Best?,  // The best known win, even if the budget is now too low for it.
+  pub readonly best_win: CheckedWin?,  // It's kept even if the budget is now too low for it.
   pub readonly stars: StarCount,
   pub readonly game: Text,  // What `Attempt.to_text` wrote.
 }
   // It's a win of this very map, breath and tides, and there are no stars without one.
-  claim if @shortest is some(best) {
-    best.win.length_on(@design.with_budget(largest_budget)) == best.par
+  claim if @best_win is some(best) {
+    best.win.length_on(@design.with_budget(largest_budget)) == best.length
   } else {
     @stars == 0
   }
 
 pub fn OwnChart.new(name: Name, design: Design) -> OwnChart {
-  OwnChart { name, design, shortest: none, stars: 0, game: "" }
+  OwnChart { name, design, best_win: none, stars: 0, game: "" }
 }
 
-// The win that sets par. One that the budget can't pay for waits until it can.
-pub fn OwnChart.best(self) -> Best? {
-  claim if result is some(best) { best.win.length_on(@design) == best.par }
+// The best win, if the budget can pay for it. Only then does it give a par, a Hint or a link.
+pub fn OwnChart.affordable_win(self) -> CheckedWin? {
+  claim if result is some(best) { best.win.length_on(@design) == best.length }
 
-  best = try @shortest
-  if best.par <= @design.budget { best } else { none }
+  best = try @best_win
+  if best.length <= @design.budget { best } else { none }
 }
+
+pub fn OwnChart.par(self) -> Int? { @affordable_win()?.length }
 
 pub fn OwnChart.target(self) -> Target? {
-  claim result?.par == @best()?.par
+  claim result?.par == @par()
 
-  (try @best()).win.target_on(@design)
+  (try @affordable_win()).win.target_on(@design)
 }
 
 // Counts a win toward par, if legal play bears it out. It needn't be the player's.
 pub fn OwnChart.learn(edit self, win: Win) {
-  claim identical(self, OwnChart { ..old self, shortest: @shortest })
+  claim identical(self, OwnChart { ..old self, best_win: @best_win })
   claim if win.length_on(@design) is some(length) {
-    @best()?.par == min(length, old @best()?.par else length)
+    @par() == min(length, old @par() else length)
   } else {
     identical(self, old self)
   }
 
   length = win.length_on(@design) else return
-  if @shortest is some(best) and best.par <= length { return }
-  @shortest = Best { win, par: length }
+  if @best_win is some(best) and best.length <= length { return }
+  @best_win = CheckedWin { win, length }
 }
 
 // `played` is the design that the game was on, which another tab may have edited since.
@@ -64,7 +67,7 @@ pub fn OwnChart.record_win(edit self, played: Design, win: Win) {
   claim @stars >= old @stars and @design == old @design and @name == old @name
   claim if played == @design and win.length_on(played) is some(used) {
     @target() is some(target)
-      and target.par == min(used, old @best()?.par else used)
+      and target.par == min(used, old @par() else used)
       and @stars == max(old @stars, target.stars(used))
   }
 
@@ -102,15 +105,15 @@ pub fn OwnChart.redraw(edit self, design: Design) {
   claim if design == (old @design).with_budget(design.budget) {
     identical(self, OwnChart { ..old self, design })
   } else {
-    @shortest is none and @stars == 0 and @game == ""
+    @best_win is none and @stars == 0 and @game == ""
   }
 
   // Par stays if the budget can pay for it, and is never more than the budget.
-  claim if design == (old @design).with_budget(design.budget) and old @shortest is some(best) {
-    @best() == if best.par <= design.budget { some(best) } else { none }
+  claim if design == (old @design).with_budget(design.budget) and old @best_win is some(best) {
+    @affordable_win() == if best.length <= design.budget { some(best) } else { none }
   }
 
-  if design == @design.with_budget(design.budget) {
+  if @design.differs_only_in_budget(design) {
     @design = design
   } else {
     self = OwnChart(copy @name, design)
@@ -128,35 +131,30 @@ pub fn OwnChart.revert(edit self, before: OwnChart) {
   if before.design == @design { @name = before.name } else { self = before }
 }
 
-// Whether the two have the same map, breath and tides, so that a win of one is a win of the other.
-fn OwnChart.has_map_of(self, other: OwnChart) -> Bool {
-  @design.with_budget(largest_budget) == other.design.with_budget(largest_budget)
-}
-
 // Two tabs have each changed `base`. Mine couldn't be saved, and theirs was saved later.
 pub fn OwnChart.merged(base: OwnChart, mine: OwnChart, theirs: OwnChart) -> OwnChart {
-  // A map that they drew or a star that they earned is never taken away.
-  claim if not theirs.has_map_of(base) or theirs.stars > base.stars {
-    result.has_map_of(theirs) and result.stars >= theirs.stars
+  // A map, breath or tides that they chose, or a star that they earned, is never taken away.
+  claim if not theirs.design.differs_only_in_budget(base.design) or theirs.stars > base.stars {
+    result.design.differs_only_in_budget(theirs.design) and result.stars >= theirs.stars
   } else {
-    result.has_map_of(mine)
+    result.design.differs_only_in_budget(mine.design)
   }
 
-  // The map that's kept has the most stars that either tab had on it, and no more.
+  // The design that's kept has the most stars that either tab had on it, and no more.
   claim result.stars == max(
-    if result.has_map_of(mine) { mine.stars } else { 0 },
-    if result.has_map_of(theirs) { theirs.stars } else { 0 },
+    if result.design.differs_only_in_budget(mine.design) { mine.stars } else { 0 },
+    if result.design.differs_only_in_budget(theirs.design) { theirs.stars } else { 0 },
   )
 
   var chart = copy mine
-  if theirs.has_map_of(mine) {
-    if theirs.shortest is some(best) and best.par <= (mine.shortest?.par else best.par) {
-      chart.shortest = best
+  if theirs.design.differs_only_in_budget(mine.design) {
+    if theirs.best_win is some(best) and best.length <= (mine.best_win?.length else best.length) {
+      chart.best_win = best
     }
 
     chart.stars = max(mine.stars, theirs.stars)
     chart.game = newest(base.game, mine.game, theirs.game)
-  } else if not theirs.has_map_of(base) or theirs.stars > base.stars {
+  } else if not theirs.design.differs_only_in_budget(base.design) or theirs.stars > base.stars {
     chart = theirs
   }
 
@@ -181,19 +179,21 @@ Entry is Json { is_saved = true }
 pub fn OwnChart.to_text(self) -> Text {
   claim if OwnChart.from_text(result) returns back { back == self }
 
-  win = @shortest?.win
+  win = @best_win?.win
   json.encode(Entry { name: @name, design: @design, win, stars: @stars, game: @game })
 }
 
 // A false win costs only itself and its stars.
 pub fn OwnChart.from_text(text: Str) -> OwnChart? {
   entry = try json.try_decode<Entry>(text)
-  var chart = OwnChart(entry.name, entry.design.with_budget(largest_budget))
-  if entry.win is some(win) { chart.learn(win) }
-  if chart.shortest is not none { chart.stars = entry.stars }
-  chart.game = entry.game
-  chart.redraw(entry.design)
-  chart
+  best_win = if entry.win is some(win) { checked(win, entry.design) } else { none }
+  stars = if best_win is none { 0 } else { entry.stars }
+  OwnChart { name: entry.name, design: entry.design, best_win, stars, game: entry.game }
+}
+
+// The budget is set aside, since a chart keeps its best win even while it can't pay for it.
+fn checked(win: Win, design: Design) -> CheckedWin? {
+  CheckedWin { win, length: try win.length_on(design.with_budget(largest_budget)) }
 }
 
 // This is only here to be proved. Undo brings back all that an edit dropped.
@@ -207,7 +207,7 @@ pub fn edited_and_undone(before: OwnChart, design: Design) -> OwnChart {
 }
 
 pub proof fn par_can_be_reached(chart: OwnChart) {
-  claim if chart.best() is some(best) {
-    is_winnable(chart.design, best.par) and best.par <= chart.design.budget
+  claim if chart.affordable_win() is some(best) {
+    is_winnable(chart.design, best.length) and best.length <= chart.design.budget
   }
 }

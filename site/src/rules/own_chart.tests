@@ -3,7 +3,7 @@ import ./levels { levels }
 
 const first = Design.of(levels[0])
 
-fn standing(chart: OwnChart) -> (Int?, Int, Text) { (chart.best()?.par, chart.stars, chart.game) }
+fn standing(chart: OwnChart) -> (Int?, Int, Text) { (chart.par(), chart.stars, chart.game) }
 
 fn half_played() -> OwnChart {
   var chart = OwnChart("First Breath", first)
@@ -28,7 +28,7 @@ test "a lower par takes no stars away, and a higher one is ignored" {
   chart.learn(notch_win)
   chart.learn(wide_win)
   chart.record_win(first, deep_win)
-  expect standing(chart) == (3, 2, "") and chart.best()?.win == notch_win
+  expect standing(chart) == (3, 2, "") and chart.affordable_win()?.win == notch_win
 }
 
 test "an edit drops the par, the stars and the game, and taking it back restores them" {
