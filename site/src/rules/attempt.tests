@@ -160,3 +160,10 @@ test "a lower budget leaves out just what was mended or started over from above 
     expect Attempt.carry_over(cove(budget: 2), json.encode(Journal { moves })).moves == kept
   }
 }
+
+test "a level's game that was once above its budget is dropped, though a chart's carries over" {
+  [a, b, c] = List.filled_by(3, i => seam_between(at(i + 2, 2), at(i + 2, 3))) else panic("three")
+  (level, text) = (cove(budget: 2), json.encode(Journal { moves: [:crack([a, b, c]), :mend(b)] }))
+  expect Attempt.resume(level, text) == Attempt(level)
+  expect Attempt.carry_over(level, text).game.drawn.size == 2
+}

@@ -110,3 +110,32 @@ proof fn earlier_games_are_no_longer(moves: [Move], start: Size) {
 
   if start < moves.size { earlier_games_are_no_longer(moves[..moves.size - 1], start) }
 }
+
+// This is only here to be proved. A game comes back in the same way with a new budget, if no step
+// of it had more crack than that.
+pub fn carries_over(left: Attempt, level: Level) -> Attempt {
+  require left.game.outcome() != :escaped
+  proved require differ_only_in_budget(left.game.level, level)
+  claim if level.budget >= left.game.level.budget
+      or stays_within(left.game.level, left.moves, level.budget) {
+    stand_alike(left.game, result.game)
+      and min(left.moves.size, 100) <= result.moves.size <= left.moves.size
+      and result.moves == left.moves[left.moves.size - result.moves.size..]
+  }
+
+  spec kept = recent(left.moves)
+  spec again = recent(kept)
+  proof earlier_games_dont_matter(left.game.level, left.moves, left.moves.size - kept.size)
+  proof earlier_games_dont_matter(left.game.level, kept, kept.size - again.size)
+  proof lengths_are_counted(left.game.level, left.moves, level.budget)
+  proof lengths_are_counted(left.game.level, again, level.budget)
+  proof earlier_games_are_no_longer(left.moves, left.moves.size - kept.size)
+  proof earlier_games_are_no_longer(kept, kept.size - again.size)
+  prove if stays_within(left.game.level, again, level.budget) {
+    played(level, again) is some(game) and stand_alike(left.game, game)
+  } by {
+    plays_alike(left.game.level, level, again)
+  }
+
+  Attempt.carry_over(level, left.to_text())
+}
