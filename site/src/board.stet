@@ -13,7 +13,7 @@ pub view Board() {
     on.move={play.move(value.id, value.place)}
     on.release={play.release(value.id, value.place)}
     on.cancel={play.cancel(value.id)}
-    on.leave={play.leave()}
+    on.leave={play.hide_cursor()}
     on.arrow={play.step_cursor(value.way, is_cutting: value.has_shift)}
   />
   if play.hint is some(hint) { <p class="hint">{describe(hint)}</p> }

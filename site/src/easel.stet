@@ -40,7 +40,7 @@ pub view Easel(design: Design) {
     on.move={editing.move(value.id, value.place)}
     on.release={editing.release(value.id, value.place)}
     on.cancel={editing.cancel(value.id)}
-    on.leave={editing.leave()}
+    on.leave={editing.hide_cursor()}
     on.arrow={editing.step_cursor(value.way, value.has_shift)}
     on.other_key={
       if value.key is " " | "Enter" {

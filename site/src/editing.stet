@@ -66,7 +66,7 @@ fn catch_up() -> (Text, OwnChart)? {
   (id, kept)
 }
 
-fn keep(id: Str, change: fn(edit OwnChart)) {
+fn save_edit(id: Str, change: fn(edit OwnChart)) {
   saving.change_chart(id, change)
   @last_seen = shelf.get(id)
 }
@@ -74,7 +74,7 @@ fn keep(id: Str, change: fn(edit OwnChart)) {
 // Keeps an edit as one step of Undo, or returns false if it changes nothing.
 fn make(change: fn(edit OwnChart)) -> ignorable Bool {
   (id, before) = catch_up() else return false
-  keep(id, change)
+  save_edit(id, change)
   if is_as_left(before) { return false }
   @history.record(before)
   true
@@ -85,7 +85,7 @@ pub fn undo_last() {
   (id, latest) = catch_up() else return
   var before = latest
   if not @history.undo(edit before) { return }
-  keep(id, kept => kept.revert(before))
+  save_edit(id, kept => kept.revert(before))
 }
 
 // Brings whatever is under way to an end, before something else starts.
@@ -170,7 +170,7 @@ pub fn cancel(pointer: Int) {
   if @drag?.pointer == pointer { @drag = none }
 }
 
-pub fn leave() { @cursor = none }
+pub fn hide_cursor() { @cursor = none }
 
 // The keyboard's cursor starts at the pod. It keeps to corners or to cells, as the brush does.
 fn cursor_after(dx: Int, dy: Int) -> Point? {

@@ -155,7 +155,7 @@ pub fn step_cursor(way: Tide, is_cutting: Bool = false) {
   }
 }
 
-pub fn leave() { @hovered = none }
+pub fn hide_cursor() { @hovered = none }
 
 fn end_drag() {
   if @drag.take() is not none { finish_cracks() }

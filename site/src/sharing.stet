@@ -52,7 +52,7 @@ pub fn open_link() -> Bool {
   }
 
   refuse.stop()
-  travel.open_chart(keep(linked))
+  travel.open_chart(add_or_join(linked))
   true
 }
 
@@ -64,8 +64,9 @@ action refuse() {
   _ = await toasts.show_with_button(message, "OK", kind: :error, duration: 0s)
 }
 
-// Returns the chart's id. If the player has it twice, the one with the best win is meant.
-fn keep(linked: OwnChart) -> Text {
+// Adds the chart to the player's, or gives its win to the one that they have already, and returns
+// its id. If they have it twice, the one with the best win is meant.
+fn add_or_join(linked: OwnChart) -> Text {
   shelf.refresh_all()
   same = shelf.ids.filter(id => shelf.get(id)?.is_same_chart(linked) == true)
   id = same.min_by(other => shelf.get(other)?.par() else Int.max_value())

@@ -2,8 +2,8 @@
 import browser
 import ../rules/chart { Chart }
 import ../rules/grid { Cell, Seam, columns, rows, seam_between }
-import ./brush { Pen, apart, fill, glow, line, stroke }
 import ./mesh { Mesh }
+import ./painting { Pen, apart, fill, glow, line, stroke }
 import ./point { Point, center, jitter, noise, polar }
 
 // Paints these cells of the chart's ice, which may be the whole sheet or just a slab.

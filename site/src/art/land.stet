@@ -1,8 +1,8 @@
 // The land is a faceted relief, lit by a low sun in the northwest.
 import browser
 import ../rules/grid { Cell, cell_at, columns, rows }
-import ./brush { Pen, apart, fill, glow, line, stroke }
 import ./mesh { Mesh }
+import ./painting { Pen, apart, fill, glow, line, stroke }
 import ./point { Point, jitter, noise }
 
 data Peak { place: Point, height: F64 }

@@ -2,8 +2,8 @@
 import browser
 import ../rules/game { Game }
 import ../rules/grid { Cell, Seam }
-import ./brush { Pen, apart, circle, fill, stroke }
 import ./mesh { Mesh }
+import ./painting { Pen, apart, circle, fill, stroke }
 import ./point { Point }
 
 const ink = "#0a2a44"

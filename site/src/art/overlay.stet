@@ -2,8 +2,8 @@
 import browser
 import ../rules/forecast { Forecast }
 import ../rules/grid { Cell, Tide, columns, rows }
-import ./brush { Pen, apart, fill, line, stroke }
 import ./mesh { Mesh }
+import ./painting { Pen, apart, fill, line, stroke }
 import ./point { Point, center, flow }
 
 pub fn paint_forecast(pen: Pen, mesh: Mesh, forecast: Forecast, tide: Tide, time: F64) {

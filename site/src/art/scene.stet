@@ -7,12 +7,12 @@ import ../rules/design { ground_in }
 import ../rules/forecast { Forecast }
 import ../rules/game { Game }
 import ../rules/grid { Cell, Corner, Seam, Tide, all_cells, columns, rows }
-import ./brush { Pen, apart, fitted_pen, is_away, is_wiped, repaint_near }
 import ./ice { paint_ice }
 import ./land { paint_land }
 import ./marks { paint_frame, paint_game_cracks, paint_hairlines, paint_hint, paint_tip }
 import ./mesh { Mesh }
 import ./overlay { paint_forecast, paint_route, paint_snags }
+import ./painting { Pen, apart, fitted_pen, is_away, is_wiped, repaint_near }
 import ./pod { Course, Pod, Whale }
 import ./point { Point, flow }
 import ./water { paint_current, paint_water }

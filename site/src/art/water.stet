@@ -2,8 +2,8 @@
 import browser
 import ../rules/chart { Chart }
 import ../rules/grid { Cell, columns, rows }
-import ./brush { Pen, apart, circle, fill, glow, line, stroke }
 import ./mesh { Mesh }
+import ./painting { Pen, apart, circle, fill, glow, line, stroke }
 import ./point { Point, center, jitter, noise }
 
 pub fn paint_water(pen: Pen, mesh: Mesh, chart: Chart) {

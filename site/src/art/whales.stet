@@ -1,6 +1,6 @@
 // Belugas, seen from above. The adults are white, and the calf is still gray.
 import browser
-import ./brush { Pen, apart, circle, fill, line, stroke }
+import ./painting { Pen, apart, circle, fill, line, stroke }
 import ./pod { Blow, Pod, Whale, blow_seconds }
 import ./point { Point, polar }
 

@@ -183,7 +183,7 @@ fn Design.checked_level(self) -> Level {
     if @tides[turn] == @tides[turn - 1] { fail Problem.repeated_tide }
   }
 
-  level = Level.drawn(@chart(), @pod, @breath, @budget, @tides)
+  level = Level.from_chart(@chart(), @pod, @breath, @budget, @tides)
   if tides_alone_win(Game(level)) { fail Problem.wins_itself }
   level
 }

@@ -5,9 +5,9 @@ import ./levels { levels, simple_coast }
 
 test "a copy of any level has that level's map and settings, and can be played" {
   for level in levels {
-    drawn = Design.of(level).level()
-    expect drawn.chart == level.chart and drawn.start == level.start
-    expect (drawn.breath, drawn.budget, drawn.tides) == (level.breath, level.budget, level.tides)
+    copied = Design.of(level).level()
+    expect copied.chart == level.chart and copied.start == level.start
+    expect (copied.breath, copied.budget, copied.tides) == (level.breath, level.budget, level.tides)
   }
 }
 

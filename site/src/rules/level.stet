@@ -40,9 +40,9 @@ pub fn Level.new(
   Level { name, story, chart, start, breath, budget, tides, plan }
 }
 
-// A level that a player drew. Its name and its best win can change during a game, so they're kept
-// apart from it, and it has no name, story or plan of its own.
-pub fn Level.drawn(
+// A level for a player's own chart. Its name and its best win can change during a game, so they're
+// kept apart from it, and it has no name, story or plan of its own.
+pub fn Level.from_chart(
   take chart: Chart,
   start: Cell,
   breath: Size,
