@@ -1,7 +1,7 @@
-import test_tabs { BrowserTab, wait }
+import test_tabs { BrowserTab }
 import ./player {
   choose_level, color, draw, first_notch, is_snow, open_game, open_still, play_copy, run_tide, tap,
-  text_of, win,
+  text_of, wait_out_double_press, win,
 }
 
 with test_tabs
@@ -141,8 +141,7 @@ fn has_dots(tab: BrowserTab, y: F64) -> Bool {
 }
 
 test "dots show the way that the pod will swim, once there is one" {
-  tab = open_game()
-  tab.set_reduced_motion(true)
+  tab = open_still()
   expect not has_dots(tab, 4.5)
   draw(tab, first_notch)
   expect has_dots(tab, 4.5) and not has_dots(tab, 5.5)
@@ -164,7 +163,7 @@ test "a chart's untouched game says how to play, until the player has a star" {
   expect text_of(tab, ".advice").starts_with("No ice is cut loose.")
 
   choose_level(tab, 1)
-  wait(600ms)
+  wait_out_double_press()
   win(tab, first_notch)
   play_copy(tab)
   expect text_of(tab, ".advice").starts_with("No ice is cut loose.")

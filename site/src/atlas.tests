@@ -1,7 +1,7 @@
 import test_tabs { css, wait }
 import ./player {
   choose_level, draw, edit_copy, first_notch, listed_charts, open_game, open_still, stars_in,
-  start_tide, text_of,
+  start_tide, text_of, wait_out_double_press,
 }
 
 with test_tabs
@@ -69,7 +69,7 @@ test "no Copy covers a picture, a name or a mark, and a picture's corner opens i
   for (width, height) in [(1280, 800), (390, 800), (320, 568)] {
     tab.resize(width, height)
     choose_level(tab, 1)
-    wait(600ms)
+    wait_out_double_press()
     if width == 1280 { draw(tab, first_notch) }
     tab.click("Levels")
     copies = tab.bounding_boxes(css(".atlas button", text: "Copy"))
@@ -80,7 +80,7 @@ test "no Copy covers a picture, a name or a mark, and a picture's corner opens i
     tab.point_at(css(".levels li:nth-child(2) canvas"), 15.0, 15.0)
     tab.pointer_down()
     tab.pointer_up()
-    wait(600ms)
+    wait_out_double_press()
     expect text_of(tab, ".eyebrow") == "Level 2 of 12" and listed_charts(tab).size == 1
   }
 }

@@ -1,8 +1,8 @@
 // Changing the budget of a chart that has been played.
-import test_tabs { BrowserTab, css, wait }
+import test_tabs { BrowserTab }
 import ./player {
-  all_that_is_kept, choose_level, copied_link, draw, first_notch, follow_plan, listed_charts,
-  open_still, play_again, play_copy, run_tide, standing, stars_in, tap, text_of, win,
+  all_that_is_kept, choose_level, click_and_wait, copied_link, draw, first_notch, follow_plan,
+  listed_charts, open_still, play_again, play_copy, run_tide, standing, stars_in, tap, text_of, win,
 }
 import ./rules/levels { levels }
 import ./rules/link { notch_link }
@@ -18,16 +18,10 @@ fn won_copy() -> BrowserTab {
   tab
 }
 
-// The waits keep a press from being taken for the second half of a double click.
-fn press(tab: BrowserTab, target: Str) {
-  tab.click(target)
-  wait(600ms)
-}
-
 fn play_with_budget(tab: BrowserTab, budget: Int) {
-  press(tab, "Edit")
+  click_and_wait(tab, "Edit")
   tab.type("Budget", "{budget}")
-  press(tab, "Play")
+  click_and_wait(tab, "Play")
 }
 
 test "a lower or a higher budget keeps the par, the Hint and the stars" {
@@ -159,7 +153,7 @@ test "a new budget is one step of Undo, which puts everything back" {
   tab = won_copy()
   play_again(tab)
   draw(tab, [(5, 6), (6, 6)])
-  press(tab, "Edit")
+  click_and_wait(tab, "Edit")
   tab.type("Budget", "6")
   tab.type("Breath", "2")
   expect text_of(tab, ".advice") == unwon
@@ -170,7 +164,7 @@ test "a new budget is one step of Undo, which puts everything back" {
       + "A new budget keeps what it can pay for."
   tab.click("Undo")
   expect tab.is_disabled("Undo")
-  press(tab, "Play")
+  click_and_wait(tab, "Play")
   expect standing(tab) == "7 of 8|Use 3 for three stars, 5 for two"
   expect listed_charts(tab) == ["First Breath|In progress***"]
 }
@@ -193,7 +187,7 @@ test "a copy of the last level goes from 58 to 50 with no new win, and the level
 test "below the best win there's no par, Hint or link, until the budget is raised again" {
   set_time_limit(3m)
   tab = won_copy()
-  press(tab, "Edit")
+  click_and_wait(tab, "Edit")
   tab.type("Budget", "2")
   expect text_of(tab, ".advice")
     == "The best win needs a budget of 3. Raise it, or win this chart to share it."
@@ -243,7 +237,7 @@ test "a budget changes nothing else that's kept, and Undo puts it back, key by k
   win(tab, first_notch)
   play_again(tab)
   draw(tab, [(4, 6), (10, 6)])
-  press(tab, "Edit")
+  click_and_wait(tab, "Edit")
   kept = all_that_is_kept(tab)
   (key, _) = kept.last_where(((key, _)) => key.starts_with("chart/")) else panic("it's kept")
   for budget in ["2", "5", "12", "99"] {

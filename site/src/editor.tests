@@ -1,8 +1,7 @@
-import test_tabs { BrowserTab, TestColor, css, open_blank_tab, wait }
+import test_tabs { BrowserTab, TestColor, css, wait }
 import ./player {
-  begin_stroke, chart, choose, choose_chart, color, delete_chart, draw, edit_copy, first_notch,
-  is_snow, is_water, listed_charts, open_still, paint, pixels, play_again, play_copy, standing,
-  text_of, win,
+  chart, choose, choose_chart, click_and_wait, color, delete_chart, draw, edit_copy, first_notch,
+  is_snow, listed_charts, open_game, open_still, paint, pixels, play_again, play_copy, text_of, win,
 }
 
 with test_tabs
@@ -20,8 +19,7 @@ fn problem(tab: BrowserTab) -> Text {
 fn played(tab: BrowserTab) -> Text {
   tab.click("Play")
   figures = text_of(tab, "#crack-left, #par, #ice")
-  tab.click("Edit")
-  wait(600ms)
+  click_and_wait(tab, "Edit")
   figures
 }
 
@@ -134,10 +132,7 @@ test "an editor that's first shown after another tab's edit has all of its ice" 
   first = open_still()
   edit_copy(first)
   paint(first, "Land", [(2, 6)])
-  second = open_blank_tab()
-  second.set_frame_rate(4)
-  second.hide()
-  second.visit("/")
+  second = open_game(is_hidden: true)
   paint(first, "Open water", [(2, 6)])
   second.show()
   expect is_snow(color(second, 9.5, 6.5))
@@ -242,8 +237,7 @@ test "a stroke drops the par, the stars and the game, unless it's undone or chan
   win(tab, first_notch)
   play_again(tab)
   draw(tab, [(5, 6), (6, 6)])
-  tab.click("Edit")
-  wait(600ms)
+  click_and_wait(tab, "Edit")
   paint(tab, "Ice", [(5, 5), (8, 5)])
   expect tab.is_disabled("Undo") and text_of(tab, ".advice").starts_with("Par 3.")
   for cell in [(0, 0), (1, 0)] { paint(tab, "Shoal", [cell]) }

@@ -1,8 +1,9 @@
 import json
-import test_tabs { becomes_true, css }
+import test_tabs { becomes_true }
 import ./rules/progress { Progress }
 import ./player {
-  choose_level, draw, first_notch, follow_plan, open_game, run_tide, stars_in, start_tide, text_of,
+  choose_level, draw, first_notch, follow_plan, open_game, open_still, run_tide, stars_in,
+  start_tide, text_of,
 }
 
 with test_tabs
@@ -62,8 +63,7 @@ test "a level of two tides is played through by hand" {
 
 test "winning the last of the levels frees every pod" {
   set_time_limit(3m)
-  tab = open_game()
-  tab.set_reduced_motion(true)
+  tab = open_still()
   one_star_each = Map.of(levels[..11], level => (level.name, Int(level.budget)))
   tab.store(:local, "progress", json.encode(Progress { shortest: one_star_each }))
   choose_level(tab, 12)

@@ -1,10 +1,10 @@
 // What becomes of the stars, games and charts that the browser at first had no room for.
 import json
 import random
-import test_tabs { BrowserTab, css, wait }
+import test_tabs { BrowserTab, css }
 import ./player {
   choose_chart, choose_level, delete_chart, draw, first_notch, listed_charts, open_still, play_copy,
-  text_of, win,
+  text_of, wait_out_double_press, win,
 }
 import ./rules/levels { levels }
 import ./rules/link { notch_link }
@@ -34,7 +34,7 @@ fn go_to(tab: BrowserTab, place: Place) {
   }
 
   if place == :editor { tab.click("Edit") }
-  wait(600ms)
+  wait_out_double_press()
 }
 
 fn kept_stars(tab: BrowserTab, place: Place) -> Int {

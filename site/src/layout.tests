@@ -1,8 +1,8 @@
 // Where the parts of the page are, in windows of many sizes.
-import test_tabs { BrowserTab, css, open_blank_tab, wait }
+import test_tabs { BrowserTab, css }
 import ./player {
   chart, choose_level, draw, edit_copy, first_notch, open_game, open_still, paint, play_again,
-  run_tide, text_of, win,
+  run_tide, text_of, wait_out_double_press, win,
 }
 
 with test_tabs
@@ -75,10 +75,7 @@ test "on a phone either way up, every level shows the chart and its panel withou
 
 test "so does the longest advice, on a touch screen" {
   set_time_limit(2m)
-  tab = open_blank_tab()
-  tab.add_touch_screen()
-  tab.set_frame_rate(4)
-  tab.visit("/")
+  tab = open_game(has_touch: true)
   choose_level(tab, 12)
   tab.press("h")
   for _ in 0..3 { run_tide(tab) }
@@ -91,8 +88,7 @@ test "so does the longest advice, on a touch screen" {
 
 test "in any window, neither ending covers the chart, and its buttons need no scrolling" {
   set_time_limit(3m)
-  tab = open_game()
-  tab.set_reduced_motion(true)
+  tab = open_still()
   if each(true, false) { draw(tab, first_notch) } else { run_tide(tab) }
   run_tide(tab)
   for width in widths {
@@ -110,15 +106,14 @@ test "in any window, neither ending covers the chart, and its buttons need no sc
 
 test "a double click on the card doesn't press the control that takes its place" {
   set_time_limit(3m)
-  tab = open_game()
-  tab.set_reduced_motion(true)
+  tab = open_still()
   for (width, height) in phones {
     tab.resize(width, height)
     draw(tab, first_notch)
     run_tide(tab)
     tab.double_click("Play again")
     expect text_of(tab, "#crack-left") == "8 of 8" and text_of(tab, ".tides .past") == ""
-    wait(600ms)
+    wait_out_double_press()
   }
 }
 
@@ -134,10 +129,7 @@ fn expect_editable_on_phones(tab: BrowserTab) {
 
 test "the widest name, six tides and a budget of 99 fit a phone, in the editor and in play" {
   set_time_limit(4m)
-  tab = open_blank_tab()
-  tab.add_touch_screen()
-  tab.set_frame_rate(4)
-  tab.visit("/")
+  tab = open_game(has_touch: true)
   edit_copy(tab)
   tab.type("Name", "W".repeat(30))
   tab.type("Budget", "99")

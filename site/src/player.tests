@@ -5,11 +5,35 @@ import ./rules/level { Level, cuts_to_free }
 
 pub const chart = "#chart"
 
-pub fn open_game() -> BrowserTab {
-  tab = open_blank_tab()
+// Another `browser` has nothing of this one's. A tab that's hidden gets no frames.
+pub fn open_game(
+  address: Str = "/",
+  browser: Str = "tab",
+  is_still: Bool = false,
+  has_touch: Bool = false,
+  is_hidden: Bool = false,
+) -> BrowserTab {
+  tab = open_blank_tab(browser: browser)
+  if has_touch { tab.add_touch_screen() }
   tab.set_frame_rate(4)
-  tab.visit("/")
+  if is_still { tab.set_reduced_motion(true) }
+  if is_hidden { tab.hide() }
+  tab.visit(address)
   tab
+}
+
+// With reduced motion, a tide is over at once.
+pub fn open_still(address: Str = "/", browser: Str = "tab") -> BrowserTab {
+  open_game(address: address, browser: browser, is_still: true)
+}
+
+// A press within half a second of the last could be ignored, as the second half of a double press.
+pub fn wait_out_double_press() { wait(600ms) }
+
+// Presses a button that may give way to the chart, or to another button.
+pub fn click_and_wait(tab: BrowserTab, target: Str) {
+  tab.click(target)
+  wait_out_double_press()
 }
 
 pub fn pixels(tab: BrowserTab, cells: F64) -> F64 {
@@ -84,20 +108,10 @@ pub fn choose_level(tab: BrowserTab, number: Int) {
 
 pub fn stars_in(tab: BrowserTab, selector: Str) -> Int { tab.count(css("{selector} .earned")) }
 
-// With reduced motion, a tide is over at once. Another `browser` has nothing of this one's.
-pub fn open_still(address: Str = "/", browser: Str = "tab") -> BrowserTab {
-  tab = open_blank_tab(browser: browser)
-  tab.set_frame_rate(4)
-  tab.set_reduced_motion(true)
-  tab.visit(address)
-  tab
-}
-
-// Presses a button in the list of levels, and waits until a tap on the chart isn't a double click.
+// Presses a button in the list of levels.
 pub fn choose(tab: BrowserTab, target: Str) {
   tab.click("Levels")
-  tab.click(target)
-  wait(600ms)
+  click_and_wait(tab, target)
 }
 
 pub fn own_chart(number: Int) -> Text { ".own-charts li:nth-child({number})" }
@@ -126,10 +140,7 @@ pub fn win(tab: BrowserTab, corners: [(Int, Int)]) {
   expect text_of(tab, ".ending h2") == "Open water!"
 }
 
-pub fn play_again(tab: BrowserTab) {
-  tab.click("Play again")
-  wait(600ms)
-}
+pub fn play_again(tab: BrowserTab) { click_and_wait(tab, "Play again") }
 
 // Leaves a copy of the first level in play, with par 3, three stars and a game with 7 of 8.
 pub fn play_won_copy(tab: BrowserTab) {
@@ -141,8 +152,7 @@ pub fn play_won_copy(tab: BrowserTab) {
 
 pub fn edit_won_copy(tab: BrowserTab) {
   play_won_copy(tab)
-  tab.click("Edit")
-  wait(600ms)
+  click_and_wait(tab, "Edit")
 }
 
 // The crack that's left, and the par.
@@ -157,7 +167,7 @@ pub fn listed_charts(tab: BrowserTab) -> List<Text> {
   })
 
   tab.press("escape")
-  wait(600ms)
+  wait_out_double_press()
   charts
 }
 
@@ -166,7 +176,7 @@ pub fn delete_chart(tab: BrowserTab, number: Int, answer: Str = "Delete") {
   tab.click(css("{own_chart(number)} button", text: "Delete"))
   tab.click(css(".confirm button", text: answer))
   tab.press("escape")
-  wait(600ms)
+  wait_out_double_press()
 }
 
 // The link that a button copies, without the site's name.

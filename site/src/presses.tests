@@ -1,20 +1,11 @@
 // Double presses, whose second half may land on a chart that wasn't there for the first.
-import test_tabs { BrowserTab, css, open_blank_tab, wait }
+import test_tabs { BrowserTab, css, wait }
 import ./player {
-  all_that_is_kept, chart, draw, edit_copy, edit_won_copy, first_notch, pixels, play_won_copy,
-  stars_in, text_of,
+  all_that_is_kept, chart, draw, edit_copy, edit_won_copy, first_notch, open_game, pixels,
+  play_won_copy, stars_in, text_of, wait_out_double_press,
 }
 
 with test_tabs
-
-fn open_phone() -> BrowserTab {
-  tab = open_blank_tab()
-  tab.add_touch_screen()
-  tab.set_frame_rate(4)
-  tab.set_reduced_motion(true)
-  tab.visit("/")
-  tab
-}
 
 // In pixels from the window's corner.
 data Spot { x: F64, y: F64 }
@@ -35,14 +26,14 @@ fn tap_twice(tab: BrowserTab, spot: Spot) {
   press(tab, spot)
   wait(200ms)
   press(tab, spot)
-  wait(600ms)
+  wait_out_double_press()
 }
 
 const foot = 1000.0  // Further down than the page goes.
 
 fn scroll_to(tab: BrowserTab, depth: F64) {
   tab.scroll_by(css("h1"), 0.0, depth + tab.bounding_box(css("html")).y)
-  wait(600ms)
+  wait_out_double_press()
 }
 
 fn expect_unedited(tab: BrowserTab) {
@@ -52,7 +43,7 @@ fn expect_unedited(tab: BrowserTab) {
 
 test "a double tap on Edit, at the foot of a short phone's page, paints nothing" {
   set_time_limit(3m)
-  tab = open_phone()
+  tab = open_game(is_still: true, has_touch: true)
   play_won_copy(tab)
   for (width, height) in [(375, 553), (360, 560), (320, 568)] {
     tab.resize(width, height)
@@ -72,7 +63,7 @@ test "a double tap on Edit, at the foot of a short phone's page, paints nothing"
 test "nor does a double tap or a double click on a refused link's OK" {
   set_time_limit(3m)
   is_touch = each(true, false)
-  tab = open_phone()
+  tab = open_game(is_still: true, has_touch: true)
   edit_won_copy(tab)
   for (width, height) in [(390, 664), (768, 1024)] {
     tab.resize(width, height)
@@ -118,7 +109,7 @@ fn spots_to_press(tab: BrowserTab, height: Int) -> List<(Text, Spot)> {
 test "the second half of a double press changes nothing that's kept, whatever the first was on" {
   set_time_limit(10m)
   (width, height) = each((375, 553), (520, 480))
-  tab = open_phone()
+  tab = open_game(is_still: true, has_touch: true)
   play_won_copy(tab)
   draw(tab, first_notch)
   kept = all_that_is_kept(tab)
@@ -143,7 +134,7 @@ test "the second half of a double press changes nothing that's kept, whatever th
 
 test "a quick tap counts if it's on a chart that was there already, even just beside the last" {
   set_time_limit(2m)
-  tab = open_phone()
+  tab = open_game(is_still: true, has_touch: true)
   tab.resize(390, 664)
   edit_copy(tab)
   (board, brush) = (tab.bounding_box(css(chart)), tab.bounding_box("Shoal"))

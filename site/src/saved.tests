@@ -4,8 +4,8 @@ import test_tabs { BrowserTab, css, wait }
 import ./rules/grid { seam_between }
 import ./rules/helpers { at }
 import ./player {
-  begin_stroke, chart, choose_level, color, draw, first_notch, open_game, run_tide, stars_in,
-  start_tide, tap, text_of,
+  begin_stroke, chart, choose_level, color, draw, first_notch, open_game, open_still, run_tide,
+  stars_in, start_tide, tap, text_of, wait_out_double_press,
 }
 
 with test_tabs
@@ -109,8 +109,7 @@ test "a lost level comes back lost, and can go back one tide" {
 
 test "a level is in progress while it has a crack or a tide run, and isn't over" {
   set_time_limit(3m)
-  tab = open_game()
-  tab.set_reduced_motion(true)
+  tab = open_still()
   tap(tab, 9.5, 6.0)
   expect levels_in_progress(tab) == ["1. First Breath"]
   tap(tab, 9.5, 6.0)
@@ -212,7 +211,7 @@ test "when storage is full the player is told, and a game still outlasts a look 
   expect text_of(tab, "#crack-left") == "7 of 8"
 
   tab.set_storage_full(false)
-  wait(600ms)
+  wait_out_double_press()
   draw(tab, [(5, 7), (6, 7)])
   expect tab.count(css(".controls .warning")) == 0
   tab.reload()

@@ -5,7 +5,9 @@ import ./rules/game { Game }
 import ./rules/grid { Seam }
 import ./rules/level { cuts_to_free }
 import ./rules/levels { levels }
-import ./player { chart, choose_level, draw, first_notch, open_game, tap, text_of }
+import ./player {
+  chart, choose_level, click_and_wait, draw, first_notch, open_game, open_still, tap, text_of,
+}
 
 with test_tabs
 
@@ -57,8 +59,7 @@ fn move_at_random(tab: BrowserTab, edit games: List<Game>, roll: Int, edit done:
 
 test "the page agrees with a list of games, through cuts, mends, tides, Undo and starting over" {
   set_time_limit(3m)
-  tab = open_game()
-  tab.set_reduced_motion(true)
+  tab = open_still()
   choose_level(tab, 2)
   var rng = random.new(1), games: List<Game> = [Game(levels[1])], done = Set<Text>()
   for _ in 0..70 {
@@ -71,8 +72,7 @@ test "the page agrees with a list of games, through cuts, mends, tides, Undo and
 
 test "reloads and visits to other levels change no level's list of games, unless it was won" {
   set_time_limit(5m)
-  tab = open_game()
-  tab.set_reduced_motion(true)
+  tab = open_still()
   var lists: List<List<Game>> = levels[..3].map(level => List.filled(1, Game(level)))
   var rng = random.new(1), open = 0, done = Set<Text>()
   for _ in 0..100 {
@@ -110,8 +110,7 @@ test "each cut and mend by the keyboard is a step of Undo, and a refused one is 
 }
 
 test "a level that's lost, or only under way, earns no stars" {
-  tab = open_game()
-  tab.set_reduced_motion(true)
+  tab = open_still()
   for _ in 0..2 { tab.click(css(".controls .primary")) }
   expect tab.is_visible("The freeze has set in")
   tab.click("Levels")
@@ -138,8 +137,7 @@ fn click_twice(tab: BrowserTab, target: Str, is_touch: Bool) {
 test "no control that covers the chart lets a second click through to the ice" {
   set_time_limit(3m)
   is_touch = each(false, true)
-  tab = open_game()
-  tab.set_reduced_motion(true)
+  tab = open_still()
   tab.click("Levels")
   click_twice(tab, css(".levels li:nth-child(6) .tile"), is_touch)
   expect text_of(tab, "#crack-left") == "21 of 21"
@@ -177,8 +175,7 @@ test "a tap where a control has just been does crack the ice, after a moment" {
   tab.click("Levels")
   sixth_level = css(".levels li:nth-child(6) .tile")
   (x, y) = place_under(tab, tab.bounding_box(sixth_level))
-  tab.click(sixth_level)
-  wait(600ms)
+  click_and_wait(tab, sixth_level)
   tab.finger_down(css(chart), x, y)
   tab.finger_up()
   expect text_of(tab, "#crack-left") == "20 of 21"

@@ -1,7 +1,7 @@
-import test_tabs { BrowserTab, css, wait }
+import test_tabs { BrowserTab, css }
 import ./player {
-  choose, choose_chart, delete_chart, draw, edit_copy, edit_won_copy, first_notch, listed_charts,
-  open_still, play_again, play_copy, run_tide, standing, text_of, win,
+  choose_chart, click_and_wait, delete_chart, draw, edit_copy, edit_won_copy, first_notch,
+  listed_charts, open_still, play_again, play_copy, run_tide, standing, text_of, win,
 }
 
 with test_tabs
@@ -38,8 +38,7 @@ test "a new name keeps par, stars and game, and a new breath drops them until it
   draw(tab, first_notch)
   for _ in 0..2 { run_tide(tab) }
   expect tab.is_visible("The freeze has set in")
-  tab.click("Try again")
-  wait(600ms)
+  click_and_wait(tab, "Try again")
   win(tab, [(6, 4), (6, 5), (9, 5), (9, 4)])
   expect text_of(tab, "#par") == "Use 5 for three stars, 6 for two"
 }

@@ -1,8 +1,8 @@
-import test_tabs { BrowserTab, css, wait }
+import test_tabs { BrowserTab, css }
 import ./player {
   all_that_is_kept, choose_chart, choose_level, copied_link, delete_chart, draw, edit_copy,
   first_notch, follow_plan, listed_charts, open_still, play_again, play_copy, standing, stars_in,
-  text_of, win,
+  text_of, wait_out_double_press, win,
 }
 import ./rules/design { Design }
 import ./rules/helpers { wide_win }
@@ -91,7 +91,7 @@ test "a bad link is refused, and the page opens as usual with nothing changed" {
   set_time_limit(4m)
   tab = open_still()
   choose_level(tab, 2)
-  wait(600ms)
+  wait_out_double_press()
   draw(tab, [(6, 3), (6, 4)])
   kept = all_that_is_kept(tab)
   whole = notch_link()

@@ -1,9 +1,8 @@
 // The player's own charts, as they're played, listed and kept.
-import test_tabs { BrowserTab, css, wait }
+import test_tabs { BrowserTab, css }
 import ./player {
-  choose, choose_chart, choose_level, color, delete_chart, draw, first_notch, is_snow, is_water,
-  listed_charts, open_game, open_still, play_again, play_copy, run_tide, standing, stars_in,
-  start_tide, text_of, win,
+  choose, choose_chart, choose_level, delete_chart, draw, first_notch, listed_charts, open_game,
+  open_still, play_again, play_copy, standing, stars_in, start_tide, text_of, win,
 }
 
 with test_tabs
