@@ -1,8 +1,9 @@
 import test_tabs { BrowserTab }
 import ./player {
-  choose_level, color, draw, first_notch, is_snow, open_game, open_still, play_copy, run_tide, tap,
-  text_of, wait_out_double_press, win,
+  choose_level, color, draw, is_snow, open_game, open_still, play_copy, run_tide, tap, text_of,
+  wait_out_double_press, win,
 }
+import ./rules/helpers { first_notch, wider_notch }
 
 with test_tabs
 
@@ -103,7 +104,7 @@ test "the first level shows its hint, and the others wait to be asked" {
 
 test "a player who has found their own way out is told to let the tide run" {
   tab = open_game()
-  draw(tab, [(6, 4), (6, 5), (9, 5), (9, 4)])
+  draw(tab, wider_notch)
   expect text_of(tab, ".advice") == "This tide will open the way to the sea."
   expect text_of(tab, ".hint") == "Now let the tide run."
 

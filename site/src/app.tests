@@ -1,5 +1,6 @@
 import test_tabs { becomes_true, css }
-import ./player { begin_stroke, chart, draw, first_notch, open_game, point, text_of }
+import ./player { begin_stroke, chart, draw, open_game, point, text_of }
+import ./rules/helpers { first_notch }
 
 with test_tabs
 

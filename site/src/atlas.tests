@@ -1,8 +1,9 @@
 import test_tabs { css, wait }
 import ./player {
-  choose_level, draw, edit_copy, first_notch, listed_charts, open_game, open_still, stars_in,
-  start_tide, text_of, wait_out_double_press,
+  choose_level, draw, edit_copy, listed_charts, open_game, open_still, stars_in, start_tide,
+  text_of, wait_out_double_press,
 }
+import ./rules/helpers { first_notch }
 
 with test_tabs
 

@@ -1,8 +1,9 @@
 import test_tabs { BrowserTab, becomes_true, css, wait }
 import ./player {
-  begin_stroke, chart, choose_level, color, draw, first_notch, is_snow, is_water, open_game, pixels,
-  point, run_tide, start_tide, tap, text_of,
+  begin_stroke, chart, choose_level, color, draw, is_snow, is_water, open_game, pixels, point,
+  run_tide, start_tide, tap, text_of,
 }
+import ./rules/helpers { first_notch }
 
 with test_tabs
 

@@ -1,22 +1,15 @@
 // Changing the budget of a chart that has been played.
 import test_tabs { BrowserTab }
 import ./player {
-  all_that_is_kept, choose_level, click_and_wait, copied_link, draw, first_notch, follow_plan,
-  listed_charts, open_still, play_again, play_copy, run_tide, standing, stars_in, tap, text_of, win,
+  all_that_is_kept, choose_level, click_and_wait, copied_link, draw, edit_replayed_copy,
+  follow_plan, listed_charts, no_win, open_still, play_again, play_copy, run_tide, standing,
+  stars_in, tap, text_of, win, win_and_replay_copy, win_copy,
 }
+import ./rules/helpers { deep_notch, first_notch, wide_notch, wider_notch }
 import ./rules/levels { levels }
 import ./rules/link { notch_link }
 
 with test_tabs
-
-const unwon = "Win this chart to share it."
-
-fn won_copy() -> BrowserTab {
-  tab = open_still()
-  play_copy(tab)
-  win(tab, first_notch)
-  tab
-}
 
 fn play_with_budget(tab: BrowserTab, budget: Int) {
   click_and_wait(tab, "Edit")
@@ -26,7 +19,8 @@ fn play_with_budget(tab: BrowserTab, budget: Int) {
 
 test "a lower or a higher budget keeps the par, the Hint and the stars" {
   set_time_limit(3m)
-  tab = won_copy()
+  tab = open_still()
+  win_copy(tab)
   play_with_budget(tab, 5)
   expect standing(tab) == "5 of 5|Use 3 for three stars, 4 for two"
   expect listed_charts(tab) == ["First Breath***"]
@@ -45,9 +39,8 @@ test "a lower or a higher budget keeps the par, the Hint and the stars" {
 
 test "a new budget keeps the game, with its cracks, tides and Undo" {
   set_time_limit(3m)
-  tab = won_copy()
-  play_again(tab)
-  draw(tab, [(5, 6), (6, 6)])
+  tab = open_still()
+  win_and_replay_copy(tab)
   run_tide(tab)
   draw(tab, [(6, 6), (7, 6)])
   expect text_of(tab, "#crack-left") == "6 of 8"
@@ -67,13 +60,14 @@ test "a chart that has never been won keeps its game too" {
   play_copy(tab)
   draw(tab, [(5, 6), (7, 6)])
   play_with_budget(tab, 30)
-  expect standing(tab) == "28 of 30|{unwon}"
+  expect standing(tab) == "28 of 30|{no_win}"
   expect tab.is_disabled("Hint") and tab.is_disabled("Copy link")
 }
 
 test "a link has the new budget at once, and opens a chart of its own" {
   set_time_limit(4m)
-  mine = won_copy()
+  mine = open_still()
+  win_copy(mine)
   link_a = copied_link(mine)
   play_with_budget(mine, 5)
   link_b = copied_link(mine)
@@ -84,7 +78,7 @@ test "a link has the new budget at once, and opens a chart of its own" {
   expect listed_charts(friend) == ["First Breath"]
   expect text_of(friend, ".advice")
     == "Drag along the lines to cut ice loose, then let the tide run."
-  win(friend, [(7, 4), (7, 5), (9, 5), (9, 4)])
+  win(friend, wide_notch)
   expect stars_in(friend, ".ending") == 2
   friend.visit(link_a)
   expect standing(friend) == "8 of 8|Use 3 for three stars, 5 for two"
@@ -95,19 +89,19 @@ test "a link has the new budget at once, and opens a chart of its own" {
 test "the line for two stars follows the budget, but stars that were earned don't" {
   set_time_limit(3m)
   tab = open_still(address: "/#chart={notch_link()}")
-  five: List<(Int, Int)> = [(6, 4), (6, 5), (9, 5), (9, 4)]
-  win(tab, five)
+  win(tab, wider_notch)
   expect stars_in(tab, ".ending") == 2
   play_with_budget(tab, 6)
   expect text_of(tab, "#par") == "Use 3 for three stars, 4 for two"
   expect listed_charts(tab) == ["First Breath**"]
-  win(tab, five)
+  win(tab, wider_notch)
   expect stars_in(tab, ".ending") == 1 and listed_charts(tab) == ["First Breath**"]
 }
 
 test "a budget of par or one more has no line for two stars, and no win earns two" {
   set_time_limit(3m)
-  tab = won_copy()
+  tab = open_still()
+  win_copy(tab)
   for (budget, line) in [
     (3, "Use 3 for three stars"),
     (5, "Use 3 for three stars, 4 for two"),
@@ -117,14 +111,14 @@ test "a budget of par or one more has no line for two stars, and no win earns tw
     expect text_of(tab, "#par") == line
   }
 
-  win(tab, [(7, 4), (7, 5), (9, 5), (9, 4)])
+  win(tab, wide_notch)
   expect stars_in(tab, ".ending") == 1 and listed_charts(tab) == ["First Breath***"]
 }
 
 test "an old win that Undo brings back gains no star from a higher budget, until it's won again" {
   set_time_limit(3m)
   tab = open_still(address: "/#chart={notch_link()}")
-  win(tab, [(6, 4), (6, 6), (8, 6), (8, 4)])
+  win(tab, deep_notch)
   play_again(tab)
   play_with_budget(tab, 40)
   tab.click("Undo")
@@ -136,9 +130,10 @@ test "an old win that Undo brings back gains no star from a higher budget, until
 
 test "an old win that Undo brings back goes by a lower budget's line, and costs no star" {
   set_time_limit(3m)
-  tab = won_copy()
+  tab = open_still()
+  win_copy(tab)
   play_again(tab)
-  win(tab, [(6, 4), (6, 5), (9, 5), (9, 4)])
+  win(tab, wider_notch)
   expect stars_in(tab, ".ending") == 2
   play_again(tab)
   play_with_budget(tab, 6)
@@ -150,13 +145,11 @@ test "an old win that Undo brings back goes by a lower budget's line, and costs 
 
 test "a new budget is one step of Undo, which puts everything back" {
   set_time_limit(3m)
-  tab = won_copy()
-  play_again(tab)
-  draw(tab, [(5, 6), (6, 6)])
-  click_and_wait(tab, "Edit")
+  tab = open_still()
+  edit_replayed_copy(tab)
   tab.type("Budget", "6")
   tab.type("Breath", "2")
-  expect text_of(tab, ".advice") == unwon
+  expect text_of(tab, ".advice") == no_win
   tab.click("Undo")
   expect tab.value("Budget") == "6" and stars_in(tab, ".advice") == 3
   expect text_of(tab, ".advice")
@@ -186,13 +179,14 @@ test "a copy of the last level goes from 58 to 50 with no new win, and the level
 
 test "below the best win there's no par, Hint or link, until the budget is raised again" {
   set_time_limit(3m)
-  tab = won_copy()
+  tab = open_still()
+  win_copy(tab)
   click_and_wait(tab, "Edit")
   tab.type("Budget", "2")
   expect text_of(tab, ".advice")
     == "The best win needs a budget of 3. Raise it, or win this chart to share it."
   tab.reload()
-  expect standing(tab) == "2 of 2|{unwon}" and listed_charts(tab) == ["First Breath***"]
+  expect standing(tab) == "2 of 2|{no_win}" and listed_charts(tab) == ["First Breath***"]
   expect tab.is_disabled("Hint") and tab.is_disabled("Copy link")
   play_with_budget(tab, 3)
   friend = open_still(address: copied_link(tab), browser: "friend")
@@ -201,7 +195,8 @@ test "below the best win there's no par, Hint or link, until the budget is raise
 
 test "a game with more crack than the budget opens fresh, and is back if the budget is raised" {
   set_time_limit(3m)
-  tab = won_copy()
+  tab = open_still()
+  win_copy(tab)
   play_again(tab)
   draw(tab, [(4, 6), (10, 6)])
   play_with_budget(tab, 5)
@@ -215,7 +210,7 @@ test "a game within the budget carries over, though it and the try before it onc
   set_time_limit(3m)
   tab = open_still()
   play_copy(tab)
-  win(tab, [(6, 4), (6, 6), (8, 6), (8, 4)])
+  win(tab, deep_notch)
   play_again(tab)
   draw(tab, [(4, 6), (8, 6)])
   run_tide(tab)
@@ -232,9 +227,10 @@ test "a game within the budget carries over, though it and the try before it onc
 
 test "a budget changes nothing else that's kept, and Undo puts it back, key by key or not" {
   set_time_limit(4m)
-  tab = won_copy()
-  play_copy(tab)
-  win(tab, first_notch)
+  tab = open_still()
+
+  // The first of these has to be left alone.
+  for _ in 0..2 { win_copy(tab) }
   play_again(tab)
   draw(tab, [(4, 6), (10, 6)])
   click_and_wait(tab, "Edit")

@@ -1,12 +1,12 @@
 import test_tabs { BrowserTab, TestColor, css, wait }
 import ./player {
-  chart, choose, choose_chart, click_and_wait, color, delete_chart, draw, edit_copy, first_notch,
-  is_snow, listed_charts, open_game, open_still, paint, pixels, play_again, play_copy, text_of, win,
+  chart, choose, choose_chart, click_and_wait, color, delete_chart, draw, edit_copy,
+  edit_replayed_copy, is_snow, listed_charts, no_win, open_game, open_still, paint, pixels, text_of,
+  win,
 }
 
 with test_tabs
 
-const no_win = "Win this chart to share it."
 const misplaced = "The pod must start in open water, short of the sea."
 
 // The reason that Play is disabled, if it is.
@@ -104,12 +104,21 @@ test "old cracks lie only where a player could crack, and cost nothing in play" 
   expect text_of(tab, "#par, #ice") == "Use 1 for three stars, 4 for two|42 here, 1 carried off"
 }
 
-fn picture(tab: BrowserTab) -> List<TestColor> {
+// Evenly spaced places on the chart, in cells.
+data Lattice { x: F64, y: F64, spacing: F64, across: Int, down: Int }
+
+const near_notch = Lattice { x: 5.45, y: 3.45, spacing: 0.5, across: 6, down: 6 }
+const whole_chart = Lattice { x: 1.3, y: 0.3, spacing: 2.0, across: 8, down: 6 }
+
+// The pointer is moved away first, so that its cursor isn't in the picture.
+fn picture(tab: BrowserTab, lattice: Lattice) -> List<TestColor> {
   tab.hover("Undo")
   wait(500ms)
   cell = pixels(tab, 1.0)
-  List.filled_by(36, i => {
-    tab.color_at(css(chart), (5.45 + F64(i % 6) * 0.5) * cell, (3.45 + F64(i / 6) * 0.5) * cell)
+  List.filled_by(lattice.across * lattice.down, i => {
+    x = lattice.x + F64(i % lattice.across) * lattice.spacing
+    y = lattice.y + F64(i / lattice.across) * lattice.spacing
+    tab.color_at(css(chart), x * cell, y * cell)
   })
 }
 
@@ -117,14 +126,14 @@ test "a chart looks the same in the editor as in play" {
   set_time_limit(3m)
   tab = open_still()
   edit_copy(tab)
-  untouched = picture(tab)
+  untouched = picture(tab, near_notch)
   for (brush, cell) in [("Land", (6, 3)), ("Shoal", (6, 5)), ("Ridge", (7, 5)), ("Ice", (7, 3))] {
     paint(tab, brush, [cell])
   }
 
-  painted = picture(tab)
+  painted = picture(tab, near_notch)
   tab.click("Play")
-  expect picture(tab) == painted and painted != untouched
+  expect picture(tab, near_notch) == painted and painted != untouched
 }
 
 test "an editor that's first shown after another tab's edit has all of its ice" {
@@ -136,14 +145,6 @@ test "an editor that's first shown after another tab's edit has all of its ice" 
   paint(first, "Open water", [(2, 6)])
   second.show()
   expect is_snow(color(second, 9.5, 6.5))
-}
-
-fn whole_picture(tab: BrowserTab) -> List<TestColor> {
-  wait(500ms)
-  cell = pixels(tab, 1.0)
-  List.filled_by(48, i => {
-    tab.color_at(css(chart), (F64(i % 8) * 2.0 + 1.3) * cell, (F64(i / 8) * 2.0 + 0.3) * cell)
-  })
 }
 
 test "whatever frames an editor misses, its next one is that of a fresh page" {
@@ -164,7 +165,7 @@ test "whatever frames an editor misses, its next one is that of a fresh page" {
   second.hide()
   paint(first, brush, [(3, 5), (5, 4)])
   second.show()
-  expect whole_picture(second) == whole_picture(open_still())
+  expect picture(second, whole_chart) == picture(open_still(), whole_chart)
 }
 
 test "the whales go where the pod is placed" {
@@ -233,11 +234,7 @@ test "one finger paints at a time, and a touch that's canceled leaves nothing be
 test "a stroke drops the par, the stars and the game, unless it's undone or changes nothing" {
   set_time_limit(3m)
   tab = open_still()
-  play_copy(tab)
-  win(tab, first_notch)
-  play_again(tab)
-  draw(tab, [(5, 6), (6, 6)])
-  click_and_wait(tab, "Edit")
+  edit_replayed_copy(tab)
   paint(tab, "Ice", [(5, 5), (8, 5)])
   expect tab.is_disabled("Undo") and text_of(tab, ".advice").starts_with("Par 3.")
   for cell in [(0, 0), (1, 0)] { paint(tab, "Shoal", [cell]) }

@@ -1,9 +1,9 @@
 import json
 import test_tabs { becomes_true }
+import ./rules/helpers { first_notch, wider_notch }
 import ./rules/progress { Progress }
 import ./player {
-  choose_level, draw, first_notch, follow_plan, open_game, open_still, run_tide, stars_in,
-  start_tide, text_of,
+  choose_level, draw, follow_plan, open_game, open_still, run_tide, stars_in, start_tide, text_of,
 }
 
 with test_tabs
@@ -27,7 +27,7 @@ test "a win at par gets three stars, once the pod has been seen to arrive" {
 
 test "a longer cut gets fewer stars, and is told what's possible" {
   tab = open_game()
-  draw(tab, [(6, 4), (6, 5), (9, 5), (9, 4)])
+  draw(tab, wider_notch)
   run_tide(tab)
   expect stars_in(tab, ".ending") == 2
   expect text_of(tab, ".ending p")

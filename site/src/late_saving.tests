@@ -3,9 +3,10 @@ import json
 import random
 import test_tabs { BrowserTab, css }
 import ./player {
-  choose_chart, choose_level, delete_chart, draw, first_notch, listed_charts, open_still, play_copy,
-  text_of, wait_out_double_press, win,
+  choose_chart, choose_level, delete_chart, draw, listed_charts, open_still, play_copy, text_of,
+  wait_out_double_press, win,
 }
+import ./rules/helpers { deep_notch, first_notch, wider_notch }
 import ./rules/levels { levels }
 import ./rules/link { notch_link }
 import ./rules/own_chart { OwnChart }
@@ -51,8 +52,8 @@ fn kept_stars(tab: BrowserTab, place: Place) -> Int {
 fn win_stars(tab: BrowserTab, stars: Int) {
   tab.press("r")
   match stars {
-    1 => win(tab, [(6, 4), (6, 6), (8, 6), (8, 4)])
-    2 => win(tab, [(6, 4), (6, 5), (9, 5), (9, 4)])
+    1 => win(tab, deep_notch)
+    2 => win(tab, wider_notch)
     else => win(tab, first_notch)
   }
 }

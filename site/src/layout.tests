@@ -1,9 +1,10 @@
 // Where the parts of the page are, in windows of many sizes.
 import test_tabs { BrowserTab, css }
 import ./player {
-  chart, choose_level, draw, edit_copy, first_notch, open_game, open_still, paint, play_again,
-  run_tide, text_of, wait_out_double_press, win,
+  chart, choose_level, draw, edit_copy, open_game, open_still, paint, play_again, run_tide, text_of,
+  wait_out_double_press, win,
 }
+import ./rules/helpers { first_notch }
 
 with test_tabs
 

@@ -1,9 +1,11 @@
 // What a player does at the page, for its tests. Places on the chart are given in cells.
 import test_tabs { BrowserTab, TestColor, becomes_true, css, open_blank_tab, wait }
 import ./rules/game { Game }
+import ./rules/helpers { first_notch }
 import ./rules/level { Level, cuts_to_free }
 
 pub const chart = "#chart"
+pub const no_win = "Win this chart to share it."
 
 // Another `browser` has nothing of this one's. A tab that's hidden gets no frames.
 pub fn open_game(
@@ -98,9 +100,6 @@ pub fn color(tab: BrowserTab, x: F64, y: F64) -> TestColor {
 pub fn is_snow(color: TestColor) -> Bool { color.r > 200 and color.g > 220 and color.b > 220 }
 pub fn is_water(color: TestColor) -> Bool { color.r < 60 and color.b > color.r + 30 }
 
-// The cut that wins the first level, for a length of 3.
-pub const first_notch: List<(Int, Int)> = [(7, 4), (7, 5), (8, 5), (8, 4)]
-
 pub fn choose_level(tab: BrowserTab, number: Int) {
   tab.click("Levels")
   tab.click(css(".levels li:nth-child({number}) .tile"))
@@ -142,16 +141,21 @@ pub fn win(tab: BrowserTab, corners: [(Int, Int)]) {
 
 pub fn play_again(tab: BrowserTab) { click_and_wait(tab, "Play again") }
 
-// Leaves a copy of the first level in play, with par 3, three stars and a game with 7 of 8.
-pub fn play_won_copy(tab: BrowserTab) {
+// Leaves a copy of the first level with par 3 and three stars, and the win's card on show.
+pub fn win_copy(tab: BrowserTab) {
   play_copy(tab)
   win(tab, first_notch)
+}
+
+// Goes on from that win to a second game, which has 7 of 8.
+pub fn win_and_replay_copy(tab: BrowserTab) {
+  win_copy(tab)
   play_again(tab)
   draw(tab, [(5, 6), (6, 6)])
 }
 
-pub fn edit_won_copy(tab: BrowserTab) {
-  play_won_copy(tab)
+pub fn edit_replayed_copy(tab: BrowserTab) {
+  win_and_replay_copy(tab)
   click_and_wait(tab, "Edit")
 }
 

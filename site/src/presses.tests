@@ -1,9 +1,10 @@
 // Double presses, whose second half may land on a chart that wasn't there for the first.
 import test_tabs { BrowserTab, css, wait }
 import ./player {
-  all_that_is_kept, chart, draw, edit_copy, edit_won_copy, first_notch, open_game, pixels,
-  play_won_copy, stars_in, text_of, wait_out_double_press,
+  all_that_is_kept, chart, draw, edit_copy, edit_replayed_copy, no_win, open_game, pixels, stars_in,
+  text_of, wait_out_double_press, win_and_replay_copy,
 }
+import ./rules/helpers { first_notch }
 
 with test_tabs
 
@@ -44,7 +45,7 @@ fn expect_unedited(tab: BrowserTab) {
 test "a double tap on Edit, at the foot of a short phone's page, paints nothing" {
   set_time_limit(3m)
   tab = open_game(is_still: true, has_touch: true)
-  play_won_copy(tab)
+  win_and_replay_copy(tab)
   for (width, height) in [(375, 553), (360, 560), (320, 568)] {
     tab.resize(width, height)
     scroll_to(tab, foot)
@@ -55,7 +56,7 @@ test "a double tap on Edit, at the foot of a short phone's page, paints nothing"
     wait(200ms)
     tab.finger_down(css(chart), pixels(tab, 3.5), pixels(tab, 6.5))
     tab.finger_up()
-    expect text_of(tab, ".advice") == "Win this chart to share it."
+    expect text_of(tab, ".advice") == no_win
     for label in ["Undo", "Play"] { tab.click(label) }
   }
 }
@@ -64,7 +65,7 @@ test "nor does a double tap or a double click on a refused link's OK" {
   set_time_limit(3m)
   is_touch = each(true, false)
   tab = open_game(is_still: true, has_touch: true)
-  edit_won_copy(tab)
+  edit_replayed_copy(tab)
   for (width, height) in [(390, 664), (768, 1024)] {
     tab.resize(width, height)
     tab.visit("/#chart=xx")
@@ -110,7 +111,7 @@ test "the second half of a double press changes nothing that's kept, whatever th
   set_time_limit(10m)
   (width, height) = each((375, 553), (520, 480))
   tab = open_game(is_still: true, has_touch: true)
-  play_won_copy(tab)
+  win_and_replay_copy(tab)
   draw(tab, first_notch)
   kept = all_that_is_kept(tab)
   tab.resize(width, height)

@@ -2,10 +2,10 @@
 import json
 import test_tabs { BrowserTab, css, wait }
 import ./rules/grid { seam_between }
-import ./rules/helpers { at }
+import ./rules/helpers { at, first_notch }
 import ./player {
-  begin_stroke, chart, choose_level, color, draw, first_notch, open_game, open_still, run_tide,
-  stars_in, start_tide, tap, text_of, wait_out_double_press,
+  begin_stroke, chart, choose_level, color, draw, open_game, open_still, run_tide, stars_in,
+  start_tide, tap, text_of, wait_out_double_press,
 }
 
 with test_tabs

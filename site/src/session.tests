@@ -3,11 +3,10 @@ import random
 import test_tabs { BoundingBox, BrowserTab, css, wait }
 import ./rules/game { Game }
 import ./rules/grid { Seam }
+import ./rules/helpers { first_notch }
 import ./rules/level { cuts_to_free }
 import ./rules/levels { levels }
-import ./player {
-  chart, choose_level, click_and_wait, draw, first_notch, open_game, open_still, tap, text_of,
-}
+import ./player { chart, choose_level, click_and_wait, draw, open_game, open_still, tap, text_of }
 
 with test_tabs
 

@@ -1,19 +1,13 @@
 import test_tabs { BrowserTab, css }
 import ./player {
-  choose_chart, click_and_wait, delete_chart, draw, edit_copy, edit_won_copy, first_notch,
-  listed_charts, open_still, play_again, play_copy, run_tide, standing, text_of, win,
+  choose_chart, click_and_wait, delete_chart, draw, edit_copy, edit_replayed_copy, listed_charts,
+  no_win, open_still, play_again, play_copy, run_tide, standing, text_of, win,
 }
+import ./rules/helpers { first_notch, wider_notch }
 
 with test_tabs
 
-const unwon = "8 of 8|Win this chart to share it."
 const half_played = "7 of 8|Use 3 for three stars, 5 for two"
-
-fn edit_half_played_copy() -> BrowserTab {
-  tab = open_still()
-  edit_won_copy(tab)
-  tab
-}
 
 fn expect_nothing_lost(tab: BrowserTab, name: Str) {
   tab.click("Play")
@@ -23,7 +17,8 @@ fn expect_nothing_lost(tab: BrowserTab, name: Str) {
 
 test "a new name keeps par, stars and game, and a new breath drops them until it's undone" {
   set_time_limit(4m)
-  tab = edit_half_played_copy()
+  tab = open_still()
+  edit_replayed_copy(tab)
   tab.type("Name", "Narrows")
   expect_nothing_lost(tab, "Narrows")
   tab.type("Breath", "2")
@@ -33,19 +28,20 @@ test "a new name keeps par, stars and game, and a new breath drops them until it
 
   tab.type("Breath", "2")
   tab.click("Play")
-  expect standing(tab) == unwon and listed_charts(tab) == ["Narrows"]
+  expect standing(tab) == "8 of 8|{no_win}" and listed_charts(tab) == ["Narrows"]
   expect tab.is_disabled("Hint") and tab.is_disabled("Copy link")
   draw(tab, first_notch)
   for _ in 0..2 { run_tide(tab) }
   expect tab.is_visible("The freeze has set in")
   click_and_wait(tab, "Try again")
-  win(tab, [(6, 4), (6, 5), (9, 5), (9, 4)])
+  win(tab, wider_notch)
   expect text_of(tab, "#par") == "Use 5 for three stars, 6 for two"
 }
 
 test "what's typed is kept at once, and each field's typing is one step of Undo" {
   set_time_limit(3m)
-  tab = edit_half_played_copy()
+  tab = open_still()
+  edit_replayed_copy(tab)
   tab.type("Name", "🐋".repeat(30))
   tab.type("Budget", "99")
   other = open_still()
@@ -59,7 +55,8 @@ test "what's typed is kept at once, and each field's typing is one step of Undo"
 
 test "a name or a budget that's out of bounds is refused, and costs nothing" {
   set_time_limit(3m)
-  tab = edit_half_played_copy()
+  tab = open_still()
+  edit_replayed_copy(tab)
   for (field, text, limits) in [
     ("Name", "", "Use 1 to 30 characters."),
     ("Name", "x".repeat(31), "Use 1 to 30 characters."),
@@ -127,7 +124,7 @@ test "a tab that's still playing a chart as it was can't give the edited one a w
     choose_chart(tab, 1)
     expect text_of(tab, "#crack-left, #breath") == figures
     expect tab.is_disabled("Undo") == (field == "Breath")
-    expect text_of(tab, "#par") == "Win this chart to share it."
+    expect text_of(tab, "#par") == no_win
     expect tab.is_disabled(css(".for-chart[aria-label='Copy link']"))
     expect listed_charts(tab) == [listed]
   }

@@ -1,14 +1,14 @@
 import test_tabs { BrowserTab, css }
 import ./player {
   all_that_is_kept, choose_chart, choose_level, copied_link, delete_chart, draw, edit_copy,
-  first_notch, follow_plan, listed_charts, open_still, play_again, play_copy, standing, stars_in,
+  follow_plan, listed_charts, no_win, open_still, play_again, play_copy, standing, stars_in,
   text_of, wait_out_double_press, win,
 }
 import ./rules/design { Design }
-import ./rules/helpers { wide_win }
+import ./rules/game { Game }
+import ./rules/helpers { deep_notch, first_notch, length_by_hints, wide_notch, wide_win }
 import ./rules/levels { levels }
 import ./rules/link { notch_link, remade_link }
-import ./rules/win as wins
 
 with test_tabs
 
@@ -21,7 +21,7 @@ test "a friend gets the chart and its par, and a better link lowers par but cost
   mine = open_still()
   play_copy(mine)
   expect mine.is_disabled("Copy link")
-  win(mine, [(7, 4), (7, 5), (9, 5), (9, 4)])
+  win(mine, wide_notch)
   link_a = copied_link(mine, place: ".ending")
   play_again(mine)
   win(mine, first_notch)
@@ -32,7 +32,7 @@ test "a friend gets the chart and its par, and a better link lowers par but cost
   friend = open_still(address: link_a, browser: "friend")
   expect standing(friend) == "8 of 8|{par_4}" and listed_charts(friend) == ["First Breath"]
   expect friend.attribute("Hint", "aria-pressed") == "false" and text_of(friend, ".hint") == ""
-  win(friend, [(6, 4), (6, 6), (8, 6), (8, 4)])
+  win(friend, deep_notch)
   expect stars_in(friend, ".ending") == 2 and copied_link(friend) == link_a
   play_again(friend)
   draw(friend, [(5, 6), (6, 6)])
@@ -51,13 +51,13 @@ test "a better link takes no star from the card of a win that's still on show" {
   set_time_limit(3m)
   link_a = remade_link((_, sent) => sent = wide_win)
   tab = open_still(address: "/#chart={link_a}")
-  win(tab, [(6, 4), (6, 6), (8, 6), (8, 4)])
+  win(tab, deep_notch)
   _ = open_still(address: "/#chart={notch_link()}")
   expect text_of(tab, "#par") == par_3 and stars_in(tab, ".ending") == 2
 
   // The same cut is worth less now.
   play_again(tab)
-  win(tab, [(6, 4), (6, 6), (8, 6), (8, 4)])
+  win(tab, deep_notch)
   expect stars_in(tab, ".ending") == 1 and listed_charts(tab) == ["First Breath**"]
 }
 
@@ -84,7 +84,8 @@ test "a copy of the last level arrives whole, with its name as it was typed" {
 
   friend.click("Hint")
   expect text_of(friend, ".hint") == "Cut along the dashed line."
-  expect wins.length_by_hints(got.design, got.target() else panic("it has a win")) == 44
+  target = got.target() else panic("it has a win")
+  expect length_by_hints(Game(got.design.level()), target.plan) == 44
 }
 
 test "a bad link is refused, and the page opens as usual with nothing changed" {
@@ -136,7 +137,7 @@ test "a link joins my chart only if the name and the settings are the same" {
   expect listed_charts(tab) == ["Narrows", "First Breath", "First Breath"]
   for number in 1..=2 {
     choose_chart(tab, number)
-    expect text_of(tab, "#par") == "Win this chart to share it."
+    expect text_of(tab, "#par") == no_win
   }
 }
 

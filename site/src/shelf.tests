@@ -1,9 +1,11 @@
 // The player's own charts, as they're played, listed and kept.
 import test_tabs { BrowserTab, css }
 import ./player {
-  choose, choose_chart, choose_level, delete_chart, draw, first_notch, listed_charts, open_game,
+  choose, choose_chart, choose_level, delete_chart, draw, listed_charts, no_win, open_game,
   open_still, play_again, play_copy, standing, stars_in, start_tide, text_of, win,
+  win_and_replay_copy,
 }
+import ./rules/helpers { first_notch, wide_notch }
 
 with test_tabs
 
@@ -11,12 +13,12 @@ test "a copy has no par or Hint until it's won, and its stars aren't the level's
   set_time_limit(3m)
   tab = open_still()
   play_copy(tab)
-  expect standing(tab) == "8 of 8|Win this chart to share it."
+  expect standing(tab) == "8 of 8|{no_win}"
   expect text_of(tab, "#ice, .story h2") == "First Breath|43 here, 0 carried off"
   tab.press("h")
   expect tab.is_disabled("Hint") and text_of(tab, ".hint") == ""
 
-  win(tab, [(7, 4), (7, 5), (9, 5), (9, 4)])
+  win(tab, wide_notch)
   expect text_of(tab, "#ice") == "41 here, 2 carried off" and stars_in(tab, ".ending") == 3
   expect text_of(tab, "#par") == "Use 4 for three stars, 6 for two"
   play_again(tab)
@@ -40,7 +42,7 @@ test "par waits for the pod to arrive, but a reload before then doesn't lose it"
   play_copy(tab)
   draw(tab, first_notch)
   start_tide(tab)
-  expect standing(tab) == "5 of 8|Win this chart to share it."
+  expect standing(tab) == "5 of 8|{no_win}"
   tab.reload()
   expect standing(tab) == "8 of 8|Use 3 for three stars, 5 for two"
 }
@@ -76,13 +78,10 @@ test "charts and a level that have one name keep their own games, and are delete
 test "a copy of a chart has neither its win nor its game" {
   set_time_limit(2m)
   tab = open_still()
-  play_copy(tab)
-  win(tab, first_notch)
-  play_again(tab)
-  draw(tab, [(5, 6), (6, 6)])
+  win_and_replay_copy(tab)
   choose(tab, "Copy First Breath")
   tab.click("Play")
-  expect standing(tab) == "8 of 8|Win this chart to share it."
+  expect standing(tab) == "8 of 8|{no_win}"
   expect listed_charts(tab) == ["First Breath|In progress***", "First Breath"]
 }
 
@@ -122,10 +121,7 @@ fn chart_keys(tab: BrowserTab) -> List<Text> {
 test "a chart that can't be read is dropped alone, and a game that can't be costs no stars" {
   set_time_limit(3m)
   tab = open_still()
-  play_copy(tab)
-  win(tab, first_notch)
-  play_again(tab)
-  draw(tab, [(5, 6), (6, 6)])
+  win_and_replay_copy(tab)
   for level in [2, 3] { play_copy(tab, level: level) }
   keys = chart_keys(tab)
   text = tab.stored(:local, keys[0]) else panic("it was kept")

@@ -2,7 +2,7 @@
 import test_tabs { css }
 import ./player {
   all_that_is_kept, choose, choose_chart, choose_level, delete_chart, draw, edit_copy,
-  edit_won_copy, open_still, own_chart, paint, standing, stars_in, text_of,
+  edit_replayed_copy, no_win, open_still, own_chart, paint, standing, stars_in, text_of,
 }
 
 with test_tabs
@@ -10,13 +10,13 @@ with test_tabs
 test "the edited chart's Edit just goes back, and so does its tile while it can't be played" {
   set_time_limit(3m)
   tab = open_still()
-  edit_won_copy(tab)
+  edit_replayed_copy(tab)
   paint(tab, "Ice", [(3, 6)])
   paint(tab, "Land", [(2, 6)])
   choose_chart(tab, 1)
   expect tab.is_enabled("Undo")
   tab.click("Undo")
-  expect tab.is_enabled("Play") and text_of(tab, ".advice") == "Win this chart to share it."
+  expect tab.is_enabled("Play") and text_of(tab, ".advice") == no_win
   choose(tab, "Edit First Breath")
   expect tab.is_enabled("Undo")
   tab.click("Undo")

@@ -4,6 +4,7 @@ import ./attempt { Move }
 import ./chart { Chart, marked }
 import ./game { Game }
 import ./grid { Cell, Seam, Tide, all_cells, cell_at, seam_between }
+import ./hint { hint_for }
 import ./level { Level, cuts_to_free, seams_through }
 import ./levels { levels }
 import ./win { Win }
@@ -127,7 +128,26 @@ pub fn win_by(drags: [List<(Int, Int)>]) -> Win {
   Win { cuts: drags.map(corners => Set.of(seams_through(corners)).map(seam => seam.number())) }
 }
 
-// Wins of the first level, for lengths of 3, 4 and 6.
-pub const notch_win = win_by([[(7, 4), (7, 5), (8, 5), (8, 4)]])
-pub const wide_win = win_by([[(7, 4), (7, 5), (9, 5), (9, 4)]])
-pub const deep_win = win_by([[(6, 4), (6, 6), (8, 6), (8, 4)]])
+// The corners of drags that win the first level on its first tide.
+pub const first_notch: List<(Int, Int)> = [(7, 4), (7, 5), (8, 5), (8, 4)]  // A length of 3.
+pub const wide_notch: List<(Int, Int)> = [(7, 4), (7, 5), (9, 5), (9, 4)]   // A length of 4.
+pub const wider_notch: List<(Int, Int)> = [(6, 4), (6, 5), (9, 5), (9, 4)]  // A length of 5.
+pub const deep_notch: List<(Int, Int)> = [(6, 4), (6, 6), (8, 6), (8, 4)]   // A length of 6.
+
+pub const notch_win = win_by([first_notch])
+pub const wide_win = win_by([wide_notch])
+pub const deep_win = win_by([deep_notch])
+
+// Follows the hints from here, expects them to win, and returns all the crack that was used.
+pub fn length_by_hints(take game: Game, plan: [List<Cell>]) -> Int {
+  while hint_for(game, plan) is some(hint) {
+    match hint {
+      :cut(seams) => game.crack(seams[0])
+      :run_tide => _ = game.run_tide()
+      :off_course => panic("the hints led astray")
+    }
+  }
+
+  expect game.outcome() == :escaped
+  game.drawn.size
+}

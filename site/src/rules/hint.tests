@@ -1,25 +1,13 @@
 import ./grid { Cell, seam_between }
-import ./helpers { at, cove, random_turns }
+import ./helpers { at, cove, length_by_hints, random_turns }
 import ./level { Level }
 import ./levels { levels }
 
 fn level_hint(game: Game) -> Hint? { hint_for(game, game.level.plan) }
 
-fn follow_hints(edit game: Game) {
-  while level_hint(game) is some(hint) {
-    match hint {
-      :cut(seams) => game.crack(seams[0])
-      :run_tide => _ = game.run_tide()
-      :off_course => panic("the hints led astray")
-    }
-  }
-}
-
 test "following the hints wins every level at par" {
   for level in levels {
-    var game = Game(level)
-    follow_hints(edit game)
-    expect game.outcome() == :escaped and game.drawn.size == level.par()
+    expect length_by_hints(Game(level), level.plan) == level.par()
   }
 }
 
@@ -38,11 +26,9 @@ test "there's no hint once the plan's tide has been missed" {
 }
 
 test "wherever a careless player is given a hint, following the hints wins" (seed: Int) {
-  var turns = random_turns(seed)
-  for edit game in turns {
+  for game in random_turns(seed) {
     if level_hint(game) == :off_course { continue }
-    follow_hints(edit game)
-    expect game.outcome() == :escaped
+    expect length_by_hints(game, game.level.plan) <= game.level.budget
   }
 }
 

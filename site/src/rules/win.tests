@@ -1,9 +1,8 @@
 import random
 import ./design { Ground }
 import ./grid { all_cells, seam_between, seam_count }
-import ./helpers { at, notch_win, random_move, win_by }
+import ./helpers { at, length_by_hints, notch_win, random_move, win_by }
 import ./level { cuts_to_free }
-import ./hint { hint_for }
 import ./levels { levels }
 
 const first = Design.of(levels[0])
@@ -53,20 +52,6 @@ test "a crack that was mended after a tide is no part of a win" {
   expect Win.of(attempt).length_on(design) == 3
 }
 
-pub fn length_by_hints(design: Design, target: Target) -> Int {
-  var game = Game(design.level())
-  while hint_for(game, target.plan) is some(hint) {
-    match hint {
-      :cut(seams) => game.crack(seams[0])
-      :run_tide => _ = game.run_tide()
-      :off_course => panic("the hints led astray")
-    }
-  }
-
-  expect game.outcome() == :escaped
-  game.drawn.size
-}
-
 // The player mostly keeps to a level's plan, with stray cracks, mends and fresh starts.
 test "any win is borne out at the length that it used, and its hints win within that" {
   set_time_limit(3m)
@@ -79,12 +64,13 @@ test "any win is borne out at the length that it used, and its hints win within 
   }
 
   target = Win.of(attempt).target_on(design) else panic("it was won")
-  expect target.par == attempt.game.drawn.size and length_by_hints(design, target) <= target.par
+  expect target.par == attempt.game.drawn.size
+  expect length_by_hints(Game(design.level()), target.plan) <= target.par
 
   // It needs no more budget than that, whatever was mended on the way.
   design.budget = target.par
   expect Win.of(attempt).target_on(design) == Target { ..target, budget: target.par }
-  expect length_by_hints(design, target) <= target.par
+  expect length_by_hints(Game(design.level()), target.plan) <= target.par
   expect Win.of(attempt).target_on(design.with_budget(target.par - 1)) is none
 }
 
@@ -126,7 +112,8 @@ test "so is a win on a jumble of a chart, by cuts from the pod's row to the edge
     target = Win.of(attempt).target_on(design)
     expect (target is none) == (attempt.game.outcome() == :frozen_in)
     if target is some(known) {
-      expect known.par == attempt.game.drawn.size and length_by_hints(design, known) <= known.par
+      expect known.par == attempt.game.drawn.size
+      expect length_by_hints(Game(design.level()), known.plan) <= known.par
       wins += 1
     }
   }
