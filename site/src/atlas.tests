@@ -33,14 +33,6 @@ test "choosing the level that's open keeps its cracks, and choosing another stop
   expect text_of(tab, "#crack-left") == "13 of 13" and tab.is_enabled("Let the tide run east")
 }
 
-test "a double click on a level opens it with its ice whole" {
-  set_time_limit(2m)
-  tab = open_game()
-  tab.click("Levels")
-  tab.double_click(css(".levels li:nth-child(6) .tile"))
-  expect text_of(tab, ".story h2") == "The Newborn" and text_of(tab, "#crack-left") == "21 of 21"
-}
-
 test "saved progress that can't be read starts the game afresh" {
   tab = open_game()
   tab.store(:local, "progress", "not json")

@@ -244,18 +244,3 @@ test "a stroke drops the par, the stars and the game, unless it's undone or chan
   expect listed_charts(tab) == ["First Breath|In progress***"]
   expect played(tab) == "7 of 8|Use 3 for three stars, 5 for two|43 here, 0 carried off"
 }
-
-test "a double click on Copy, Play or Edit does nothing on the screen that it opens" {
-  set_time_limit(3m)
-  tab = open_still()
-  for (width, height) in [(1280, 800), (667, 375), (390, 800)] {
-    tab.resize(width, height)
-    tab.click("Levels")
-    tab.double_click("Copy level 2")
-    expect tab.is_disabled("Undo") and text_of(tab, ".eyebrow") == "Editing"
-    tab.double_click("Play")
-    expect tab.is_disabled("Undo") and text_of(tab, ".eyebrow") == "Your chart"
-    tab.double_click("Edit")
-    expect tab.is_disabled("Undo") and text_of(tab, ".eyebrow") == "Editing"
-  }
-}

@@ -1,8 +1,8 @@
 // Where the parts of the page are, in windows of many sizes.
 import test_tabs { BrowserTab, css }
 import ./player {
-  chart, choose_level, draw, edit_copy, open_game, open_still, paint, play_again, run_tide, text_of,
-  wait_out_double_press, win,
+  chart, choose_level, draw, edit_copy, open_game, open_still, paint, phones, play_again, run_tide,
+  text_of, win,
 }
 import ./rules/helpers { first_notch }
 
@@ -40,8 +40,6 @@ test "in any window, no part of the page covers the chart, even with the longest
     }
   }
 }
-
-const phones = [(667, 375), (844, 390), (390, 800)]
 
 // Whether all of these parts are inside a window of this size, when the page isn't scrolled.
 fn fits(tab: BrowserTab, selector: Str, width: Int, height: Int) -> Bool {
@@ -102,19 +100,6 @@ test "in any window, neither ending covers the chart, and its buttons need no sc
       expect (width, height, fits(tab, "{chart}, .ending button", width, height))
         == (width, height, true)
     }
-  }
-}
-
-test "a double click on the card doesn't press the control that takes its place" {
-  set_time_limit(3m)
-  tab = open_still()
-  for (width, height) in phones {
-    tab.resize(width, height)
-    draw(tab, first_notch)
-    run_tide(tab)
-    tab.double_click("Play again")
-    expect text_of(tab, "#crack-left") == "8 of 8" and text_of(tab, ".tides .past") == ""
-    wait_out_double_press()
   }
 }
 

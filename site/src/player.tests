@@ -5,6 +5,7 @@ import ./rules/helpers { first_notch }
 import ./rules/level { Level, cuts_to_free }
 
 pub const chart = "#chart"
+pub const phones = [(667, 375), (844, 390), (390, 800)]
 pub const no_win = "Win this chart to share it."
 
 // Another `browser` has nothing of this one's. A tab that's hidden gets no frames.

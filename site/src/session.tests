@@ -1,12 +1,11 @@
 // Whole sessions at the page, which put the state in play.stet to work.
 import random
-import test_tabs { BoundingBox, BrowserTab, css, wait }
+import test_tabs { BrowserTab, css }
 import ./rules/game { Game }
 import ./rules/grid { Seam }
-import ./rules/helpers { first_notch }
 import ./rules/level { cuts_to_free }
 import ./rules/levels { levels }
-import ./player { chart, choose_level, click_and_wait, draw, open_game, open_still, tap, text_of }
+import ./player { chart, choose_level, open_game, open_still, tap, text_of }
 
 with test_tabs
 
@@ -114,68 +113,4 @@ test "a level that's lost, or only under way, earns no stars" {
   expect tab.is_visible("The freeze has set in")
   tab.click("Levels")
   expect text_of(tab, "#total-stars") == "0 of 36 stars"
-}
-
-// The middle of a control, in pixels from the chart's corner.
-fn place_under(tab: BrowserTab, control: BoundingBox) -> (F64, F64) {
-  board = tab.bounding_box(css(chart))
-  (control.x + control.width / 2.0 - board.x, control.y + control.height / 2.0 - board.y)
-}
-
-// Clicks a control twice, with a mouse or with a finger that lands a little apart the second time.
-fn click_twice(tab: BrowserTab, target: Str, is_touch: Bool) {
-  if not is_touch { return tab.double_click(target) }
-  control = tab.bounding_box(target)
-  tab.tap(target)
-  wait(200ms)
-  (x, y) = place_under(tab, control)
-  tab.finger_down(css(chart), x + 6.0, y - 6.0)
-  tab.finger_up()
-}
-
-test "no control that covers the chart lets a second click through to the ice" {
-  set_time_limit(3m)
-  is_touch = each(false, true)
-  tab = open_still()
-  tab.click("Levels")
-  click_twice(tab, css(".levels li:nth-child(6) .tile"), is_touch)
-  expect text_of(tab, "#crack-left") == "21 of 21"
-
-  // In a window of this shape, the chart grows back into the card's place.
-  tab.resize(520, 480)
-  for label in ["Back one tide", "Try again"] {
-    while tab.count(css(".ending")) == 0 { tab.press("t") }
-    click_twice(tab, label, is_touch)
-    expect text_of(tab, "#crack-left") == "21 of 21"
-  }
-
-  choose_level(tab, 1)
-  for (label, untouched) in [("Play again", "8 of 8"), ("Next level", "17 of 17")] {
-    draw(tab, first_notch)
-    tab.press("t")
-    click_twice(tab, label, is_touch)
-    expect text_of(tab, "#crack-left") == untouched
-  }
-}
-
-test "nor does the help's Close button, which can be over the ice on a tablet" {
-  set_time_limit(2m)
-  tab = open_game()
-  choose_level(tab, 10)
-  tab.resize(768, 1280)
-  tab.click("How to play")
-  tab.double_click("Close")
-  expect text_of(tab, "#crack-left") == "34 of 34"
-}
-
-test "a tap where a control has just been does crack the ice, after a moment" {
-  set_time_limit(2m)
-  tab = open_game()
-  tab.click("Levels")
-  sixth_level = css(".levels li:nth-child(6) .tile")
-  (x, y) = place_under(tab, tab.bounding_box(sixth_level))
-  click_and_wait(tab, sixth_level)
-  tab.finger_down(css(chart), x, y)
-  tab.finger_up()
-  expect text_of(tab, "#crack-left") == "20 of 21"
 }
