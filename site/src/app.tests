@@ -1,6 +1,5 @@
 import test_tabs { becomes_true, css }
-import ./player { begin_stroke, chart, draw, open_game, point, text_of }
-import ./rules/helpers { first_notch }
+import ./player { begin_stroke, chart, open_game, point, text_of }
 
 with test_tabs
 
@@ -50,43 +49,6 @@ test "the help explains a player's own charts" {
   tab.click("How to play")
   expect text_of(tab, ".help h3, .help section b")
     == "Your charts|Draw one.|Win it.|Tune it.|Send it.|Keys"
-}
-
-test "on a phone, the chart, the crack that's left and the main button all fit the first screen" {
-  tab = open_game()
-  tab.resize(360, 740)
-  expect not tab.overflows_horizontally(css("html"))
-  for part in [chart, "#crack-left", ".controls .primary"] {
-    box = tab.bounding_box(css(part))
-    expect box.y + box.height <= 740.0
-  }
-
-  draw(tab, first_notch)
-  expect text_of(tab, "#crack-left") == "5 of 8"
-}
-
-test "on a small phone that's held sideways, the whole chart fits the screen" {
-  tab = open_game()
-  tab.resize(640, 360)
-  expect tab.bounding_box(css(chart)).height < 360.0
-  draw(tab, first_notch)
-  expect text_of(tab, "#crack-left") == "5 of 8"
-}
-
-// A swipe on the chart draws, so a finger needs some other part of the page to scroll by.
-test "in any window, the whole chart can be seen at once, with room to spare for a finger" {
-  set_time_limit(3m)
-  tab = open_game()
-  for width in [320, 568, 640, 667, 900, 1400] {
-    for height in [280, 360, 500, 900] {
-      tab.resize(width, height)
-      box = tab.bounding_box(css(chart))
-      (spare_width, spare_height) = (F64(width) - box.width, F64(height) - box.height)
-      expect spare_width >= 0.0 and spare_height >= 0.0 and max(spare_width, spare_height) >= 44.0
-      expect box.width >= 200.0 and (box.width / box.height).is_near(4.0 / 3.0, 0.01)
-      expect not tab.overflows_horizontally(css("html"))
-    }
-  }
 }
 
 test "the sound stays off once it's been turned off" {

@@ -54,7 +54,7 @@ test "a new budget keeps the game, with its cracks, tides and Undo" {
   expect text_of(tab, ".tides [aria-current], #crack-left") == "north|6 of 6"
 }
 
-test "a chart that has never been won keeps its game too" {
+test "a new budget keeps the game of a chart that has never been won" {
   set_time_limit(2m)
   tab = open_still()
   play_copy(tab)

@@ -1,8 +1,8 @@
 // Where the parts of the page are, in windows of many sizes.
 import test_tabs { BrowserTab, css }
 import ./player {
-  chart, choose_level, draw, edit_copy, open_game, open_still, paint, phones, play_again, run_tide,
-  text_of, win,
+  chart, choose_level, draw, edit_copy, listed_charts, open_game, open_still, paint, phones,
+  play_again, run_tide, text_of, wait_out_double_press, win,
 }
 import ./rules/helpers { first_notch }
 
@@ -72,7 +72,7 @@ test "on a phone either way up, every level shows the chart and its panel withou
   }
 }
 
-test "so does the longest advice, on a touch screen" {
+test "on a touch phone either way up, the longest advice fits with the chart without scrolling" {
   set_time_limit(2m)
   tab = open_game(has_touch: true)
   choose_level(tab, 12)
@@ -145,5 +145,65 @@ test "in any window, nothing covers the editor's chart, and nothing is off to th
       expect not covers_chart(tab, "{all_but_chart}, input, select")
       expect (width, height, tab.overflows_horizontally(css("html"))) == (width, height, false)
     }
+  }
+}
+
+test "on a phone, the chart, the crack that's left and the main button all fit the first screen" {
+  tab = open_game()
+  tab.resize(360, 740)
+  expect not tab.overflows_horizontally(css("html"))
+  for part in [chart, "#crack-left", ".controls .primary"] {
+    box = tab.bounding_box(css(part))
+    expect box.y + box.height <= 740.0
+  }
+
+  draw(tab, first_notch)
+  expect text_of(tab, "#crack-left") == "5 of 8"
+}
+
+test "on a small phone that's held sideways, the whole chart fits the screen" {
+  tab = open_game()
+  tab.resize(640, 360)
+  expect tab.bounding_box(css(chart)).height < 360.0
+  draw(tab, first_notch)
+  expect text_of(tab, "#crack-left") == "5 of 8"
+}
+
+// A swipe on the chart draws, so a finger needs some other part of the page to scroll by.
+test "in any window, the whole chart can be seen at once, with room to spare for a finger" {
+  set_time_limit(3m)
+  tab = open_game()
+  for width in [320, 568, 640, 667, 900, 1400] {
+    for height in [280, 360, 500, 900] {
+      tab.resize(width, height)
+      box = tab.bounding_box(css(chart))
+      (spare_width, spare_height) = (F64(width) - box.width, F64(height) - box.height)
+      expect spare_width >= 0.0 and spare_height >= 0.0 and max(spare_width, spare_height) >= 44.0
+      expect box.width >= 200.0 and (box.width / box.height).is_near(4.0 / 3.0, 0.01)
+      expect not tab.overflows_horizontally(css("html"))
+    }
+  }
+}
+
+test "no Copy covers a picture, a name or a mark, and a picture's corner opens its level" {
+  set_time_limit(3m)
+  tab = open_still()
+  edit_copy(tab)
+  for (width, height) in [(1280, 800), (390, 800), (320, 568)] {
+    tab.resize(width, height)
+    choose_level(tab, 1)
+    wait_out_double_press()
+    if width == 1280 { draw(tab, first_notch) }
+    tab.click("Levels")
+    copies = tab.bounding_boxes(css(".atlas button", text: "Copy"))
+    parts = tab.bounding_boxes(css(".tile canvas, .tile .name, .tile .stars, .tile .badge"))
+    expect copies.size == 13 and parts.size == 13 * 3 + 1
+    expect parts.filter(part => copies.any(button => button.overlaps(part))) == []
+
+    tab.point_at(css(".levels li:nth-child(2) canvas"), 15.0, 15.0)
+    tab.pointer_down()
+    tab.pointer_up()
+    wait_out_double_press()
+    expect text_of(tab, ".eyebrow") == "Level 2 of 12" and listed_charts(tab).size == 1
   }
 }

@@ -5,7 +5,7 @@ import ./pointing { Gesture, cursor_corner, nearest_corner }
 import ./rules/attempt { Attempt, Move }
 import ./rules/design { Design }
 import ./rules/forecast { Forecast }
-import ./rules/game { Game, Refusal }
+import ./rules/game { Refusal }
 import ./rules/grid { Corner, Seam, Tide, seam_along }
 import ./rules/hint { hint_for }
 import ./rules/levels { levels }

@@ -1,11 +1,11 @@
-// Games that are kept through reloads, visits to other levels and other tabs.
+// Games and stars that are kept through reloads, visits to other levels and other tabs.
 import json
 import test_tabs { BrowserTab, css, wait }
 import ./rules/grid { seam_between }
 import ./rules/helpers { at, first_notch }
 import ./player {
   begin_stroke, chart, choose_level, color, draw, open_game, open_still, run_tide, stars_in,
-  start_tide, tap, text_of, wait_out_double_press,
+  start_tide, tap, text_of,
 }
 
 with test_tabs
@@ -200,35 +200,24 @@ test "stars that were saved before games were kept still count" {
   expect text_of(tab, "#total-stars") == "3 of 36 stars"
 }
 
-test "when storage is full the player is told, and a game still outlasts a look at another level" {
-  set_time_limit(2m)
+test "saved progress that can't be read starts the game afresh" {
   tab = open_game()
-  tab.set_storage_full(true)
-  draw(tab, [(5, 6), (6, 6)])
-  expect tab.is_visible("The browser won't save, so a reload would lose moves.")
-  choose_level(tab, 2)
-  choose_level(tab, 1)
-  expect text_of(tab, "#crack-left") == "7 of 8"
-
-  tab.set_storage_full(false)
-  wait_out_double_press()
-  draw(tab, [(5, 7), (6, 7)])
-  expect tab.count(css(".controls .warning")) == 0
+  tab.store(:local, "progress", "not json")
   tab.reload()
-  expect text_of(tab, "#crack-left") == "6 of 8"
+  expect text_of(tab, ".story h2") == "First Breath"
 }
 
-test "stars that storage had no room for are saved by the next move" {
+test "two tabs that are both being played keep each other's stars" {
   set_time_limit(2m)
-  tab = open_game()
-  tab.set_storage_full(true)
-  draw(tab, first_notch)
-  run_tide(tab)
-  expect tab.is_visible("The browser won't save, so a reload would lose moves.")
-  tab.set_storage_full(false)
-  tab.click("Play again")
-  expect tab.count(css(".warning")) == 0
-  tab.reload()
-  tab.click("Levels")
-  expect text_of(tab, "#total-stars") == "3 of 36 stars"
+  (first, second) = (open_game(), open_game())
+  choose_level(second, 3)
+  start_tide(second)
+  draw(first, first_notch)
+  start_tide(first)
+  wait(2s)
+  draw(second, [(6, 2), (6, 6), (7, 6), (7, 2)])
+  start_tide(second)
+  first.click("Levels")
+  expect text_of(first, "#total-stars") == "6 of 36 stars"
+  expect text_of(first, ".story h2") == "First Breath"
 }

@@ -19,7 +19,7 @@ pub fn change_chart(id: Str, change: fn(edit OwnChart)) {
   try_again()
 }
 
-pub fn delete_chart(id: Str) {
+pub fn remove_chart(id: Str) {
   shelf.remove(id)
   try_again()
 }

@@ -152,9 +152,9 @@ test "of two charts that are the same, a link opens the one that has been won" {
   expect stars_in(tab, ".atlas [aria-current=true]") == 3
 }
 
-data RefusingCopier {}
+pub data RefusingCopier {}
 
-RefusingCopier is Copier {
+pub RefusingCopier is Copier {
   fn write(self, _text: Str) -> Copier.write { :refused }
 }
 
@@ -165,16 +165,5 @@ test "if the browser won't copy, the link is shown" with Copier = RefusingCopier
   expect tab.value(css("textarea")).ends_with("/#chart={notch_link()}")
   expect tab.is_focused(css("textarea")) and not tab.is_visible("Link copied.")
   tab.press("escape")
-  expect tab.count(css("dialog")) == 0
-}
-
-test "the link's dialog warns of what's unsaved, under the link" with Copier = RefusingCopier {} {
-  set_time_limit(2m)
-  tab = open_still(address: "/#chart={notch_link()}")
-  tab.set_storage_full(true)
-  draw(tab, [(5, 6), (6, 6)])
-  tab.click("Copy link")
-  expect tab.count(css("dialog .unsaved")) == 1 and tab.count(css("label + .unsaved")) == 1
-  tab.click("Close")
   expect tab.count(css("dialog")) == 0
 }

@@ -1,9 +1,8 @@
 // The player's own charts, as they're played, listed and kept.
 import test_tabs { BrowserTab, css }
 import ./player {
-  choose, choose_chart, choose_level, delete_chart, draw, listed_charts, no_win, open_game,
-  open_still, play_again, play_copy, standing, stars_in, start_tide, text_of, win,
-  win_and_replay_copy,
+  choose, choose_chart, delete_chart, draw, listed_charts, no_win, open_game, open_still,
+  play_again, play_copy, standing, stars_in, start_tide, text_of, win, win_and_replay_copy,
 }
 import ./rules/helpers { first_notch, wide_notch }
 
@@ -130,20 +129,4 @@ test "a chart that can't be read is dropped alone, and a game that can't be cost
   tab.reload()
   expect text_of(tab, ".eyebrow") == "Level 1 of 12"
   expect listed_charts(tab) == ["First Breath***", "Turn of the Tide"]
-}
-
-test "when storage is full the player is told, and a chart lasts until it can be saved" {
-  set_time_limit(2m)
-  tab = open_still()
-  tab.set_storage_full(true)
-  play_copy(tab)
-  expect tab.is_visible("The browser won't save, so a reload would lose moves.")
-  draw(tab, [(5, 6), (6, 6)])
-  choose_level(tab, 2)
-  tab.set_storage_full(false)
-  choose_chart(tab, 1)
-  draw(tab, [(5, 7), (6, 7)])
-  expect tab.count(css(".controls .warning")) == 0
-  tab.reload()
-  expect text_of(tab, ".eyebrow, #crack-left") == "Your chart|6 of 8"
 }

@@ -58,7 +58,7 @@ pub action ask_to_delete(id: Text, name: Text) {
     is_destructive: true,
   ) {
     is_open = id == (editing.chart_id else play.chart_id)
-    saving.delete_chart(id)
+    saving.remove_chart(id)
     if is_open { play.open_level(saved.progress.last_index()) }
   }
 }

@@ -79,7 +79,7 @@ test "every whale swims the whole route, by each of its holes, and rests in open
   for before in random_turns(seed) { watch_turn(before, [20.0, 30.0, 60.0][seed.floor_mod(3)]) }
 }
 
-test "they do so through every level's plan" {
+test "every whale swims the whole route, and rests in open water, through every level's plan" {
   for level in levels {
     var game = Game(level)
     for cells in level.plan {

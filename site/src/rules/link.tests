@@ -7,7 +7,8 @@ const first = Design.of(levels[0])
 
 fn text_of(dare: Dare) -> Text { wrap(bytes.encode(dare)) }
 
-// Link B of the ticket, remade with a change that the editor might not allow.
+// The link to a copy of the first level that's won by the notch, remade with a change that the
+// editor might not allow.
 pub fn remade_link(change: fn(edit Design, edit Win)) -> Text {
   var design = first, win = notch_win
   change(edit design, edit win)

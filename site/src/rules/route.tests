@@ -112,7 +112,7 @@ test "the pod takes the shortest way to the opening nearest the sea" (seed: Int,
   if chart.is_open(start) { expect_best_route(chart, seed.floor_mod(5), start) }
 }
 
-test "it does so on every level, from each hole that its plan makes" {
+test "the pod takes the best route on every level, from each hole that its plan makes" {
   for level in levels {
     var chart = copy level.chart
     for cells in level.plan {

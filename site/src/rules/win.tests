@@ -90,7 +90,8 @@ fn jumble(edit rng: random.Rng) -> Design {
   design
 }
 
-test "so is a win on a jumble of a chart, by cuts from the pod's row to the edge" {
+// The player cuts strips from the pod's row to the edge.
+test "a win on a jumble of a chart is borne out at its length, and its hints win within that" {
   set_time_limit(3m)
   var wins = 0
   for seed in 0..60 {

@@ -1,22 +1,71 @@
-// What becomes of the stars, games and charts that the browser at first had no room for.
+// Full storage: the warning, and what becomes of the stars, games and charts that had no room.
 import json
 import random
 import test_tabs { BrowserTab, css }
 import ./player {
-  choose_chart, choose_level, delete_chart, draw, listed_charts, open_still, play_copy, text_of,
-  wait_out_double_press, win,
+  choose_chart, choose_level, delete_chart, draw, listed_charts, open_game, open_still, play_copy,
+  run_tide, text_of, wait_out_double_press, win,
 }
 import ./rules/helpers { deep_notch, first_notch, wider_notch }
 import ./rules/levels { levels }
 import ./rules/link { notch_link }
-import ./rules/own_chart { OwnChart }
 import ./rules/progress { Progress }
+import ./sharing { Copier, RefusingCopier }
 
 with test_tabs
 
 const warning = "The browser won't save, so a reload would lose moves."
 
 fn warns(tab: BrowserTab) -> Bool { tab.count(css(".warning", text: warning)) > 0 }
+
+test "when storage is full the player is told, and a game still outlasts a look at another level" {
+  set_time_limit(2m)
+  tab = open_game()
+  tab.set_storage_full(true)
+  draw(tab, [(5, 6), (6, 6)])
+  expect tab.is_visible(warning)
+  choose_level(tab, 2)
+  choose_level(tab, 1)
+  expect text_of(tab, "#crack-left") == "7 of 8"
+
+  tab.set_storage_full(false)
+  wait_out_double_press()
+  draw(tab, [(5, 7), (6, 7)])
+  expect tab.count(css(".controls .warning")) == 0
+  tab.reload()
+  expect text_of(tab, "#crack-left") == "6 of 8"
+}
+
+test "when storage is full the player is told, and a chart lasts until it can be saved" {
+  set_time_limit(2m)
+  tab = open_still()
+  tab.set_storage_full(true)
+  play_copy(tab)
+  expect tab.is_visible(warning)
+  draw(tab, [(5, 6), (6, 6)])
+  choose_level(tab, 2)
+  tab.set_storage_full(false)
+  choose_chart(tab, 1)
+  draw(tab, [(5, 7), (6, 7)])
+  expect tab.count(css(".controls .warning")) == 0
+  tab.reload()
+  expect text_of(tab, ".eyebrow, #crack-left") == "Your chart|6 of 8"
+}
+
+test "stars that storage had no room for are saved by the next move" {
+  set_time_limit(2m)
+  tab = open_game()
+  tab.set_storage_full(true)
+  draw(tab, first_notch)
+  run_tide(tab)
+  expect tab.is_visible(warning)
+  tab.set_storage_full(false)
+  tab.click("Play again")
+  expect tab.count(css(".warning")) == 0
+  tab.reload()
+  tab.click("Levels")
+  expect text_of(tab, "#total-stars") == "3 of 36 stars"
+}
 
 // Both have the first level's map as a chart, with par 3 and no stars.
 fn two_tabs() -> List<BrowserTab> {
@@ -196,4 +245,15 @@ test "an unsaved chart that another tab deletes stays deleted, and ends the warn
     == "Another tab has changed or deleted this chart, so this game won't be kept."
   first.reload()
   expect listed_charts(first) == []
+}
+
+test "the link's dialog warns of what's unsaved, under the link" with Copier = RefusingCopier {} {
+  set_time_limit(2m)
+  tab = open_still(address: "/#chart={notch_link()}")
+  tab.set_storage_full(true)
+  draw(tab, [(5, 6), (6, 6)])
+  tab.click("Copy link")
+  expect tab.count(css("dialog .unsaved")) == 1 and tab.count(css("label + .unsaved")) == 1
+  tab.click("Close")
+  expect tab.count(css("dialog")) == 0
 }
