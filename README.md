@@ -22,8 +22,6 @@ If you double click or double tap a button or a message, the second press never 
 
 Whenever the browser can draw, the picture shows the whole chart as it is now. If the browser resets its graphics, the picture comes back by itself, in play, in the editor and in the list, and the game and Undo stay as they were.
 
-The game can't be played with a screen reader, which gets the figures and the advice, but nothing about the chart or the cursor.
-
 ## Kept games
 
 - Each level keeps its own game through reloads and visits to other levels, with at least its last 100 steps of Undo. Leaving never costs a star or pays back a spent crack.
@@ -33,7 +31,7 @@ The game can't be played with a screen reader, which gets the figures and the ad
 - A kept game that can't be read, or that legal play couldn't reach, is dropped. That costs no stars and no other level's game.
 - Each tab plays its own game. If two are on one level, the game of the one that moved last is kept, whole.
 - If the browser refuses to save any stars, game or chart, the page keeps them until it's closed or reloaded, and warns for as long as any are unsaved, whatever is open. So if there's no warning, a reload loses no stars. Once there's room, the next move, edit or deletion saves them all.
-- Saving late never takes away a star that another tab has earned meanwhile, or replaces a game, a name or a budget that it has saved since. An unsaved edit of a chart's map, breath or tides is dropped, with any stars won on it, if another tab has since edited those too, or earned a star on the chart as it was.
+- Saving late never takes away a star that another tab has earned meanwhile, or replaces a game, a name or a budget that it has saved since.
 
 ## Your charts
 
@@ -137,6 +135,16 @@ The whales' shapes and the thumbnails were only checked by eye. After Undo, the 
 - Nearness to the sea is counted around land and shoals, as if there were no ice. The pod stays put unless it can get nearer, and is never in a slab's way.
 - Ice floats over shoals, but whales can't cross them, so the way that a slab leaves isn't always a way out for the pod.
 - A level has a fixed list of tides and one budget for them all. A crack can be mended for a refund until ice on either side of it has gone.
+
+## Known limits
+
+- With reduced motion, a double click on "Let the tide run" runs two tides.
+- Putting a map or a setting back by hand doesn't bring back the par, stars or game that the edit dropped. Only Undo does.
+- A win in an outdated tab isn't kept, even if the other tab's Undo then ends the warning.
+- Of two tabs' unsaved games on one level, the first to find room is kept.
+- An unsaved edit of a chart's map, breath or tides is dropped, with any stars won on it, if another tab has since edited those too, or earned a star on the chart as it was.
+- When Chromium is forced to emulate a GPU in software, the list takes minutes to draw, and some of its pictures may lack their water.
+- The game can't be played with a screen reader, which gets the figures and the advice, but nothing about the chart or the cursor.
 
 ## The code
 
