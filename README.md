@@ -1,140 +1,122 @@
 # Open Water for Belugas
 
-A puzzle in twelve levels, drawn on a 2D canvas. A pod of belugas is trapped behind sea ice. You draw a limited length of cracks, the tide carries off the slabs that you've freed, and the pod swims from hole to hole toward the sea. You can also draw charts of your own, and send them to friends.
+This is a puzzle in twelve levels, drawn on a 2D canvas. A pod of belugas is trapped behind sea ice. You draw cracks, the tide carries off the slabs that you've freed, and the pod swims from hole to hole. Get it to the sea before the tides run out, with as little crack as you can. You can also draw charts of your own, and send them to friends.
 
-It's written in Stet, whose pages are experimental. It has only been tried in Chromium.
+## Running it
 
-    stet run --watch    # serves it at http://127.0.0.1:8080
-    stet test           # the page tests need Chromium
-    stet test --scripts # also runs test/, which needs Python
-    stet prove
-    stet release        # writes the site to site/dist
+It's written in Stet, whose pages are experimental, and it has only been tried in Chromium.
 
-## How to play
+```sh
+stet run --watch     # serves it at http://127.0.0.1:8080
+stet prove           # proves the claims
+stet test --scripts  # runs the tests, which need Chromium and Python
+stet release         # writes the site to site/dist
+```
 
-- Drag along the lines between cells to crack the ice, or tap one. Tap your own crack to mend it. With the keyboard, the arrows move a cursor on the chart, and cut while Shift is held.
-- The chart shows what the next tide would do. Green slabs will leave, amber ones are loose but blocked, and a hole in the outlined violet ice would be within the calf's breath.
-- Let the tide run. Get the pod to the sea before the tides run out, with as little crack as you can.
+To win level 1, drag along its dashed line, and press "Let the tide run north". This does the same with the keyboard:
 
-Undo goes back through your moves on the level, and Hint shows a way through. The browser keeps your stars, your charts, which level or chart is open, and the game on each.
+```sh
+stet eval site/src/app.stet <<'END'
+tab = open_tab("/"); tab.focus(css("#chart"))
+  for key in ["up", "up", "right", "right", "right", "right", "right"] { tab.press(key) }
+    for key in ["shift+down", "shift+right", "shift+up", "t"] { tab.press(key) }
+      wait(8s); tab.texts(css(".ending h2"))
+END
+```
 
-If you double click or double tap a button or a message, the second press never paints, cracks or mends a chart that has come to be beneath it. A quick press elsewhere on the chart counts, and so do two quick taps on the chart itself.
+It prints each step, and the last one gives `["Open water!"]`.
 
-Whenever the browser can draw, the picture shows the whole chart as it is now. If the browser resets its graphics, the picture comes back by itself, in play, in the editor and in the list, and the game and Undo stay as they were.
+## What's proved, and what's only tested
 
-## Kept games
+The rules below that are marked **Proved** hold for any level, chart and play. **Every other rule is only tested.**
 
-- Each level keeps its own game through reloads and visits to other levels, with at least its last 100 steps of Undo. Leaving never costs a star or pays back a spent crack.
-- A move is kept as soon as it's finished, so a drag that's under way isn't. A tide that's still being shown counts as run, and isn't shown again.
-- A won level opens fresh once it has been left or reloaded. A lost one comes back lost.
-- The list of levels says "In progress" where a game isn't over, and has a crack of yours or a tide run.
-- A kept game that can't be read, or that legal play couldn't reach, is dropped. That costs no stars and no other level's game.
-- Each tab plays its own game. If two are on one level, the game of the one that moved last is kept, whole.
-- If the browser refuses to save any stars, game or chart, the page keeps them until it's closed or reloaded, and warns for as long as any are unsaved, whatever is open. So if there's no warning, a reload loses no stars. Once there's room, the next move, edit or deletion saves them all.
-- Saving late never takes away a star that another tab has earned meanwhile, or replaces a game, a name or a budget that it has saved since.
+The proofs cover the calls that return, so it's only tested that no rule panics or runs forever. Apart from the question before a deletion, they stop at site/src/rules. So it's also only tested that a level is read rightly from its map, that each control makes just the change that it should, that every legal move and real win is accepted at its true length, and that the right game or chart is saved, sent, opened, undone or deleted.
 
-## Your charts
-
-The list of levels ends with your own charts. "New chart" starts from a simple coast, and "Copy", under each picture, from any level or chart, with its name and settings but no win. Charts are played and kept as levels are, but their stars don't count toward the 36. Nothing done to one changes another, or a level, even if they have the same name. A kept chart that can't be read is dropped alone.
-
-**The editor**
-
-- Choose a brush, and drag or tap to paint land, shoal, sea, open water, ice or ridge, to place the pod, or to draw or erase old cracks. With the keyboard, 1 to 9 choose a brush, the arrows move a cursor and use the brush while Shift is held, and Space paints one cell.
-- An old crack can lie only where a player could crack. Painting that ends this removes it.
-- A chart has a name of 1 to 30 characters, a breath of 1 to 5, a budget of 1 to 99, and one to six tides. A name or a budget outside those limits isn't taken. Characters are Unicode code points, so a flag counts as two.
-- Each stroke or changed setting is kept at once, and is one step of Undo until you leave the editor, or another tab edits the chart. You leave by Play, a playable chart's tile, another level or chart, or a reload. The chart's own "Edit" in the list just goes back to it, with every step, and so does its tile while it can't be played.
-- A chart can be played once it has some sea, the pod starts in open water short of the sea, the tide changes each turn, and the tides don't win it with no crack. Until then, the editor says which of those is the first to mend, and the chart opens in the editor. Otherwise a reload opens it in play.
-
-**Par**
-
-- A chart has no par, Hint or link until a win is known. Par is the least crack of any known win, yours or a link's, and following Hint from the start wins within it.
-- A win earns stars against the par once that win is counted. A lower par never takes away stars that you've earned.
-- An edit of the map, the breath or the tides drops the chart's par, stars and kept game, and undoing the edit brings them back. A tab that's still playing the chart as it was, even with just the old budget, says so, and can't give the edited one a win or a game.
-
-**Changing the budget**
-
-- A new budget, higher or lower, carries over the par, Hint, link and stars, and the kept game with its cracks, tides and Undo. The crack left, and the line for two stars on later wins, follow the new budget. With a budget of par or one more, no win earns two stars, so only the length for three is given. Stars that you've earned neither rise nor fall. If Undo brings back an old win, its card goes by the new line, but shows no more stars than the chart has.
-- It never changes the map, the breath or the tides. Undoing it puts back the budget, par, stars and game exactly as they were, even if another tab has played since.
-- A par can always be reached, so while the budget is below the best win, the chart has no par, Hint or link. It keeps that win and its stars, and the rest come back once the budget is high enough, or you win within it.
-- Your cracks never come to more than the budget, so a kept game with more than that opens fresh. It comes back if you raise the budget before you make a move.
-- For the same reason, Undo in a game that carries over skips what the new budget can't pay for: cracks that you mended, and tries that you started over from, while you were above it.
-
-**Links**
-
-- "Copy link" gives this page's address with the chart and its best win, in at most 2,000 characters. There's no server. If the browser won't copy, the link is shown for you to select.
-- Opening a link adds the chart to yours, and opens it fresh, with its par and no stars. If you already have that chart, with the same name and settings, budget included, yours opens instead, with its game and stars, and the better of the two wins. If you have it twice, that's the one with the lower par, or else the older. A reload doesn't open the link again.
-- A link that can't be read, breaks a rule above, or has a win that legal play doesn't bear out, is refused, and nothing kept changes.
-- A friend may never have played. So until you have a star on any level or chart, the advice for a chart's untouched game is "Drag along the lines to cut ice loose, then let the tide run." If you try to cut a ridge, it still says why you can't.
+The tests compare random games with plain models, and play the page with a mouse, fingers and keys, in two tabs, and with spoiled or full storage. The whales' shapes and the list's pictures were only checked by eye, and nobody has listened to the sounds.
 
 ## The rules
 
-These are proved, for any level and any play:
+### The brief's three
 
-- **A slab leaves only if it's cut loose, and its whole path to the chart's edge is clear** of land and of ice that stays. All the ice that could leave on a tide does.
-- **Ice remaining plus ice carried off equals the starting count.** Each cell of the starting ice is in exactly one of the two, and ice that has gone stays gone.
-- **The pod never attempts a gap longer than its calf's breath.** Each route goes a cell at a time from where the pod is, keeps off land and shoals, and ends in open water.
-- The pod goes to the opening nearest the sea that it can reach, in the fewest moves. If it can reach the sea, it does.
-- Only a tide moves the ice, the pod or the turn. Cracking and mending change just their own seam, a tide changes no crack, and none of them changes the level.
-- Your cracks never come to more than the level's budget, and never go through a ridge. Until the game is over or the budget is spent, any other whole seam in the ice can be cracked. A crack that has let ice go is never paid back.
-- The forecast's leaving ice and route, and whether it says that the pod escapes, are what the tide then does.
-- Recording a win never makes a level's best result worse, and changes no other level's. Less crack never earns fewer stars. Merging two tabs' wins makes none of their best results worse.
-- The length that's given for two stars earns two, and one more earns one. It's left out just when no length within the budget earns two.
-- A game that isn't won, once written as text and resumed, is exactly the same game, with at least its last 100 moves. Undo takes back just the last move.
-- Whatever text is resumed, the game is one that legal moves reach from the level's start, and each of your cracks is between two neighboring cells.
+1. **Proved:** A slab leaves only if it's cut loose, and its whole path to the chart's edge is clear of land and of ice that stays.
+2. **Proved:** Ice remaining plus ice carried off equals the starting count. Each cell of the starting ice is in exactly one of the two, and ice that has gone stays gone.
+3. **Proved:** The pod never attempts a gap longer than its calf's breath, which is the number of ice cells that it can pass under in a row.
 
-These are proved, for any chart of your own:
+### The tide and the pod
 
-- **Any chart that a link opens can be won within its par,** by legal play, whatever was in the link. A link brings no stars and no game. A kept chart's par can always be reached too, within its budget.
-- **A link gives back exactly the name, map, settings and best win that were sent.** A chart has a link just when it has a par.
-- An old crack lies only in the ice or along its shore, and never through a ridge. Painting a cell changes no other cell, and removes only the old cracks that can't lie there any more.
-- A chart with no sea, a misplaced pod or a repeated tide can't be played, and is given the first of those reasons. That any other chart can be played, unless the tides win it with no crack, is only tested.
-- Once a win is accepted, par is its length or the old par, whichever is less. A win of yours earns stars against that par, and no win takes a star away. That every real win is accepted, at the length that it used, is only tested.
-- A change to the map, the breath or the tides drops the par, the stars and the game. A win or a game on any other map or settings, even just another budget, changes nothing.
-- **If only the budget changes, the chart keeps its stars, its best win and its kept game.** It has that win's par whenever the budget is at least that much.
-- **Taking back a change to the map, breath, tides or budget restores the chart exactly,** with its par, stars and game.
-- A game that isn't won carries over to a new budget, if none of its steps of Undo had more crack than that budget. It has the same cracks, ice, pod and turn, and at least its last 100 moves. Whatever was kept, a chart's game never has more crack than its budget.
-- A chart comes back from its saved text exactly as it was.
-- When an unsaved chart is merged with what another tab has saved since, a map that the other tab drew, or a star that it earned, stays. Otherwise this tab's map stays. Either way, that map has the most stars that either tab had on it.
+- A level has a fixed list of tides, and one budget of crack for them all. Whenever a level is built, it's checked that the tide changes each turn, and that the pod starts in open water.
+- Ice is frozen to the shore, and floats over shoals. Slabs that leave on one tide move together, but a loose slab that's stuck blocks those behind it. The pod is never in a slab's way, and nothing moves diagonally.
+- **Proved:** All the ice that could leave on a tide does. Only a tide moves the ice, the pod or the turn. A tide changes no crack, and no move changes the level.
+- **Proved:** The pod swims a cell at a time from where it is, keeps off land and shoals, and ends in open water. It takes the fewest moves to the opening nearest the sea that it can reach, so if it can reach the sea, it does.
+- Nearness to the sea is counted around land and shoals, as if there were no ice. The pod stays put unless it can get nearer.
 
-It's also proved that the page asks, and gets a yes, before it deletes a chart. Otherwise the proofs stop at the files in site/src/rules, and cover the calls that return. So in all of the rules above, these parts are only tested:
+### Cracks and Undo
 
-- That no rule panics or runs forever.
-- That each control makes just the change that it should. So **that the Budget field leaves the map, the breath and the tides alone is only tested.**
-- That the editor's Undo remembers each change, and takes back the right one. That it lasts for just as long as the chart stays in the editor is tried with each kind of button in the list.
-- That each game and chart is put in the browser or in a link, and that the right one is opened or deleted.
-- **That no star is unsaved without a warning,** and that a late save is made, and merged with another tab's. That's tried on random sessions in two tabs, and in a browser whose storage is really full. Which game, name, budget and best win a late save keeps is tried on examples.
+- Drag along the seams between cells to crack the ice, or tap one. A tap may slip a little, and a drag cracks nothing far from the pointer's path, even if it leaves the chart. The arrow keys move a cursor, and cut while Shift is held.
+- Tap your own crack to mend it for a refund, until ice on either side of it has gone.
+- **Proved:** Your cracks never come to more than the budget, whatever was kept, and never go through a ridge. Until the game is over or the budget is spent, any other whole seam in the ice can be cracked. Cracking and mending change just their own seam, and a crack that has let ice go is never paid back.
+- **Proved:** Undo takes back just the last move of the level's own game.
+- The second half of a double click or double tap on a button or a message changes nothing, even if the chart has come to be beneath it, unless the button is Undo, the tide's or an edit. A quick press elsewhere on the chart counts, and so do two quick taps on the chart itself.
 
-That the tide changes direction each turn, and that the pod starts in open water, are checked at run time whenever a level is built.
+### The forecast, Hint and stars
 
-These are only tested too:
+- The chart shows what the next tide would do. Green slabs will leave, amber ones are loose but blocked at a cross, and a hole in the outlined violet ice would be within the calf's breath.
+- **Proved:** The forecast's leaving ice, its route, and whether it says that the pod escapes, are what the tide then does.
+- Following Hint wins from wherever one is given, and wins within par from the start. If your cracks already win, it says just to let the tide run.
+- Every level can be won at par, and none wins itself. Its par is the best that two random searches found, so it may be possible to beat it.
+- A win within par earns three stars, one up to halfway from par to the budget earns two, and any other earns one. So with a budget of par or one more, no win earns two.
+- **Proved:** The length that's given for two stars earns two, and one more earns one. It's left out just when no length within the budget earns two. Less crack never earns fewer stars.
+- **Proved:** Neither recording a win nor merging two tabs' wins makes a level's best result worse, and a win changes no other level's.
 
-- Reading a level from its map. Every level can be won at par, and none wins itself. Par is the best that two separate random searches found, so it may be possible to beat it.
-- **Nothing done to one chart changes another, or a level.** Each has a key of its own in the browser. That's tried with equal names, two tabs, a new budget, deletion, and spoiled or full storage.
-- Following Hint on a chart wins within par. That's tried on careless wins of every level's copy, with a budget of 99 and with just their own length, and of jumbled charts.
-- A game that fits a new budget carries over even if an earlier step didn't, with each step of Undo since then. That's tried on random games on every level's copy.
-- A link's length. The longest chart's text is under 1,400 characters, which leaves 600 for the page's address. A link that's cut short, or has one wrong character, never opens a different chart.
-- The editor: which cells and seams a stroke means, what makes one step of Undo, that a copy has its level's map, and that it looks as it does in play. With the widest name and six tides, the chart, the brushes, Undo and Play fit the three phone sizes below, and so does play.
-- The rest of the forecast: the amber slabs, their crosses and the violet ice. They're checked on every turn of random games, or for the violet ice the last. The number of slabs is checked on a few examples.
-- Following the hints wins, from wherever one is given. If your cracks already win, the hint is just to let the tide run.
-- That a crack can be mended while its ice is still there, that the line between one star and two is halfway from par to the budget, and saving.
-- Which seams a drag or a tap means. A tap may slip a little, and a drag cracks nothing far from the pointer's path, even if it leaves the chart.
-- That the second half of a double press changes nothing, unless the button is Undo, the tide's or an edit. That's tried on a message and the buttons in view, in play, on a win's card and in the editor, on two scrolled pages, and on examples in the dialogs.
-- That every legal move is accepted and kept. Sessions at the page, with Undo, Start over, reloads and visits to other levels, are compared with a plain list of games for each level. Two tabs, spoiled or full storage, stars through a reload and "In progress" are tried on examples. After each event of any page test, the turn on show is checked against the game.
-- The animation. On random games and every level's plan, the middle of each whale passes through the whole route in order, keeps off land and shoals, is never under more ice in a row than the calf's breath, and rests in open water. In each frame, the empty bubbles number the ice cells that the calf has entered since it had air. That's all tried at 20 frames a second or more, and the bubbles on level 1 down to 4. On random games, slabs slide straight off the chart, over nothing that stays, before the pod sets out.
-- What the page shows. Page tests draw with a mouse, fingers and keys, and read back the figures and the advice, and sample the canvas. At three sizes, no "Copy" in the list covers a picture, a name or stars. The chart fits the window, with room to scroll by, at 24 sizes.
-- That the picture is whole after a reset of the graphics, or after a tab has been hidden. A script restarts Chromium's GPU process, and wipes each of the chart's canvases in turn.
-- The layout. At 35 sizes, neither the hint nor an ending covers the chart, and an ending's buttons are in view, unless the window is both under 568 pixels wide and under 375 tall. At 667 by 375, 844 by 390 and 390 by 800, every level shows the chart, at least 340 pixels wide, with the hint, the tides, the crack left, the breath, the advice and the buttons, without scrolling.
+### What's kept
 
-The whales' shapes and the thumbnails were only checked by eye. After Undo, the whales go straight back to their pool, by no route. The sounds run in the tests, but nobody has listened to them.
+- The browser keeps your stars, your charts, which level or chart is open, and the game on each. Leaving never costs a star or pays back a spent crack.
+- A move is kept as soon as it's finished, so a drag that's under way isn't. A tide that's still being shown counts as run, and isn't shown again.
+- **Proved:** A game that isn't won comes back from its saved text exactly, with at least its last 100 steps of Undo, and a chart comes back exactly too. Whatever the text is, the game is one that legal moves reach, with each crack between two neighboring cells.
+- A won game opens fresh once it has been left or reloaded, and a lost one comes back lost. The list says "In progress" where a game isn't over, and has a crack of yours or a tide run.
+- Nothing done to one level or chart changes another, even if they have the same name. A chart or a game that can't be read, or that legal play couldn't reach, is dropped alone, and a dropped game costs no stars.
+- Each tab plays its own game. If two are on one level, the game of the one that moved last is kept, whole.
+- If the browser refuses to save any stars, game or chart, the page holds them until it's closed or reloaded, and warns for as long as any are unsaved, whatever is open. So if there's no warning, a reload loses no stars. Once there's room, the next move, edit or deletion saves them all.
+- Saving late never takes away a star that another tab has earned meanwhile, or replaces a game, a name or a budget that it has saved since. It keeps the better of two wins on one map.
+- **Proved:** When an unsaved chart is merged with another tab's, the map, breath and tides that stay have the most stars that either tab had on them. This tab's stay, unless its edit is dropped as Known limits says.
 
-## Where the brief was silent
+### Your charts
 
-- Ice is frozen to the shore, and has to be cut from it.
-- Slabs that leave on the same tide move together, so they don't block each other. A loose slab that's stuck blocks those behind it.
-- A breath is the number of ice cells that the calf can pass under in a row. Nothing moves diagonally.
-- Nearness to the sea is counted around land and shoals, as if there were no ice. The pod stays put unless it can get nearer, and is never in a slab's way.
-- Ice floats over shoals, but whales can't cross them, so the way that a slab leaves isn't always a way out for the pod.
-- A level has a fixed list of tides and one budget for them all. A crack can be mended for a refund until ice on either side of it has gone.
+- "New chart", at the end of the list, starts from a simple coast. "Copy" starts from any level or chart, with its map, name and settings, but no win. Charts are played and kept as levels are, but their stars don't count toward the 36.
+- Choose a brush, and drag or tap to paint land, shoal, sea, open water, ice or ridge, to place the pod, or to draw or erase old cracks. The keys 1 to 9 choose a brush, the arrows use it while Shift is held, and Space paints one cell.
+- **Proved:** An old crack lies only in the ice or along its shore, and never through a ridge. Painting a cell changes no other, and removes only the old cracks that can't lie there any more.
+- A chart has a name of 1 to 30 characters, a breath of 1 to 5, a budget of 1 to 99, and one to six tides. A name or a budget outside those limits isn't taken. Characters are Unicode code points, so a flag counts as two.
+- Each stroke or changed setting is kept at once, and is one step of Undo until another tab edits the chart, or you leave the editor. You leave by Play, a playable chart's tile, another level or chart, or a reload. The chart's own "Edit" in the list just goes back to it, and so does its tile while it can't be played.
+- **Proved:** A chart can't be played without some sea, a pod in open water short of the sea, and a tide that changes each turn. It's given the first of those reasons that applies.
+- Any other chart can be played, unless the tides win it with no crack. One that can't be played opens in the editor, which says why, and otherwise a reload opens it in play.
+- **Proved:** The page asks, and gets a yes, before it deletes a chart.
+
+### A chart's par and budget
+
+- A chart has a par and a Hint just while its budget can pay for its best known win, whether that's yours or a link's. A win within a lower budget becomes its best.
+- **Proved:** An accepted win makes par its length or the old par, whichever is less, and a win of yours earns stars against that par. No win takes a star away, and par can always be reached within the budget.
+- **Proved:** A change to the map, the breath or the tides drops the par, the stars and the game. Undoing that, or a new budget, restores the chart exactly, even if another tab has played since.
+- **Proved:** A win or a game on any other map or settings, even just another budget, changes nothing.
+- A tab that's still playing a chart as it was is outdated, and says so.
+- The Budget field leaves the map, the breath and the tides alone. The crack left, and the line for two stars on later wins, follow the new budget.
+- **Proved:** If only the budget changes, the chart keeps its stars, its best win and its game, and has that win's par whenever the budget is at least that much. A game that isn't won carries over with its cracks, ice, pod, turn and at least 100 steps of Undo, if none of its steps had more crack than the new budget.
+- A game that fits the new budget carries over even if an earlier step didn't. Undo then skips the cracks that you mended, and the tries that you started over from, while you were above it. A game that doesn't fit opens fresh, and comes back if you raise the budget before you make a move.
+- If Undo brings back an old win, its card goes by the new line for two stars, but shows no more stars than the chart has.
+
+### Links
+
+- "Copy link" gives this page's address with the chart in it, so there's no server. It has at most 2,000 characters, of which 600 are left for the address. If the browser won't copy, the link is shown for you to select.
+- **Proved:** A chart has a link just when it has a par. A link gives back exactly the name, map, settings and best win that were sent, with no stars and no game. Whatever was in a link, a chart that it opens can be won within its par by legal play.
+- Opening a link adds its chart to yours, and a reload doesn't open it again. If you already have that chart, with the same name and settings, budget included, yours opens instead, with its game and stars, and the better of the two wins. If you have it twice, that's the one with the lower par, or else the older.
+- A link that can't be read, breaks a rule above, or has a false win is refused, and nothing kept changes. One that's cut short, or has one wrong character, never opens a different chart.
+- Until you have a star on any level or chart, the advice for a chart's untouched game is "Drag along the lines to cut ice loose, then let the tide run." If you try to cut a ridge, it still says why you can't.
+
+### The picture
+
+- Whenever the browser can draw, the picture shows the whole chart as it is now, and looks the same in the editor as in play. After a reset of the graphics, it comes back by itself, in the list too, and the game and Undo stay as they were.
+- Slabs slide straight off the chart, over nothing that stays, before the pod sets out. At 20 frames a second or more, each whale is seen to follow the whole route, within the rules above, and to rest in open water. The empty bubbles count the ice cells that the calf has entered since it had air. After Undo, the whales go straight back to their pool.
+- The chart fits the window, with room to scroll by. Neither the hint nor an ending covers it, and no "Copy" in the list covers a picture, a name or stars. An ending's buttons are in view, unless the window is both under 568 pixels wide and under 375 tall.
+- At 667 by 375, 844 by 390 and 390 by 800, the chart is at least 340 pixels wide. Play shows the hint, tides, crack left, breath, advice and buttons without scrolling, and the editor shows its brushes, Undo and Play, even with the widest name and six tides.
 
 ## Known limits
 
@@ -150,14 +132,21 @@ The whales' shapes and the thumbnails were only checked by eye. After Undo, the 
 
 | In site/src | What it has |
 |-|-|
-| rules/ | The game, with no vars or views. drift.stet, route.stet, game.stet, forecast.stet and attempt.stet have the main claims, design.stet, win.stet, own_chart.stet and link.stet have those on your own charts, route_proof.stet and budget_proof.stet have what the proofs of the route and of a new budget need, and levels.stet has the maps |
+| rules/ | The game and its claims, with no vars or views. drift.stet moves the ice, route.stet moves the pod, game.stet joins the two, and levels.stet has the maps |
+| rules/attempt.stet | Moves and Undo. Its parts are journal.stet for the saved text, carry_over.stet for a new budget, and judging.stet for wins |
+| rules/design.stet, win.stet, own_chart.stet, link.stet | Your charts, with their wins and links |
+| rules/target.stet, progress.stet | Par and stars, including those on a win's card |
+| rules/*_proof.stet | The spec functions and lemmas that the proofs need |
 | play.stet, editing.stet, travel.stet | The state of the game and of the editor, and going between them |
-| saved.stet, shelf.stet | What the browser keeps of the levels, and of your charts, and what it has yet to save |
+| saved.stet, shelf.stet | What the browser keeps of the levels, and of your charts |
+| unsaved.stet, saving.stet | What the browser has refused to save, and when that's warned of and tried again |
 | sharing.stet | Copying a link, and opening one |
-| presses.stet, pointing.stet, brushes.stet | Whether a press of the pointer is meant for the chart, and which seams or cells it means |
+| canvas.stet, board.stet, easel.stet | The canvas, and what the game and the editor each do with it |
+| presses.stet, pointing.stet, brushes.stet | Whether a press is meant for the chart, and which seams or cells it means |
 | art/ | Painting, which scene.stet puts together |
+| player.tests, rules/helpers.tests | The helpers that the tests share |
 | The rest | The views, the timing of a turn, and the sound |
 
-The scripts in test/ play the built site in Chromium, for what a page test can't bring about: storage that's nearly full, and lost graphics.
+The scripts in test/ play the built site in Chromium, for what a page test can't bring about: storage that's nearly full, lost graphics, and a drag with the right button.
 
-The page uses Stet's look, icons, dialog, shortcuts, toasts and tooltips. The editor uses extra/undo, but a game doesn't, since those steps can't be read out to be saved. It leaves out extra/gestures and extra/zoomable, which pan and zoom, since a drag here draws and the whole chart is always in view. It leaves out extra/sortable, since choosing each of a few tides is as quick as dragging them into order. Toasts are just for links, since the line of advice has to stay for as long as it's true.
+The page uses Stet's look, icons, dialog, shortcuts, toasts and tooltips. Toasts are just for links, since the advice has to stay for as long as it's true. The editor uses extra/undo, but a game doesn't, since those steps can't be read out to be saved. The page leaves out extra/gestures and extra/zoomable, since a drag here draws and the whole chart is always in view. It leaves out extra/sortable, since choosing each of a few tides is as quick as dragging them into order.
